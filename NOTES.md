@@ -1,0 +1,17 @@
+# Notes
+
+## Open questions
+- **Is a grouping always a sum by key?** The spec speaks only of totals, so it's taken to be one.
+  A count is a sum of ones. A minimum or a median can't be checked by sums.
+- **Is it a fault to leave out a key whose total is 0, or to invent one?** Sums can't tell such a
+  key from an absent one, so it passes.
+- **Must a sort or a merge be stable?** The spec doesn't say, so equal keys may leave in any order.
+
+## Rules that always hold
+1. A correct stage is never accused, whatever order its records arrive in, and however they're
+   split among threads.
+2. A spoiled answer gets through no more often than the miss probability that I asked for.
+3. No value or total, however large, overflows the checker.
+4. I get the smallest configuration that meets my miss probability, or else a refusal.
+5. The report names the first stage that fails.
+6. A sort or a merge whose output is out of order is always caught.
