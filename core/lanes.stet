@@ -15,6 +15,15 @@ pub fn pack(a: u16, b: u16, c: u16, d: u16) -> u64 {
   u64(a) | (u64(b) << 16) | (u64(c) << 32) | (u64(d) << 48)
 }
 
+// A word that has `number` in one lane, and 0 in the others.
+pub fn only(lane: Lane, number: u16) -> u64 {
+  claim every other in 0..4 {
+    get(result, other) == if other == lane { Int(number) } else { 0 }
+  }
+
+  u64(number) << (16 * lane)
+}
+
 // Whether each lane of `moduli` is a Modulus, and the same lane of `word` is less than it.
 pub spec fn is_reduced(word: u64, moduli: u64) -> Bool {
   every lane in 0..4 {
