@@ -1,0 +1,18 @@
+test "a plan has the smallest configuration that will do" {
+  expect Plan.new(1e-9, 7).configuration == :bytes128
+}
+
+test "a miss probability that can't be met is refused" {
+  expect Plan.new(each(0.0, 1e-20), 7) fails :too_strict
+}
+
+test "a number that isn't a probability is refused" {
+  expect Plan.new(each(-0.1, 1.5, F64.infinity(), 0.0 / 0.0), 7) fails :not_a_probability
+}
+
+test "the report names the first stage that fails" {
+  first = Report.first_failure([:passed, :failed("b", :sums_differ), :failed("a", :sums_differ)])
+  expect "{first}" == `stage "b" failed: what left doesn't match what entered`
+  expect "{Report.first_failure([:passed, :passed])}" == "passed"
+  expect Report.first_failure([]) == :passed
+}

@@ -1,0 +1,38 @@
+// What the checker found, and how to say it.
+
+pub type Fault = sums_differ
+
+pub type Report = passed | failed(stage: Text, fault: Fault)
+
+Fault is Shown {
+  fn text(self) -> Text {
+    match self {
+      :sums_differ => "what left doesn't match what entered"
+    }
+  }
+}
+
+Report is Shown {
+  fn text(self) -> Text {
+    match self {
+      :passed => "passed"
+      :failed(stage, fault) => "stage \"{stage}\" failed: {fault}"
+    }
+  }
+}
+
+// The report of a whole job, given those of its stages in the order that records go through them.
+pub fn Report.first_failure(reports: [Report]) -> Report {
+  claim (result is :passed) == every report in reports { report is :passed }
+  claim every at, report in reports {
+    if report is not :passed and (every before in 0..at { reports[before] is :passed }) {
+      result == report
+    }
+  }
+
+  for report in reports {
+    if report is not :passed { return report }
+  }
+
+  :passed
+}
