@@ -1,6 +1,10 @@
 // What the checker found, and how to say it.
 
-pub type Fault = sums_differ
+pub type Fault =
+  | sums_differ
+  | out_of_order(position: Int)
+  | key_not_rising(position: Int)
+  | position_reused(position: Int)
 
 pub type Report = passed | failed(stage: Text, fault: Fault)
 
@@ -8,6 +12,9 @@ Fault is Shown {
   fn text(self) -> Text {
     match self {
       :sums_differ => "what left doesn't match what entered"
+      :out_of_order(position) => "the record at position {position} is out of order"
+      :key_not_rising(position) => "the key at position {position} is repeated or out of order"
+      :position_reused(position) => "position {position} was used twice"
     }
   }
 }

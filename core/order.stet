@@ -1,0 +1,107 @@
+// Checks that a sequence is sorted, when its batches are seen in any order.
+//
+// Each batch is checked by itself, and then only its two ends are kept. Batches that touch are
+// joined, so memory grows with the gaps between them, and not with the records.
+import ./report { Fault }
+
+// The positions from `start` up to but not including `end`, all of which have been seen.
+data Span { start: Int, end: Int, first_key: Int, last_key: Int }
+
+pub type Order {
+  allows_ties: Bool,
+  spans: List<Span> = [],
+  spans_after_join: Size = 0,
+  // Only the lowest of each is kept, so that the fault doesn't depend on which batch came first.
+  reused_at: Int? = none,
+  misplaced_at: Int? = none,
+}
+
+pub fn Order.with_ties() -> Order { Order { allows_ties: true } }
+
+pub fn Order.without_ties() -> Order { Order { allows_ties: false } }
+
+// Sees a batch whose first item is at `position` in the sequence.
+pub fn Order.add<T>(edit self, position: Size, items: [T], key_of: fn(T) -> Int) {
+  if items.is_empty() { return }
+  if first_misplaced(items, key_of, @allows_ties) is some(at) {
+    @misplaced_at = lowest(@misplaced_at, position + at)
+  }
+
+  @spans.push(Span {
+    start: position,
+    end: position + items.size,
+    first_key: key_of(items[0]),
+    last_key: key_of(items[items.size - 1]),
+  })
+
+  @join_if_due()
+}
+
+pub fn Order.absorb(edit self, other: Order) {
+  @reused_at = lowest(@reused_at, other.reused_at)
+  @misplaced_at = lowest(@misplaced_at, other.misplaced_at)
+  @spans.extend(other.spans)
+  @join_if_due()
+}
+
+// A reused position is reported first, since it leaves no one sequence to call sorted or not.
+pub fn Order.fault(self) -> Fault? {
+  var joined = copy self
+  joined.join()
+  if joined.reused_at is some(position) { return :position_reused(position) }
+
+  // Positions may be skipped, so the keys on either side of each gap are neighbors too.
+  var misplaced_at = joined.misplaced_at
+  for at in 1..joined.spans.size {
+    if not may_follow(joined.spans[at - 1].last_key, joined.spans[at].first_key, @allows_ties) {
+      misplaced_at = lowest(misplaced_at, joined.spans[at].start)
+    }
+  }
+
+  position = try misplaced_at
+  if @allows_ties { :out_of_order(position) } else { :key_not_rising(position) }
+}
+
+// Waiting for the list to double keeps the cost of each batch low, however many gaps there are.
+fn Order.join_if_due(edit self) {
+  if @spans.size > 2 * @spans_after_join + 16 { @join() }
+}
+
+// Sorts the spans, and joins those that touch or overlap.
+fn Order.join(edit self) {
+  var spans = replace(edit @spans, [])
+  spans.sort_by_int(span => span.start)
+  for span in spans {
+    if edit @spans.last() is some(last) and span.start <= last.end {
+      if span.start < last.end {
+        @reused_at = lowest(@reused_at, span.start)
+      } else if not may_follow(last.last_key, span.first_key, @allows_ties) {
+        @misplaced_at = lowest(@misplaced_at, span.start)
+      }
+
+      if span.end > last.end {
+        last = Span { ..last, end: span.end, last_key: span.last_key }
+      }
+    } else {
+      @spans.push(span)
+    }
+  }
+
+  @spans_after_join = @spans.size
+}
+
+simd fn first_misplaced<T>(items: [T], key_of: fn(T) -> Int, allows_ties: Bool) -> Size? {
+  for at in 1..items.size {
+    if not may_follow(key_of(items[at - 1]), key_of(items[at]), allows_ties) { return at }
+  }
+
+  none
+}
+
+inline fn may_follow(before: Int, key: Int, allows_ties: Bool) -> Bool {
+  if allows_ties { before <= key } else { before < key }
+}
+
+fn lowest(a: Int?, b: Int?) -> Int? {
+  if a is some(x) and b is some(y) { min(x, y) } else { a else b }
+}

@@ -1,0 +1,88 @@
+import random
+
+data Batch { position: Size, keys: List<Int> }
+
+// The plain version remembers every key.
+fn plain_fault(batches: [Batch], allows_ties: Bool) -> Fault? {
+  var seen = List<(Int, Int)>()
+  for batch in batches {
+    for at, key in batch.keys { seen.push((batch.position + at, key)) }
+  }
+
+  seen.sort()
+  for at in 1..seen.size {
+    if seen[at].0 == seen[at - 1].0 { return :position_reused(seen[at].0) }
+  }
+
+  for at in 1..seen.size {
+    if allows_ties and seen[at].1 < seen[at - 1].1 { return :out_of_order(seen[at].0) }
+    if not allows_ties and seen[at].1 <= seen[at - 1].1 { return :key_not_rising(seen[at].0) }
+  }
+
+  none
+}
+
+// Deals the batches to three threads in a random order, and combines what they saw.
+fn fault_of(take batches: List<Batch>, allows_ties: Bool, edit rng: random.Rng) -> Fault? {
+  var all = if allows_ties { Order.with_ties() } else { Order.without_ties() }
+  var threads = List.filled(3, all)
+  rng.shuffle(edit batches)
+  for batch in batches {
+    threads[rng.below(3)].add(batch.position, batch.keys, key => key)
+  }
+
+  for thread in threads { all.absorb(thread) }
+  all.fault()
+}
+
+fn rising_batches(count: Size, edit rng: random.Rng) -> List<Batch> {
+  var batches = List<Batch>(), position = 0, key = -100
+  for _ in 0..count {
+    if rng.chance(0.2) { position += rng.below(3) }
+    size = rng.below(5)
+    batches.push(Batch { position, keys: List.filled_by(size, at => key + at) })
+    position += size
+    key += size
+  }
+
+  batches
+}
+
+test "any batches get the plain version's answer" (
+  batches: List<Batch>,
+  allows_ties: Bool,
+  seed: u64,
+) {
+  var rng = random.new(seed)
+  expect fault_of(batches, allows_ties, edit rng) == plain_fault(batches, allows_ties)
+}
+
+test "a long sequence with few slips or none gets the plain version's answer" (
+  allows_ties: Bool,
+  seed: u64,
+) {
+  var rng = random.new(seed)
+  var batches = rising_batches(150, edit rng)
+  expect fault_of(batches, allows_ties, edit rng) is none
+
+  for _ in 0..4 {
+    edit batch = batches[rng.below(batches.size)]
+    if batch.keys.is_empty() or rng.chance(0.25) {
+      batch.position = rng.below(300)
+    } else {
+      batch.keys[rng.below(batch.keys.size)] += rng.between(-2, 2)
+    }
+
+    expect fault_of(batches, allows_ties, edit rng) == plain_fault(batches, allows_ties)
+  }
+}
+
+test "memory doesn't grow with the batches of streams that have no gaps" {
+  var order = Order.with_ties()
+  for step in 0..5000 {
+    for position in [step, 20_000 - step] { order.add(position, [position], key => key) }
+    expect order.spans.size <= 20
+  }
+
+  expect order.fault() is none
+}
