@@ -13,6 +13,7 @@ import ./core/ledger
 import ./core/plan
 import ./core/records
 import ./core/report
+import ./core/sort
 
 pub type Plan = plan.Plan
 pub type PlanError = plan.PlanError
@@ -22,6 +23,7 @@ pub type Record = records.Record
 pub type Total = records.Total
 
 pub type Grouping = grouping.Grouping
+pub type Sort = sort.Sort
 pub type Mismatch = ledger.Mismatch
 
 pub type Report = report.Report

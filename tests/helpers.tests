@@ -13,3 +13,5 @@ pub fn totals_of(records: [Record]) -> List<Total> {
   for record in records { sums.get_or_insert(record.key, 0) += record.value }
   sums.map((key, sum) => Total { key, sum })
 }
+
+pub fn sorted_by_key(records: [Record]) -> List<Record> { records.sorted_by(record => record.key) }

@@ -1,0 +1,50 @@
+import ./hashing { Hasher }
+import ./ledger { Ledger, Mismatch }
+import ./order { Order }
+import ./plan { Plan }
+import ./records { Record }
+import ./report { Fault, Report }
+import ./tally { Tally }
+
+// Watches a stage that sorts records by rising key. The buckets count whole records, so the two
+// sides agree if the records that left are the ones that entered.
+pub type Sort { ledger: Ledger, output: Order, entered: Int = 0, left: Int = 0 }
+
+pub fn Sort.new(stage: Str, plan: Plan) -> Sort {
+  Sort { ledger: Ledger.new(stage, plan), output: Order.with_ties() }
+}
+
+// Watches a batch of records enter.
+pub fn Sort.enter(edit self, records: [Record]) {
+  count_records(edit @ledger.entered, @ledger.hasher, records)
+  @entered += records.size
+}
+
+// Watches a batch of records leave. They're next to each other in the output, and the first is at
+// `position`. Batches may come in any order. Positions may be skipped, so workers that don't know
+// how much the others will write can just start far apart.
+pub fn Sort.leave(edit self, position: Size, records: [Record]) {
+  count_records(edit @ledger.left, @ledger.hasher, records)
+  @left += records.size
+  @output.add(position, records, record => record.key)
+}
+
+// Adds what another watcher of the same stage has seen, such as another thread's.
+pub fn Sort.absorb(edit self, other: Sort) fails Mismatch {
+  @ledger.absorb(other.ledger)
+  @output.absorb(other.output)
+  @entered += other.entered
+  @left += other.left
+}
+
+// Judges the stage, once it has finished and all its other watchers have been absorbed.
+pub fn Sort.report(self) -> Report { @ledger.report_of(@fault()) }
+
+fn Sort.fault(self) -> Fault? {
+  if @entered != @left { return :counts_differ(@entered, @left) }
+  @ledger.fault() else @output.fault()
+}
+
+fn count_records(edit tally: Tally, hasher: Hasher, records: [Record]) {
+  tally.add_all(records, record => hasher.of_pair(record.key, record.value), _ => 1)
+}
