@@ -10,6 +10,7 @@ pub module
 import ./core/configuration
 import ./core/grouping
 import ./core/ledger
+import ./core/merge
 import ./core/plan
 import ./core/records
 import ./core/report
@@ -24,6 +25,7 @@ pub type Total = records.Total
 
 pub type Grouping = grouping.Grouping
 pub type Sort = sort.Sort
+pub type Merge = merge.Merge
 pub type Mismatch = ledger.Mismatch
 
 pub type Report = report.Report

@@ -7,7 +7,11 @@ pub type Fault =
   | key_not_rising(position: Int)
   | position_reused(position: Int)
 
-pub type Report = passed | failed(stage: Text, fault: Fault)
+pub type Report =
+  | passed
+  | failed(stage: Text, fault: Fault)
+  // A merge's output is out of order, but so was one of its runs, so the merge isn't accused.
+  | bad_input(stage: Text, run: Int, fault: Fault)
 
 Fault is Shown {
   fn text(self) -> Text {
@@ -27,6 +31,7 @@ Report is Shown {
     match self {
       :passed => "passed"
       :failed(stage, fault) => "stage \"{stage}\" failed: {fault}"
+      :bad_input(stage, run, fault) => "stage \"{stage}\" got bad input: in run {run}, {fault}"
     }
   }
 }

@@ -1,0 +1,39 @@
+import batchcheck { Merge, Record, Report }
+import ./helpers { sorted_by_key, strict_plan }
+
+fn report_on(runs: [List<Record>], output: [Record], seed: u64 = 1) -> Report {
+  var merge = Merge.new("merge", strict_plan(seed))
+  for number, run in reverse runs { merge.enter(number, 0, run) }
+  merge.leave(0, output)
+  merge.report()
+}
+
+fn with_keys(keys: [Int]) -> List<Record> { keys.map(key => Record { key, value: 0 }) }
+
+test "a correct merge passes" (runs: List<List<Record>>, seed: u64) {
+  expect report_on(runs.map(run => sorted_by_key(run)), sorted_by_key(runs.flatten()), seed)
+    == :passed
+}
+
+test "a faulty merge of sorted runs is caught" {
+  runs = [with_keys([1, 3]), with_keys([2, 4])]
+  expect report_on(runs, with_keys([1, 3, 2, 4])) == :failed("merge", :out_of_order(2))
+  expect report_on(runs, with_keys([1, 2, 3])) == :failed("merge", :counts_differ(4, 3))
+  expect report_on(runs, with_keys([1, 2, 3, 3])) == :failed("merge", :sums_differ)
+}
+
+test "a correct merge isn't accused of the disorder of its runs" {
+  runs = [with_keys([1]), with_keys([3, 2]), with_keys([5, 4])]
+  report = report_on(runs, with_keys([1, 3, 2, 5, 4]))
+  expect report == :bad_input("merge", 1, :out_of_order(1))
+  expect "{report}"
+    == `stage "merge" got bad input: in run 1, the record at position 1 is out of order`
+}
+
+test "an unsorted run doesn't excuse a changed record" {
+  expect report_on([with_keys([3, 2])], with_keys([3, 1])) == :failed("merge", :sums_differ)
+}
+
+test "a right answer passes even if a run was unsorted" {
+  expect report_on([with_keys([3, 2])], with_keys([2, 3])) == :passed
+}
