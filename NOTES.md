@@ -5,6 +5,8 @@
   A count is a sum of ones. A minimum or a median can't be checked by sums.
 - **Is it a fault to leave out a key whose total is 0, or to invent one?** Sums can't tell such a
   key from an absent one, so it passes.
+- **Must a key that's split over two totals be caught?** If they add up to the right one, no small
+  checker can see it in an unordered output. `leave_sorted` catches it, and `leave` doesn't.
 - **Must a sort or a merge be stable?** The spec doesn't say, so equal keys may leave in any order.
 
 ## Rules that always hold

@@ -1,14 +1,15 @@
 import ./ledger { Ledger, Mismatch }
+import ./order { Order }
 import ./plan { Plan }
 import ./records { Record, Total }
 import ./report { Report }
 
 // Watches a stage that adds up the values of each key. A key's values and its total go to the same
 // buckets, so the two sides agree if the totals are right.
-pub type Grouping { ledger: Ledger }
+pub type Grouping { ledger: Ledger, output: Order }
 
 pub fn Grouping.new(stage: Str, plan: Plan) -> Grouping {
-  Grouping { ledger: Ledger.new(stage, plan) }
+  Grouping { ledger: Ledger.new(stage, plan), output: Order.without_ties() }
 }
 
 // Watches a batch of records enter.
@@ -17,14 +18,25 @@ pub fn Grouping.enter(edit self, records: [Record]) {
   @ledger.entered.add_all(records, record => hasher.of_key(record.key), record => record.value)
 }
 
-// Watches a batch of totals leave, in no particular order.
+// Watches a batch of totals leave, in no particular order. Two totals for one key pass if they add
+// up to the right one, since finding a repeat would take memory for every key.
 pub fn Grouping.leave(edit self, totals: [Total]) {
   hasher = @ledger.hasher
   for total in totals { @ledger.left.add(hasher.of_key(total.key), total.sum) }
 }
 
+// Like `leave`, for a stage whose output is sorted by key. This catches a repeated key too. The
+// first total is at `position` in the output, as in `Sort.leave`.
+pub fn Grouping.leave_sorted(edit self, position: Size, totals: [Total]) {
+  @leave(totals)
+  @output.add(position, totals, total => total.key)
+}
+
 // Adds what another watcher of the same stage has seen, such as another thread's.
-pub fn Grouping.absorb(edit self, other: Grouping) fails Mismatch { @ledger.absorb(other.ledger) }
+pub fn Grouping.absorb(edit self, other: Grouping) fails Mismatch {
+  @ledger.absorb(other.ledger)
+  @output.absorb(other.output)
+}
 
 // Judges the stage, once it has finished and all its other watchers have been absorbed.
-pub fn Grouping.report(self) -> Report { @ledger.report_of(@ledger.fault()) }
+pub fn Grouping.report(self) -> Report { @ledger.report_of(@ledger.fault() else @output.fault()) }

@@ -56,3 +56,26 @@ test "a watcher of another stage or plan is refused, and changes nothing" {
   expect grouping.absorb(stranger) fails mismatch
   expect grouping.report() == :passed
 }
+
+test "a key that's split over two totals is caught only in a sorted output" {
+  records = records_of([(1, 40), (1, 5)])
+  halves = [Total { key: 1, sum: 40 }, Total { key: 1, sum: 5 }]
+  expect report_on(records, halves) == :passed
+
+  var grouping = Grouping.new("total", strict_plan()), other = Grouping.new("total", strict_plan())
+  cut = each(0..=2)
+  grouping.enter(records)
+  grouping.leave_sorted(cut, halves[cut..])
+  other.leave_sorted(0, halves[..cut])
+  grouping.absorb(other)
+  expect "{grouping.report()}"
+    == `stage "total" failed: the key at position 1 is repeated or out of order`
+}
+
+test "a sorted output's totals are checked too" {
+  (sum, expected) = each((45, Report.passed), (44, caught))
+  var grouping = Grouping.new("total", strict_plan())
+  grouping.enter(records_of([(2, 7), (1, 40), (1, 5)]))
+  grouping.leave_sorted(0, [Total { key: 1, sum }, Total { key: 2, sum: 7 }])
+  expect grouping.report() == expected
+}
