@@ -22,7 +22,12 @@ pub fn Grouping.enter(edit self, records: [Record]) {
 // up to the right one, since finding a repeat would take memory for every key.
 pub fn Grouping.leave(edit self, totals: [Total]) {
   hasher = @ledger.hasher
-  for total in totals { @ledger.left.add(hasher.of_key(total.key), total.sum) }
+
+  // The fast path takes the totals that fit in an Int, and the rest follow one by one.
+  @ledger.left.add_all(totals, total => hasher.of_key(total.key), total => Int.of(total.sum) else 0)
+  for total in totals {
+    if Int.of(total.sum) is none { @ledger.left.add(hasher.of_key(total.key), total.sum) }
+  }
 }
 
 // Like `leave`, for a stage whose output is sorted by key. This catches a repeated key too. The

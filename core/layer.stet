@@ -9,6 +9,9 @@ pub type Bucket = Int where 0 <= it < 4
 // The exact weight that has gathered on each route, and has yet to be added to a layer.
 pub type RouteWeights = [Int; 256]
 
+// What a route's weight of 1 stands for.
+pub type Unit = Int where 1 <= it <= 1 << 32
+
 // The most that a route may gather, so that all 256 of them can be added up in an Int.
 pub const max_route_weight = 1 << 54
 
@@ -56,8 +59,8 @@ pub fn Layer.add(edit self, route: u8, weight: i128) {
   @add_to_bucket(3, bucket_of(route, 3), weight)
 }
 
-// Adds every route's weight, with 16 divisions in all.
-pub fn Layer.add_routes(edit self, weights: RouteWeights) {
+// Adds every route's weight times `unit`, with 16 divisions in all.
+pub fn Layer.add_routes(edit self, weights: RouteWeights, unit: Unit) {
   proved require every weight in weights { -max_route_weight <= weight <= max_route_weight }
 
   // Two checks look only at a route's low four bits, and the other two at its high four.
@@ -69,11 +72,11 @@ pub fn Layer.add_routes(edit self, weights: RouteWeights) {
     }
   }
 
-  @add_to_two_checks(0, by_low)
-  @add_to_two_checks(2, by_high)
+  @add_to_two_checks(0, by_low, unit)
+  @add_to_two_checks(2, by_high, unit)
 }
 
-fn Layer.add_to_two_checks(edit self, first: Lane, weights: [Int; 16]) {
+fn Layer.add_to_two_checks(edit self, first: Lane, weights: [Int; 16], unit: Unit) {
   require first < 3
 
   for bucket in 0..4 {
@@ -83,8 +86,8 @@ fn Layer.add_to_two_checks(edit self, first: Lane, weights: [Int; 16]) {
       row += weights[4 * bucket + other]
     }
 
-    @add_to_bucket(first, bucket, column)
-    @add_to_bucket(first + 1, bucket, row)
+    @add_to_bucket(first, bucket, column * unit)
+    @add_to_bucket(first + 1, bucket, row * unit)
   }
 }
 

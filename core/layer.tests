@@ -23,7 +23,11 @@ test "the widest weights cancel" (moduli: [Modulus; 4], route: u8) {
   expect layer == Layer.new(moduli)
 }
 
-test "adding all routes at once is adding them one by one" (moduli: [Modulus; 4], seed: u64) {
+test "adding all routes at once is adding them one by one" (
+  moduli: [Modulus; 4],
+  unit: Unit,
+  seed: u64,
+) {
   (low, high) = each((-1, 1), (-1, -1), (1, 1))
   var rng = random.new(seed), weights = [0; 256]
   for edit weight in weights {
@@ -31,8 +35,8 @@ test "adding all routes at once is adding them one by one" (moduli: [Modulus; 4]
   }
 
   var at_once = Layer.new(moduli), one_by_one = Layer.new(moduli)
-  at_once.add_routes(weights)
-  for route, weight in weights { one_by_one.add(u8(route), weight) }
+  at_once.add_routes(weights, unit)
+  for route, weight in weights { one_by_one.add(u8(route), i128(weight) * unit) }
   expect at_once == one_by_one
 }
 

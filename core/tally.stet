@@ -1,9 +1,20 @@
 // The buckets on one side of a stage.
+import hint
 import random
+import cpu/simd512
 import ./configuration { Configuration, max_layers }
 import ./lanes { Modulus }
-import ./layer { Layer }
+import ./layer { Layer, RouteWeights, Unit }
 import ./primes
+
+// Below this many items, adding them one by one is faster than setting up a block.
+const min_block_size = 32
+
+// A block stays in the second-level cache between its passes, and a strip in the first.
+const max_block_size = 1 << 14
+const strip_size = 256
+
+type Half = Int where -(1 << 31) <= it <= 1 << 31
 
 pub type Tally { layers: List<Layer> } where layers.size <= max_layers
 
@@ -24,8 +35,72 @@ pub fn Tally.add(edit self, hash: u64, weight: i128) {
   for at, edit layer in @layers { layer.add(routes[at], weight) }
 }
 
+// Does what `add` would for each item, but divides only once for each block of them. Until then, an
+// item costs one plain addition for each layer, which serves all four of its checks.
 pub fn Tally.add_all<T>(edit self, items: [T], hash_of: fn(T) -> u64, weight_of: fn(T) -> Int) {
-  for item in items { @add(hash_of(item), weight_of(item)) }
+  if items.size < min_block_size {
+    for item in items { @add(hash_of(item), weight_of(item)) }
+    return
+  }
+
+  for block in items.chunks(max_block_size) {
+    // Whole weights could overflow the plain additions, so each is added in two halves. Most data
+    // has no high halves.
+    @add_block(block, hash_of, item => low_half(weight_of(item)), 1)
+    if has_high_halves(block, weight_of) {
+      @add_block(block, hash_of, item => high_half(weight_of(item)), 1 << 32)
+    }
+  }
+}
+
+simd fn Tally.add_block<T>(
+  edit self,
+  block: [T],
+  hash_of: fn(T) -> u64,
+  half_of: fn(T) -> Half,
+  unit: Unit,
+) {
+  require block.size <= max_block_size
+
+  simd512.enable()
+  var gathered: [RouteWeights; max_layers] = [[0; 256]; max_layers]
+  var routes = [u8(0); 8 * strip_size], halves: [Half; strip_size] = [0; strip_size]
+  for strip in block.chunks(strip_size) {
+    // Hashing has a loop of its own, so that it can be vectorized.
+    for at, item in strip {
+      routes.store_le64(8 * at, hash_of(item))
+      halves[at] = half_of(item)
+    }
+
+    for layer in 0..@layers.size {
+      gather(edit gathered[layer], routes, layer, halves[..strip.size])
+    }
+  }
+
+  for at, edit layer in @layers { layer.add_routes(gathered[at], unit) }
+}
+
+fn gather(edit weights: RouteWeights, routes: [u8; 8 * strip_size], layer: Size, halves: [Half]) {
+  require layer < max_layers, halves.size <= strip_size
+
+  // Inlined into a `simd` function, this loop is unrolled as a vector, and is far slower.
+  hint.no_inline()
+  for at, half in halves { weights[Int(routes[8 * at + layer])] += half }
+}
+
+simd fn has_high_halves<T>(block: [T], weight_of: fn(T) -> Int) -> Bool {
+  var bits = 0
+  for item in block { bits |= high_half(weight_of(item)) }
+  bits != 0
+}
+
+// It's signed, so that a small negative weight has no high half.
+inline fn low_half(weight: Int) -> Half { i32.wrap(weight) }
+
+inline fn high_half(weight: Int) -> Half {
+  claim weight == result * (1 << 32) + low_half(weight)
+
+  (weight >> 32) + ((weight >> 31) & 1)
 }
 
 // Both tallies must have started as copies of the same one.
