@@ -7,6 +7,9 @@
 
 pub module
 
+// Every sum and product has to be proved to fit, so that no value or total can overflow one.
+must only panic explicitly
+
 import ./core/configuration
 import ./core/grouping
 import ./core/ledger

@@ -2,7 +2,7 @@
 
 pub type Fault =
   | sums_differ
-  | counts_differ(entered: Int, left: Int)
+  | counts_differ(entered: i128, left: i128)
   | out_of_order(position: Int)
   | key_not_rising(position: Int)
   | position_reused(position: Int)
@@ -18,7 +18,7 @@ Fault is Shown {
     match self {
       :sums_differ => "what left doesn't match what entered"
       :counts_differ(entered, left) =>
-        "{entered.with_noun("record", "records")} entered, but {left} left"
+        "{entered} {if entered == 1 { "record" } else { "records" }} entered, but {left} left"
       :out_of_order(position) => "the record at position {position} is out of order"
       :key_not_rising(position) => "the key at position {position} is repeated or out of order"
       :position_reused(position) => "position {position} was used twice"

@@ -8,7 +8,7 @@ import ./tally { Tally }
 
 // Watches a stage that sorts records by rising key. The buckets count whole records, so the two
 // sides agree if the records that left are the ones that entered.
-pub type Sort { ledger: Ledger, output: Order, entered: Int = 0, left: Int = 0 }
+pub type Sort { ledger: Ledger, output: Order, entered: i128 = 0, left: i128 = 0 }
 
 pub fn Sort.new(stage: Str, plan: Plan) -> Sort {
   Sort { ledger: Ledger.new(stage, plan), output: Order.with_ties() }
@@ -33,8 +33,8 @@ pub fn Sort.leave(edit self, position: Size, records: [Record]) {
 pub fn Sort.absorb(edit self, other: Sort) fails Mismatch {
   @ledger.absorb(other.ledger)
   @output.absorb(other.output)
-  @entered += other.entered
-  @left += other.left
+  @entered = @entered.checked_add(other.entered) else panic("2^127 records entered")
+  @left = @left.checked_add(other.left) else panic("2^127 records left")
 }
 
 // Judges the stage, once it has finished and all its other watchers have been absorbed.

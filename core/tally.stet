@@ -8,7 +8,7 @@ import ./layer { Layer, RouteWeights, Unit }
 import ./primes
 
 // Below this many items, adding them one by one is faster than setting up a block.
-const min_block_size = 32
+const min_block_size = 16
 
 // A block stays in the second-level cache between its passes, and a strip in the first.
 const max_block_size = 1 << 14
@@ -65,7 +65,13 @@ simd fn Tally.add_block<T>(
   simd512.enable()
   var gathered: [RouteWeights; max_layers] = [[0; 256]; max_layers]
   var routes = [u8(0); 8 * strip_size], halves: [Half; strip_size] = [0; strip_size]
-  for strip in block.chunks(strip_size) {
+  var start: Size = 0
+  while start < block.size {
+    invariant start <= block.size
+    invariant every layer in 0..max_layers { holds_at_most(gathered[layer], start) }
+
+    strip = block[start..min(start + strip_size, block.size)]
+
     // Hashing has a loop of its own, so that it can be vectorized.
     for at, item in strip {
       routes.store_le64(8 * at, hash_of(item))
@@ -73,19 +79,44 @@ simd fn Tally.add_block<T>(
     }
 
     for layer in 0..@layers.size {
-      gather(edit gathered[layer], routes, layer, halves[..strip.size])
+      invariant every other in 0..max_layers {
+        holds_at_most(gathered[other], if other < layer { start + strip.size } else { start })
+      }
+
+      gather(edit gathered[layer], routes, layer, halves[..strip.size], proof_only(start))
     }
+
+    start += strip.size
   }
 
   for at, edit layer in @layers { layer.add_routes(gathered[at], unit) }
 }
 
-fn gather(edit weights: RouteWeights, routes: [u8; 8 * strip_size], layer: Size, halves: [Half]) {
+// Adds each half to the route that its item has in this layer.
+fn gather(
+  edit weights: RouteWeights,
+  routes: [u8; 8 * strip_size],
+  layer: Size,
+  halves: [Half],
+  earlier: ProofOnly<Int>,
+) {
   require layer < max_layers, halves.size <= strip_size
+  proved require earlier <= max_block_size and holds_at_most(weights, earlier)
+
+  claim holds_at_most(weights, earlier + halves.size)
 
   // Inlined into a `simd` function, this loop is unrolled as a vector, and is far slower.
   hint.no_inline()
-  for at, half in halves { weights[Int(routes[8 * at + layer])] += half }
+  for at, half in halves {
+    invariant holds_at_most(weights, earlier + at)
+
+    weights[Int(routes[8 * at + layer])] += half
+  }
+}
+
+// Whether no route has more weight, of either sign, than this many halves can add up to.
+spec fn holds_at_most(weights: RouteWeights, halves: Int) -> Bool {
+  every weight in weights { -halves * (1 << 31) <= weight <= halves * (1 << 31) }
 }
 
 simd fn has_high_halves<T>(block: [T], weight_of: fn(T) -> Int) -> Bool {
@@ -105,7 +136,9 @@ inline fn high_half(weight: Int) -> Half {
 
 // Both tallies must have started as copies of the same one.
 pub fn Tally.absorb(edit self, other: Tally) {
-  require @layers.size == other.layers.size
-
-  for at, edit layer in @layers { layer.absorb(other.layers[at]) }
+  if @layers.size != other.layers.size { panic("tallies of one plan differ in size") }
+  for at, edit layer in @layers {
+    if layer.moduli != other.layers[at].moduli { panic("tallies of one plan differ in moduli") }
+    layer.absorb(other.layers[at])
+  }
 }
