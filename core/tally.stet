@@ -1,5 +1,4 @@
 // The buckets on one side of a stage.
-import hint
 import random
 import cpu/simd512
 import ./configuration { Configuration, max_layers }
@@ -65,6 +64,8 @@ simd fn Tally.add_block<T>(
   simd512.enable()
   var gathered: [RouteWeights; max_layers] = [[0; 256]; max_layers]
   var routes = [u8(0); 8 * strip_size], halves: [Half; strip_size] = [0; strip_size]
+
+  // With `chunks` here, the compiler unrolls `gather` as if it were a vector, at half the speed.
   var start: Size = 0
   while start < block.size {
     invariant start <= block.size
@@ -105,8 +106,6 @@ fn gather(
 
   claim holds_at_most(weights, earlier + halves.size)
 
-  // Inlined into a `simd` function, this loop is unrolled as a vector, and is far slower.
-  hint.no_inline()
   for at, half in halves {
     invariant holds_at_most(weights, earlier + at)
 
