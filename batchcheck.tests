@@ -16,3 +16,11 @@ test "the report names the first stage that fails" {
   expect "{Report.first_failure([:passed, :passed])}" == "passed"
   expect Report.first_failure([]) == :passed
 }
+
+test "refusals and faults explain themselves" {
+  expect "{PlanError.too_strict}" == "the lowest miss probability is 1.17e-19"
+  expect "{PlanError.not_a_probability}" == "the miss probability isn't a number from 0 to 1"
+  expect "{Mismatch.other_stage}" == "the watchers belong to different stages"
+  expect "{Mismatch.other_plan}" == "the watchers have different plans"
+  expect "{Fault.counts_differ(1, 0)}" == "1 record entered, but 0 left"
+}
