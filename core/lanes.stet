@@ -61,19 +61,11 @@ fn keep_flagged(word: u64, flags: u64) -> u64 {
   word & (((flags & top_bits) >> 15) * 0xffff)
 }
 
-proof fn is_its_lanes(word: u64) {
-  claim word == get(word, 0) + (get(word, 1) << 16) + (get(word, 2) << 32) + (get(word, 3) << 48)
-}
-
 proof fn adds_without_carries(a: u64, b: u64) {
   require every lane in 0..4 { get(a, lane) + get(b, lane) <= 0xffff }
 
   claim a + b <= u64.max_value()
   claim every lane in 0..4 { get(a + b, lane) == get(a, lane) + get(b, lane) }
-
-  is_its_lanes(a)
-  is_its_lanes(b)
-  is_its_lanes(a + b)
 }
 
 proof fn subtracts_without_borrows(a: u64, b: u64) {
@@ -81,8 +73,4 @@ proof fn subtracts_without_borrows(a: u64, b: u64) {
 
   claim a >= b
   claim every lane in 0..4 { get(a - b, lane) == get(a, lane) - get(b, lane) }
-
-  is_its_lanes(a)
-  is_its_lanes(b)
-  is_its_lanes(a - b)
 }

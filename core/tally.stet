@@ -68,7 +68,6 @@ simd fn Tally.add_block<T>(
   // With `chunks` here, the compiler unrolls `gather` as if it were a vector, at half the speed.
   var start: Size = 0
   while start < block.size {
-    invariant start <= block.size
     invariant every layer in 0..max_layers { holds_at_most(gathered[layer], start) }
 
     strip = block[start..min(start + strip_size, block.size)]
@@ -80,10 +79,6 @@ simd fn Tally.add_block<T>(
     }
 
     for layer in 0..@layers.size {
-      invariant every other in 0..max_layers {
-        holds_at_most(gathered[other], if other < layer { start + strip.size } else { start })
-      }
-
       gather(edit gathered[layer], routes, layer, halves[..strip.size], proof_only(start))
     }
 
@@ -107,6 +102,7 @@ fn gather(
   claim holds_at_most(weights, earlier + halves.size)
 
   for at, half in halves {
+    // This is why the addition can't overflow. `earlier` counts the block's items before these.
     invariant holds_at_most(weights, earlier + at)
 
     weights[Int(routes[8 * at + layer])] += half
