@@ -17,3 +17,13 @@
 4. I get the smallest configuration that meets my miss probability, or else a refusal.
 5. The report names the first stage that fails.
 6. A sort or a merge whose output is out of order is always caught.
+
+## Other rules
+- A stage with several faults reports one: a wrong count, or else wrong sums, or else the lowest
+  position that was used twice, or else the lowest that's out of order.
+- A merge whose output is right passes even if a run was unsorted. An unsorted run never excuses a
+  lost or changed record. Of several unsorted runs, the one with the lowest number is named.
+- A stage that has seen no records passes.
+- Each stage is judged by itself. To cover the way between two stages, show the second's `enter` the
+  same batch as the first's `leave`.
+- A refused `absorb` changes nothing.
