@@ -103,5 +103,5 @@ Only tested:
   function, and measured for one and two layers. The hash isn't cryptographic, and a worker that
   knows the seed can cheat on purpose.
 
-Checked at run time: `absorb` refuses a watcher with another name or plan, and panics if a count of
-records would reach 2^127.
+Checked at run time: `absorb` refuses a watcher with another name or plan, and a count of records
+that would reach 2^127 panics.
