@@ -1,5 +1,13 @@
 // Seeded hashes, whose bytes route a record through the layers.
 import random
+import ./feeder { block_size }
+import ./records { Record }
+
+// The hashes of a block of records, as rows for vector code.
+pub type Hashes = [[u64; 8]; block_size / 8]
+
+// One half of each of 16 hashes, which routes those records through four layers.
+pub type RouteRow = [u32; 16]
 
 pub type Hasher { key_mixer: Mixer, value_mixer: Mixer }
 
@@ -12,6 +20,40 @@ pub inline fn Hasher.of_key(self, key: Int) -> u64 { @key_mixer.mix(u64.wrap(key
 
 pub inline fn Hasher.of_pair(self, key: Int, value: Int) -> u64 {
   @value_mixer.mix(@of_key(key) ^ u64.wrap(value))
+}
+
+pub inline fn Hasher.of_pairs(self, block: [Record]) -> Hashes {
+  require block.size == block_size
+
+  var hashes = @of_keys(block)
+  for row in 0..block_size / 8 {
+    for k in 0..8 { hashes[row][k] ^= u64.wrap(block[8 * row + k].value) }
+  }
+
+  @value_mixer.mix_all(edit hashes)
+  hashes
+}
+
+pub inline fn Hasher.of_keys(self, block: [Record]) -> Hashes {
+  require block.size == block_size
+
+  var hashes: Hashes = [[0; 8]; block_size / 8]
+  for row in 0..block_size / 8 {
+    for k in 0..8 { hashes[row][k] = u64.wrap(block[8 * row + k].key) }
+  }
+
+  @key_mixer.mix_all(edit hashes)
+  hashes
+}
+
+pub inline fn route_row(hashes: Hashes, row: Size, is_high: Bool) -> RouteRow {
+  require row < block_size / 16
+
+  shift = if is_high { 32 } else { 0 }
+  var routes = [u32(0); 16]
+  for k in 0..8 { routes[k] = u32.wrap(hashes[2 * row][k] >> shift) }
+  for k in 0..8 { routes[8 + k] = u32.wrap(hashes[2 * row + 1][k] >> shift) }
+  routes
 }
 
 // A permutation of the 64-bit words. Its multipliers come from the seed too, since fixed ones have
@@ -32,4 +74,19 @@ inline fn Mixer.mix(self, word: u64) -> u64 {
   }
 
   mixed
+}
+
+// Does `mix` a step at a time for a whole block. A vector multiplication is slow to finish, so one
+// row at a time would leave the multiplier idle.
+inline fn Mixer.mix_all(self, edit words: Hashes) {
+  for row in 0..block_size / 8 {
+    for k in 0..8 { words[row][k] ^= @mask }
+  }
+
+  for round in 0..3 {
+    for row in 0..block_size / 8 {
+      for k in 0..8 { words[row][k] *%= @multipliers[round] }
+      for k in 0..8 { words[row][k] ^= words[row][k] >> 32 }
+    }
+  }
 }

@@ -91,7 +91,7 @@ fn Layer.add_to_two_checks(edit self, first: Lane, weights: [Int; 16], unit: Uni
   }
 }
 
-fn Layer.add_to_bucket(edit self, check: Lane, bucket: Bucket, weight: i128) {
+pub fn Layer.add_to_bucket(edit self, check: Lane, bucket: Bucket, weight: i128) {
   claim @moduli == old @moduli
   claim every c in 0..4 {
     every b in 0..4 {

@@ -2,6 +2,7 @@
 //
 // Each batch is checked by itself, and then only its two ends are kept. Batches that touch are
 // joined, so memory grows with the gaps between them, and not with the records.
+import ./records { Record }
 import ./report { Fault }
 
 // The positions from `start` up to but not including `end`, all of which have been seen.
@@ -20,10 +21,17 @@ pub fn Order.with_ties() -> Order { Order { allows_ties: true } }
 
 pub fn Order.without_ties() -> Order { Order { allows_ties: false } }
 
-// Sees a batch whose first item is at `position` in the sequence.
-pub fn Order.add<T>(edit self, position: Size, items: [T], key_of: fn(T) -> Int) {
+// Sees a batch whose first item is at `position` in the sequence. A caller that has just found the
+// batch to be in order can say so, and save reading it again.
+pub fn Order.add<T>(
+  edit self,
+  position: Size,
+  items: [T],
+  key_of: fn(T) -> Int,
+  is_known_in_order: Bool = false,
+) {
   if items.is_empty() { return }
-  if first_misplaced(items, key_of, @allows_ties) is some(at) {
+  if not is_known_in_order and first_misplaced(items, key_of, @allows_ties) is some(at) {
     @misplaced_at = lowest(@misplaced_at, position + at)
   }
 
@@ -104,4 +112,42 @@ inline fn may_follow(before: Int, key: Int, allows_ties: Bool) -> Bool {
 
 fn lowest(a: Int?, b: Int?) -> Int? {
   if a is some(x) and b is some(y) { min(x, y) } else { a else b }
+}
+
+// Whether no key is less than the one before it.
+pub inline fn is_sorted(records: [Record]) -> Bool {
+  if records.size <= 8 { return records.is_sorted_by(record => record.key) }
+
+  // The last row overlaps the one before it, so that no records are left over.
+  var earlier = [records[0].key; 8], falls = [0; 8], at: Size = 1
+  while at + 8 <= records.size {
+    keys = keys_at(records, at)
+    before = [earlier[7], keys[0], keys[1], keys[2], keys[3], keys[4], keys[5], keys[6]]
+    for k in 0..8 {
+      falls[k] = if keys[k] < before[k] { 1 } else { falls[k] }
+    }
+
+    earlier = keys
+    at += 8
+  }
+
+  if at < records.size {
+    keys = keys_at(records, records.size - 8)
+    before = keys_at(records, records.size - 9)
+    for k in 0..8 {
+      falls[k] = if keys[k] < before[k] { 1 } else { falls[k] }
+    }
+  }
+
+  var bits = 0
+  for fall in falls { bits |= fall }
+  bits == 0
+}
+
+inline fn keys_at(records: [Record], at: Size) -> [Int; 8] {
+  require at + 8 <= records.size
+
+  var keys = [0; 8]
+  for k in 0..8 { keys[k] = records[at + k].key }
+  keys
 }

@@ -1,6 +1,7 @@
+import ./counter { Counter }
 import ./hashing { Hasher }
 import ./ledger { Ledger, Mismatch }
-import ./order { Order }
+import ./order { Order, is_sorted }
 import ./plan { Plan }
 import ./records { Record }
 import ./report { Fault, Report }
@@ -8,30 +9,50 @@ import ./tally { Tally }
 
 // Watches a stage that sorts records by rising key. The buckets count whole records, so the two
 // sides agree if the records that left are the ones that entered.
-pub type Sort { ledger: Ledger, output: Order, entered: i128 = 0, left: i128 = 0 }
+pub type Sort {
+  ledger: Ledger,
+  entering: Counter,
+  leaving: Counter,
+  output: Order,
+  entered: i128 = 0,
+  left: i128 = 0,
+}
 
 pub fn Sort.new(stage: Str, plan: Plan) -> Sort {
-  Sort { ledger: Ledger.new(stage, plan), output: Order.with_ties() }
+  Sort {
+    ledger: Ledger.new(stage, plan),
+    entering: Counter.new(),
+    leaving: Counter.new(),
+    output: Order.with_ties(),
+  }
 }
 
 // Watches a batch of records enter.
 pub fn Sort.enter(edit self, records: [Record]) {
-  count_records(edit @ledger.entered, @ledger.hasher, records)
+  @entering.add_all(edit @ledger.entered, @ledger.hasher, records, _ => {})
   @entered += records.size
+}
+
+// Like `enter`, for a batch of one of a merge's runs.
+internal fn Sort.enter_run(edit self, edit run: Order, position: Size, records: [Record]) {
+  is_in_order = count_sorted(edit @entering, edit @ledger.entered, @ledger.hasher, records)
+  @entered += records.size
+  run.add(position, records, record => record.key, is_in_order)
 }
 
 // Watches a batch of records leave. They're next to each other in the output, and the first is at
 // `position`. Batches may come in any order. Positions may be skipped, so workers that don't know
 // how much the others will write can just start far apart.
 pub fn Sort.leave(edit self, position: Size, records: [Record]) {
-  count_records(edit @ledger.left, @ledger.hasher, records)
+  is_in_order = count_sorted(edit @leaving, edit @ledger.left, @ledger.hasher, records)
   @left += records.size
-  @output.add(position, records, record => record.key)
+  @output.add(position, records, record => record.key, is_in_order)
 }
 
 // Adds what another watcher of the same stage has seen, such as another thread's.
 pub fn Sort.absorb(edit self, other: Sort) fails Mismatch {
   @ledger.absorb(other.ledger)
+  other.settle(edit @ledger)
   @output.absorb(other.output)
   @entered = @entered.checked_add(other.entered) else panic("2^127 records entered")
   @left = @left.checked_add(other.left) else panic("2^127 records left")
@@ -42,9 +63,24 @@ pub fn Sort.report(self) -> Report { @ledger.report_of(@fault()) }
 
 fn Sort.fault(self) -> Fault? {
   if @entered != @left { return :counts_differ(@entered, @left) }
-  @ledger.fault() else @output.fault()
+  var ledger = copy @ledger
+  @settle(edit ledger)
+  ledger.fault() else @output.fault()
 }
 
-fn count_records(edit tally: Tally, hasher: Hasher, records: [Record]) {
-  tally.add_all(records, record => hasher.of_pair(record.key, record.value), _ => 1)
+fn Sort.settle(self, edit ledger: Ledger) {
+  @entering.settle(edit ledger.entered, @ledger.hasher)
+  @leaving.settle(edit ledger.left, @ledger.hasher)
+}
+
+// Counts a batch, and returns whether its keys are in order.
+fn count_sorted(
+  edit counter: Counter,
+  edit tally: Tally,
+  hasher: Hasher,
+  records: [Record],
+) -> Bool {
+  var is_in_order = true
+  counter.add_all(edit tally, hasher, records, piece => { is_in_order &= is_sorted(piece) })
+  is_in_order
 }

@@ -34,6 +34,31 @@ pub fn Tally.add(edit self, hash: u64, weight: i128) {
   for at, edit layer in @layers { layer.add(routes[at], weight) }
 }
 
+// How many halves of a hash the layers use.
+pub fn Tally.halves(self) -> Size { @layers.size.ceil_div(4) }
+
+// The weights of some records, added up by the bits of one half of their hashes. `bits` has the sum
+// of those that have each bit set, and `pairs` of those that have both of a check's bits set.
+pub data BitSums { all: Int, bits: [Int; 32], pairs: [Int; 16] }
+
+// Does what `add` would for each of those records, with its weight shifted left by `shift`.
+pub fn Tally.add_bit_sums(edit self, half: Size, sums: BitSums, shift: Size) {
+  require shift <= 60
+
+  for at, edit layer in @layers {
+    if at / 4 != half { continue }
+    for check in 0..4 {
+      pair = 4 * (at % 4) + check
+      both = i128(sums.pairs[pair])
+      only_low = sums.bits[2 * pair] - both
+      only_high = sums.bits[2 * pair + 1] - both
+      for bucket, sum in [sums.all - only_low - only_high - both, only_low, only_high, both] {
+        layer.add_to_bucket(check, bucket, sum * (i128(1) << shift))
+      }
+    }
+  }
+}
+
 // Does what `add` would for each item, but divides only once for each block of them. Until then, an
 // item costs one plain addition for each layer, which serves all four of its checks.
 pub fn Tally.add_all<T>(edit self, items: [T], hash_of: fn(T) -> u64, weight_of: fn(T) -> Int) {

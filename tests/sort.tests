@@ -51,3 +51,11 @@ test "workers may start far apart, but may not write over each other" {
   sort.leave(position, records[2..])
   expect "{sort.report()}" == expected
 }
+
+test "two swapped neighbors are caught anywhere in a batch that's read in several streams" {
+  input = List.filled_by(600, key => Record { key, value: 0 })
+  at = 64 * each(1..=9) + each(-1, 0, 1)
+  var output = copy input
+  output.swap(at - 1, at)
+  expect report_on(input, output) == :failed("sort", :out_of_order(at))
+}

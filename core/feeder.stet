@@ -1,0 +1,60 @@
+// Turns batches of any size into blocks of one size, and hides the wait for their memory.
+//
+// A small batch takes longer to fetch than to check. So it's only copied, and is checked during the
+// wait for the next one. A large batch is read from four places at once, which memory serves faster
+// than one.
+import ./records { Record }
+
+pub const block_size = 64
+
+const streams = 4
+const records_per_cache_line = 4
+
+pub type Feeder { pub readonly waiting: List<Record> }
+
+pub fn Feeder.new() -> Feeder { Feeder { waiting: [] } }
+
+// Passes records to `on_block` a block at a time, in no particular order, and leaves a few hundred
+// at most waiting. `on_piece` sees all of this batch while it's in the cache, in pieces that each
+// start with the last record of the one before.
+pub inline fn Feeder.feed(
+  edit self,
+  records: [Record],
+  on_block: fn([Record]),
+  on_piece: fn([Record]),
+) {
+  if records.is_empty() { return }
+  stream_size = (records.size - 1) / (streams * block_size) * block_size
+  rest = streams * stream_size
+  if rest == 0 {
+    prefetch(records, 0, records.size + records_per_cache_line - 1)
+  } else {
+    for stream in 0..streams { prefetch(records, stream * stream_size, block_size) }
+  }
+
+  while @waiting.size >= block_size {
+    on_block(@waiting[@waiting.size - block_size..])
+    @waiting.truncate(@waiting.size - block_size)
+  }
+
+  for step in 0..rest / block_size {
+    (stream, offset) = (step % streams, step / streams * block_size)
+    at = stream * stream_size + offset
+    next = if offset + block_size < stream_size {
+      at + block_size
+    } else {
+      rest + stream * block_size
+    }
+
+    if next < records.size { prefetch(records, next, block_size) }
+    on_block(records[at..at + block_size])
+    on_piece(records[at..at + block_size + 1])
+  }
+
+  @waiting.extend(records[rest..])
+  on_piece(records[rest..])
+}
+
+inline fn prefetch(records: [Record], start: Size, count: Size) {
+  for at in 0..count by records_per_cache_line { records.prefetch(start + at) }
+}
