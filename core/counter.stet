@@ -7,8 +7,9 @@ import masks
 import cpu/simd512
 import ./feeder { Feeder, block_size }
 import ./hashing { Hasher, RouteRow, route_row }
+import ./layer { BitSums }
 import ./records { Record }
-import ./tally { BitSums, Tally }
+import ./tally { Tally }
 
 // Below this many records, adding them one by one is faster than padding them to a block.
 const min_padded_size = 8
@@ -67,9 +68,7 @@ simd fn Counts.add_padded(edit self, edit tally: Tally, hasher: Hasher, records:
   require records.size <= block_size
 
   simd512.enable()
-  var block = [Record { key: 0, value: 0 }; block_size]
-  block[..records.size].copy_from(records)
-  @add_block(edit tally, hasher, block)
+  @add_block(edit tally, hasher, feeder.padded(records))
 
   // The padding was counted too, so take it out again.
   if records.size < block_size { tally.add(hasher.of_pair(0, 0), records.size - block_size) }
@@ -111,6 +110,8 @@ fn Counts.start(edit self, tally: Tally) {
 }
 
 fn Counts.empty_into(edit self, edit tally: Tally) {
+  if @blocks == 0 { return }
+
   // A row of zeros has no bits to count.
   for edit half in @halves {
     half.strip[@blocks % blocks_per_strip * rows_per_block..].fill([0; 16])
@@ -125,12 +126,17 @@ simd fn Counts.add_columns(edit self, edit tally: Tally, blocks: Size) {
   require blocks <= max_blocks
 
   simd512.enable()
-  for number, half in @halves {
-    var sums = BitSums { all: blocks * block_size, bits: [0; 32], pairs: [0; 16] }
-    for bit in 0..32 { sums.bits[bit] = times_set(half.bits, bit) }
-    for check in 0..16 { sums.pairs[check] = times_set(half.pairs, 2 * check) }
-    tally.add_bit_sums(number, sums, 0)
-  }
+  tally.add_bit_sums(blocks * block_size, 0, layer => {
+    half = @halves.get(layer / 4) else panic("a counter was started for another tally")
+    first_bit = 8 * (layer % 4)
+    var sums: BitSums = [0; 12]
+    for bit in 0..8 { sums[bit] = times_set(half.bits, first_bit + bit) }
+    for check in 0..4 {
+      sums[8 + check] = times_set(half.pairs, first_bit + 2 * check)
+    }
+
+    sums
+  })
 
   @halves.clear()
   @blocks = 0

@@ -6,6 +6,7 @@
 import ./records { Record }
 
 pub const block_size = 64
+pub type BlockIndex = Int where 0 <= it < block_size
 
 const streams = 4
 const records_per_cache_line = 4
@@ -53,6 +54,15 @@ pub inline fn Feeder.feed(
 
   @waiting.extend(records[rest..])
   on_piece(records[rest..])
+}
+
+// Fills a block up with records whose key and value are 0.
+pub fn padded(records: [Record]) -> [Record; block_size] {
+  require records.size <= block_size
+
+  var block = [Record { key: 0, value: 0 }; block_size]
+  block[..records.size].copy_from(records)
+  block
 }
 
 inline fn prefetch(records: [Record], start: Size, count: Size) {

@@ -1,3 +1,5 @@
+import ./adder { Adder }
+import ./feeder { block_size }
 import ./ledger { Ledger, Mismatch }
 import ./order { Order }
 import ./plan { Plan }
@@ -6,27 +8,37 @@ import ./report { Report }
 
 // Watches a stage that adds up the values of each key. A key's values and its total go to the same
 // buckets, so the two sides agree if the totals are right.
-pub type Grouping { ledger: Ledger, output: Order }
+pub type Grouping { ledger: Ledger, entering: Adder, leaving: Adder, output: Order }
 
 pub fn Grouping.new(stage: Str, plan: Plan) -> Grouping {
-  Grouping { ledger: Ledger.new(stage, plan), output: Order.without_ties() }
+  Grouping {
+    ledger: Ledger.new(stage, plan),
+    entering: Adder.new(),
+    leaving: Adder.new(),
+    output: Order.without_ties(),
+  }
 }
 
 // Watches a batch of records enter.
 pub fn Grouping.enter(edit self, records: [Record]) {
-  hasher = @ledger.hasher
-  @ledger.entered.add_all(records, record => hasher.of_key(record.key), record => record.value)
+  @entering.add_all(edit @ledger.entered, @ledger.hasher, records)
 }
 
 // Watches a batch of totals leave, in no particular order. Two totals for one key pass if they add
 // up to the right one, since finding a repeat would take memory for every key.
 pub fn Grouping.leave(edit self, totals: [Total]) {
-  hasher = @ledger.hasher
+  var records = [Record { key: 0, value: 0 }; block_size]
+  for chunk in totals.chunks(block_size) {
+    for at, total in chunk {
+      records[at] = Record { key: total.key, value: Int.of(total.sum) else 0 }
 
-  // The fast path takes the totals that fit in an Int, and the rest follow one by one.
-  @ledger.left.add_all(totals, total => hasher.of_key(total.key), total => Int.of(total.sum) else 0)
-  for total in totals {
-    if Int.of(total.sum) is none { @ledger.left.add(hasher.of_key(total.key), total.sum) }
+      // The rare total that doesn't fit in a record is added by itself.
+      if Int.of(total.sum) is none {
+        @ledger.left.add(@ledger.hasher.of_key(total.key), total.sum)
+      }
+    }
+
+    @leaving.add_all(edit @ledger.left, @ledger.hasher, records[..chunk.size])
   }
 }
 
@@ -40,8 +52,18 @@ pub fn Grouping.leave_sorted(edit self, position: Size, totals: [Total]) {
 // Adds what another watcher of the same stage has seen, such as another thread's.
 pub fn Grouping.absorb(edit self, other: Grouping) fails Mismatch {
   @ledger.absorb(other.ledger)
+  other.settle(edit @ledger)
   @output.absorb(other.output)
 }
 
 // Judges the stage, once it has finished and all its other watchers have been absorbed.
-pub fn Grouping.report(self) -> Report { @ledger.report_of(@ledger.fault() else @output.fault()) }
+pub fn Grouping.report(self) -> Report {
+  var ledger = copy @ledger
+  @settle(edit ledger)
+  ledger.report_of(ledger.fault() else @output.fault())
+}
+
+fn Grouping.settle(self, edit ledger: Ledger) {
+  @entering.settle(edit ledger.entered, @ledger.hasher)
+  @leaving.settle(edit ledger.left, @ledger.hasher)
+}

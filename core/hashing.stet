@@ -1,6 +1,6 @@
 // Seeded hashes, whose bytes route a record through the layers.
 import random
-import ./feeder { block_size }
+import ./feeder { BlockIndex, block_size }
 import ./records { Record }
 
 // The hashes of a block of records, as rows for vector code.
@@ -22,27 +22,27 @@ pub inline fn Hasher.of_pair(self, key: Int, value: Int) -> u64 {
   @value_mixer.mix(@of_key(key) ^ u64.wrap(value))
 }
 
+// Does `of_key` for a block of keys.
+pub inline fn Hasher.of_keys(self, key_at: fn(BlockIndex) -> Int) -> Hashes {
+  var hashes: Hashes = [[0; 8]; block_size / 8]
+  for row in 0..block_size / 8 {
+    for k in 0..8 { hashes[row][k] = u64.wrap(key_at(8 * row + k)) }
+  }
+
+  @key_mixer.mix_all(edit hashes)
+  hashes
+}
+
+// Does `of_pair` for a block of records.
 pub inline fn Hasher.of_pairs(self, block: [Record]) -> Hashes {
   require block.size == block_size
 
-  var hashes = @of_keys(block)
+  var hashes = @of_keys(at => block[at].key)
   for row in 0..block_size / 8 {
     for k in 0..8 { hashes[row][k] ^= u64.wrap(block[8 * row + k].value) }
   }
 
   @value_mixer.mix_all(edit hashes)
-  hashes
-}
-
-pub inline fn Hasher.of_keys(self, block: [Record]) -> Hashes {
-  require block.size == block_size
-
-  var hashes: Hashes = [[0; 8]; block_size / 8]
-  for row in 0..block_size / 8 {
-    for k in 0..8 { hashes[row][k] = u64.wrap(block[8 * row + k].key) }
-  }
-
-  @key_mixer.mix_all(edit hashes)
   hashes
 }
 

@@ -6,14 +6,14 @@ import ./lanes { Lane, Modulus }
 
 pub type Bucket = Int where 0 <= it < 4
 
-// The exact weight that has gathered on each route, and has yet to be added to a layer.
-pub type RouteWeights = [Int; 256]
+// The weights of many records, added up by their routes' bits. The first eight sums are of the
+// records that have each bit set, and the last four of those that have both of a check's bits set.
+pub type BitSums = [BitSum; 12]
+pub type BitSum = Int where -(1 << 32) <= it <= 1 << 32
 
-// What a route's weight of 1 stands for.
-pub type Unit = Int where 1 <= it <= 1 << 32
-
-// The most that a route may gather, so that all 256 of them can be added up in an Int.
-pub const max_route_weight = 1 << 54
+// The place of a 16-bit digit in a weight. An Int can need five, since the digits are signed.
+pub type Place = Int where 0 <= it < places
+pub const places = 5
 
 // Each word is one bucket of all four checks, with a lane for each check.
 pub type Layer { pub readonly moduli: u64, pub readonly buckets: [u64; 4] }
@@ -59,39 +59,29 @@ pub fn Layer.add(edit self, route: u8, weight: i128) {
   @add_to_bucket(3, bucket_of(route, 3), weight)
 }
 
-// Adds every route's weight times `unit`, with 16 divisions in all.
-pub fn Layer.add_routes(edit self, weights: RouteWeights, unit: Unit) {
-  proved require every weight in weights { -max_route_weight <= weight <= max_route_weight }
-
-  // Two checks look only at a route's low four bits, and the other two at its high four.
-  var by_low = [0; 16], by_high = [0; 16]
-  for high in 0..16 {
-    for low in 0..16 {
-      by_low[low] += weights[16 * high + low]
-      by_high[high] += weights[16 * high + low]
+// Does what `add` would for each of many records, whose weights add up to `all`. A weight of 1
+// stands for 2^(16 * place).
+pub fn Layer.add_bit_sums(edit self, all: BitSum, sums: BitSums, place: Place) {
+  var residues = [[u16(0); 4]; 4]
+  for check in 0..4 {
+    modulus = @modulus(check)
+    var unit: u16 = 1
+    for _ in 0..place { unit = u16((Int(unit) << 16) % modulus) }
+    both = sums[8 + check]
+    only_low = sums[2 * check] - both
+    only_high = sums[2 * check + 1] - both
+    for bucket, sum in [all - only_low - only_high - both, only_low, only_high, both] {
+      residues[bucket][check] = u16((sum * unit).floor_mod(modulus))
     }
   }
 
-  @add_to_two_checks(0, by_low, unit)
-  @add_to_two_checks(2, by_high, unit)
-}
-
-fn Layer.add_to_two_checks(edit self, first: Lane, weights: [Int; 16], unit: Unit) {
-  require first < 3
-
-  for bucket in 0..4 {
-    var column: i128 = 0, row: i128 = 0
-    for other in 0..4 {
-      column += weights[4 * other + bucket]
-      row += weights[4 * bucket + other]
-    }
-
-    @add_to_bucket(first, bucket, column * unit)
-    @add_to_bucket(first + 1, bucket, row * unit)
+  for bucket, each in residues {
+    @buckets[bucket] =
+      lanes.add(@buckets[bucket], lanes.pack(each[0], each[1], each[2], each[3]), @moduli)
   }
 }
 
-pub fn Layer.add_to_bucket(edit self, check: Lane, bucket: Bucket, weight: i128) {
+fn Layer.add_to_bucket(edit self, check: Lane, bucket: Bucket, weight: i128) {
   claim @moduli == old @moduli
   claim every c in 0..4 {
     every b in 0..4 {

@@ -1,5 +1,3 @@
-import random
-
 test "each bucket has the sum of the weights that were routed to it" (
   moduli: [Modulus; 4],
   records: List<(u8, Int)>,
@@ -23,20 +21,22 @@ test "the widest weights cancel" (moduli: [Modulus; 4], route: u8) {
   expect layer == Layer.new(moduli)
 }
 
-test "adding all routes at once is adding them one by one" (
+test "adding sums by bit is adding the records one by one" (
   moduli: [Modulus; 4],
-  unit: Unit,
-  seed: u64,
+  place: Place,
+  records: List<(u8, i16)>,
 ) {
-  (low, high) = each((-1, 1), (-1, -1), (1, 1))
-  var rng = random.new(seed), weights = [0; 256]
-  for edit weight in weights {
-    weight = rng.between(low * max_route_weight, high * max_route_weight)
+  var sums: BitSums = [0; 12], all = 0, one_by_one = Layer.new(moduli)
+  for (route, weight) in records {
+    one_by_one.add(route, i128(weight) << (16 * place))
+    all += weight
+    for at, mask in [u8(1), 2, 4, 8, 16, 32, 64, 128, 3, 12, 48, 192] {
+      if (route & mask) == mask { sums[at] += weight }
+    }
   }
 
-  var at_once = Layer.new(moduli), one_by_one = Layer.new(moduli)
-  at_once.add_routes(weights, unit)
-  for route, weight in weights { one_by_one.add(u8(route), i128(weight) * unit) }
+  var at_once = Layer.new(moduli)
+  at_once.add_bit_sums(all, sums, place)
   expect at_once == one_by_one
 }
 

@@ -2,7 +2,7 @@
 //
 // Each batch is checked by itself, and then only its two ends are kept. Batches that touch are
 // joined, so memory grows with the gaps between them, and not with the records.
-import ./records { Record }
+import ./records { Record, keys_at, keys_before }
 import ./report { Fault }
 
 // The positions from `start` up to but not including `end`, all of which have been seen.
@@ -122,7 +122,7 @@ pub inline fn is_sorted(records: [Record]) -> Bool {
   var earlier = [records[0].key; 8], falls = [0; 8], at: Size = 1
   while at + 8 <= records.size {
     keys = keys_at(records, at)
-    before = [earlier[7], keys[0], keys[1], keys[2], keys[3], keys[4], keys[5], keys[6]]
+    before = keys_before(keys, earlier)
     for k in 0..8 {
       falls[k] = if keys[k] < before[k] { 1 } else { falls[k] }
     }
@@ -142,12 +142,4 @@ pub inline fn is_sorted(records: [Record]) -> Bool {
   var bits = 0
   for fall in falls { bits |= fall }
   bits == 0
-}
-
-inline fn keys_at(records: [Record], at: Size) -> [Int; 8] {
-  require at + 8 <= records.size
-
-  var keys = [0; 8]
-  for k in 0..8 { keys[k] = records[at + k].key }
-  keys
 }

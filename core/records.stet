@@ -4,3 +4,25 @@ pub data Record { key: Int, value: Int }
 
 // One line of a grouping's answer. `sum` is wide enough for the exact total of any values.
 pub data Total { key: Int, sum: i128 }
+
+// These three make rows for vector code.
+pub inline fn keys_at(records: [Record], at: Size) -> [Int; 8] {
+  require at + 8 <= records.size
+
+  var keys = [0; 8]
+  for k in 0..8 { keys[k] = records[at + k].key }
+  keys
+}
+
+pub inline fn values_at(records: [Record], at: Size) -> [Int; 8] {
+  require at + 8 <= records.size
+
+  var values = [0; 8]
+  for k in 0..8 { values[k] = records[at + k].value }
+  values
+}
+
+// The key before each of `keys`, given the row before them.
+pub inline fn keys_before(keys: [Int; 8], earlier: [Int; 8]) -> [Int; 8] {
+  [earlier[7], keys[0], keys[1], keys[2], keys[3], keys[4], keys[5], keys[6]]
+}
