@@ -2,11 +2,12 @@
 //
 // Each batch is checked by itself, and then only its two ends are kept. Batches that touch are
 // joined, so memory grows with the gaps between them, and not with the records.
+import sorted/numbers
 import ./records { Record, keys_at, keys_before }
 import ./report { Fault }
 
 // The positions from `start` up to but not including `end`, all of which have been seen.
-data Span { start: Int, end: Int, first_key: Int, last_key: Int }
+data Span { start: Size, end: Int, first_key: Int, last_key: Int }
 
 pub type Order {
   allows_ties: Bool,
@@ -42,44 +43,43 @@ pub fn Order.add<T>(
     last_key: key_of(items[items.size - 1]),
   })
 
-  @join_if_due()
+  // Waiting for the list to double keeps the cost of each batch low, however many gaps there are.
+  if @spans.size > 2 * @spans_after_join + 16 { @join() }
 }
 
 pub fn Order.absorb(edit self, other: Order) {
   @reused_at = lowest(@reused_at, other.reused_at)
   @misplaced_at = lowest(@misplaced_at, other.misplaced_at)
   @spans.extend(other.spans)
-  @join_if_due()
+
+  // The other threads wait for this, so a few watchers' spans are left for `fault` to sort once.
+  if @spans.size > 2 * @spans_after_join + 8 * other.spans.size + 16 { @join() }
 }
 
 // A reused position is reported first, since it leaves no one sequence to call sorted or not.
 pub fn Order.fault(self) -> Fault? {
-  var joined = copy self
-  joined.join()
-  if joined.reused_at is some(position) { return :position_reused(position) }
-
-  // Positions may be skipped, so the keys on either side of each gap are neighbors too.
-  var misplaced_at = joined.misplaced_at
-  for at in 1..joined.spans.size {
-    if not may_follow(joined.spans[at - 1].last_key, joined.spans[at].first_key, @allows_ties) {
-      misplaced_at = lowest(misplaced_at, joined.spans[at].start)
+  var reused_at = @reused_at, misplaced_at = @misplaced_at, end = 0, last_key: Int? = none
+  by_start(@spans, span => {
+    // Positions may be skipped, so the keys on either side of a gap are neighbors too.
+    if span.start < end {
+      reused_at = lowest(reused_at, span.start)
+    } else if last_key is some(before) and not may_follow(before, span.first_key, @allows_ties) {
+      misplaced_at = lowest(misplaced_at, span.start)
     }
-  }
 
+    (end, last_key) = (max(end, span.end), span.last_key)
+  })
+
+  if reused_at is some(position) { return :position_reused(position) }
   position = try misplaced_at
   if @allows_ties { :out_of_order(position) } else { :key_not_rising(position) }
 }
 
-// Waiting for the list to double keeps the cost of each batch low, however many gaps there are.
-fn Order.join_if_due(edit self) {
-  if @spans.size > 2 * @spans_after_join + 16 { @join() }
-}
-
 // Sorts the spans, and joins those that touch or overlap.
 fn Order.join(edit self) {
-  var spans = replace(edit @spans, [])
-  spans.sort_by_int(span => span.start)
-  for span in spans {
+  spans = replace(edit @spans, [])
+  @spans.reserve(spans.size)
+  by_start(spans, span => {
     if edit @spans.last() is some(last) and span.start <= last.end {
       if span.start < last.end {
         @reused_at = lowest(@reused_at, span.start)
@@ -93,9 +93,30 @@ fn Order.join(edit self) {
     } else {
       @spans.push(span)
     }
-  }
+  })
 
   @spans_after_join = @spans.size
+}
+
+inline fn by_start(spans: [Span], visit: fn(Span)) {
+  for index in indexes_by_start(spans) {
+    visit(spans.get(index) else panic("a sort changed an index"))
+  }
+}
+
+fn indexes_by_start(spans: [Span]) -> List<Int> {
+  // Sorting plain numbers is several times faster, so each index is packed below its start.
+  index_bits = spans.size.bit_width()
+  if spans.any(span => span.start >= 1 << (62 - index_bits)) {
+    var indexes = List.filled_by(spans.size, index => index)
+    indexes.sort_by_int(index => spans[index].start)
+    return indexes
+  }
+
+  var packed = List.filled_by(spans.size, index => (spans[index].start << index_bits) | index)
+  numbers.sort_ints(edit packed)
+  for edit number in packed { number &= (1 << index_bits) - 1 }
+  packed
 }
 
 simd fn first_misplaced<T>(items: [T], key_of: fn(T) -> Int, allows_ties: Bool) -> Size? {

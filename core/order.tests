@@ -98,3 +98,28 @@ test "one key that falls is found, wherever it is in a batch" {
     expect not is_sorted(spoiled)
   }
 }
+
+test "batches that start too far out to pack get the plain version's answer" (seed: u64) {
+  var rng = random.new(seed)
+  var batches = rising_batches(100, edit rng)
+  far = (1 << 56) - 1000
+  for edit batch in batches[50..] { batch.position += far }
+  expect fault_of(batches, true, edit rng) is none
+
+  batches[rng.below(batches.size)].keys = [rng.between(-100, 100)]
+  expect fault_of(batches, true, edit rng) == plain_fault(batches, true)
+}
+
+test "memory doesn't grow with the watchers that are absorbed, if they leave no gaps" {
+  var all = Order.with_ties()
+  for pair in 0..200 {
+    for start in [100 * pair, 100 * pair + 1] {
+      var part = Order.with_ties()
+      for position in start..start + 100 by 2 { part.add(position, [position], key => key) }
+      all.absorb(part)
+      expect all.spans.size <= 12 * 50
+    }
+  }
+
+  expect all.fault() is none
+}
