@@ -8,6 +8,7 @@ import ./records { Record }
 pub const block_size = 64
 pub type BlockIndex = Int where 0 <= it < block_size
 
+const half_block = block_size / 2
 const streams = 4
 const records_per_cache_line = 4
 
@@ -25,30 +26,36 @@ pub inline fn Feeder.feed(
   on_piece: fn([Record]),
 ) {
   if records.is_empty() { return }
+
+  // The streams are whole blocks, and what's after them has to wait.
   stream_size = (records.size - 1) / (streams * block_size) * block_size
   rest = streams * stream_size
   if rest == 0 {
     prefetch(records, 0, records.size + records_per_cache_line - 1)
   } else {
-    for stream in 0..streams { prefetch(records, stream * stream_size, block_size) }
+    // This gets the lookups of all their pages started.
+    for stream in 0..streams { records.prefetch(stream * stream_size) }
   }
 
-  while @waiting.size >= block_size {
-    on_block(@waiting[@waiting.size - block_size..])
-    @waiting.truncate(@waiting.size - block_size)
+  // No more blocks can be waiting than there are streams.
+  for stream in 0..streams {
+    if rest > 0 { prefetch(records, stream * stream_size, block_size) }
+    if @waiting.size >= block_size {
+      on_block(@waiting[@waiting.size - block_size..])
+      @waiting.truncate(@waiting.size - block_size)
+    }
   }
 
   for step in 0..rest / block_size {
     (stream, offset) = (step % streams, step / streams * block_size)
     at = stream * stream_size + offset
-    next = if offset + block_size < stream_size {
-      at + block_size
-    } else {
-      rest + stream * block_size
-    }
+    is_last = offset + block_size == stream_size
+    next = if is_last { rest + stream * block_size } else { at + block_size }
 
-    if next < records.size { prefetch(records, next, block_size) }
+    // A whole block's prefetches at once would stall the core.
+    if next < records.size { prefetch(records, next, half_block) }
     on_block(records[at..at + block_size])
+    if next + half_block < records.size { prefetch(records, next + half_block, half_block) }
     on_piece(records[at..at + block_size + 1])
   }
 

@@ -16,7 +16,9 @@ pub fn Merge.new(stage: Str, plan: Plan) -> Merge {
 // Watches a batch of records enter. `run` is any number that tells their run from the others, and
 // the first of them is at `position` in it.
 pub fn Merge.enter(edit self, run: Int, position: Size, records: [Record]) {
-  @as_sort.enter_run(edit @runs.get_or_insert(run, Order.with_ties()), position, records)
+  is_in_order = @as_sort.enter_sorted(records)
+  edit order = @runs.get_or_insert(run, Order.with_ties())
+  order.add(position, records, record => record.key, is_in_order)
 }
 
 // Watches a batch of records leave. The first is at `position` in the output, as in `Sort.leave`.

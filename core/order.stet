@@ -2,7 +2,7 @@
 //
 // Each batch is checked by itself, and then only its two ends are kept. Batches that touch are
 // joined, so memory grows with the gaps between them, and not with the records.
-import sorted/numbers
+import sorted/numbers { sort_ints }
 import ./records { Record, keys_at, keys_before }
 import ./report { Fault }
 
@@ -98,25 +98,34 @@ fn Order.join(edit self) {
   @spans_after_join = @spans.size
 }
 
+// Visits the spans in order of their starts.
 inline fn by_start(spans: [Span], visit: fn(Span)) {
-  for index in indexes_by_start(spans) {
-    visit(spans.get(index) else panic("a sort changed an index"))
+  (numbers, index_mask) = sorted_indexes(spans)
+  for at, number in numbers {
+    if numbers.get(at + 16) is some(later) { spans.prefetch(later & index_mask) }
+    visit(spans.get(number & index_mask) else panic("sorting changed an index"))
   }
 }
 
-fn indexes_by_start(spans: [Span]) -> List<Int> {
-  // Sorting plain numbers is several times faster, so each index is packed below its start.
+// Returns a number for each span, in order of their starts, and the mask that leaves its index.
+fn sorted_indexes(spans: [Span]) -> (List<Int>, Int) {
+  // Plain numbers sort several times faster, so each start is packed above its index if it fits.
   index_bits = spans.size.bit_width()
-  if spans.any(span => span.start >= 1 << (62 - index_bits)) {
-    var indexes = List.filled_by(spans.size, index => index)
-    indexes.sort_by_int(index => spans[index].start)
-    return indexes
+  max_start = Int.max_value() >> index_bits
+  var packed = List<Int>()
+  packed.reserve_exact(spans.size)
+  for index, span in spans {
+    if span.start > max_start {
+      var indexes = List.filled_by(spans.size, at => at)
+      indexes.sort_by_int(at => spans[at].start)
+      return (indexes, Int.max_value())
+    }
+
+    packed.push((span.start << index_bits) | index)
   }
 
-  var packed = List.filled_by(spans.size, index => (spans[index].start << index_bits) | index)
-  numbers.sort_ints(edit packed)
-  for edit number in packed { number &= (1 << index_bits) - 1 }
-  packed
+  sort_ints(edit packed)
+  (packed, (1 << index_bits) - 1)
 }
 
 simd fn first_misplaced<T>(items: [T], key_of: fn(T) -> Int, allows_ties: Bool) -> Size? {

@@ -33,11 +33,10 @@ pub fn Sort.enter(edit self, records: [Record]) {
   @entered += records.size
 }
 
-// Like `enter`, for a batch of one of a merge's runs.
-internal fn Sort.enter_run(edit self, edit run: Order, position: Size, records: [Record]) {
-  is_in_order = count_sorted(edit @entering, edit @ledger.entered, @ledger.hasher, records)
+// Like `enter`, and returns whether the batch's keys are in order.
+internal fn Sort.enter_sorted(edit self, records: [Record]) -> Bool {
   @entered += records.size
-  run.add(position, records, record => record.key, is_in_order)
+  count_sorted(edit @entering, edit @ledger.entered, @ledger.hasher, records)
 }
 
 // Watches a batch of records leave. They're next to each other in the output, and the first is at
