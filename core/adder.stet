@@ -153,7 +153,7 @@ simd fn Strip.empty_into(edit self, edit tally: Tally, hasher: Hasher) {
   }
 
   // Most weights have only one or two digits.
-  var digits: Digits = [[0; 32]; products.max_rows]
+  var digits: Digits = [0; strip_size]
   for place in 0..places {
     (all, unfinished) = @take_digits(edit digits, 2 * blocks)
     tally.add_bit_sums(
@@ -174,20 +174,14 @@ simd fn Strip.empty_into(edit self, edit tally: Tally, hasher: Hasher) {
 inline fn Strip.take_digits(edit self, edit digits: Digits, rows: Size) -> (Int, Int) {
   require rows <= products.max_rows
 
-  var unfinished = 0
   for row in 0..rows {
-    for k in 0..32 { digits[row][k] = i16.wrap(@weights[32 * row + k]) }
+    for k in 0..32 { digits[32 * row + k] = i16.wrap(@weights[32 * row + k]) }
     for k in 0..32 { @weights[32 * row + k] = high_digits(@weights[32 * row + k]) }
   }
 
+  var all: i32 = 0, unfinished = 0
+  for digit in digits[..32 * rows] { all += digit }
   for weight in @weights[..32 * rows] { unfinished += Int(weight != 0) }
-  var all = 0
-  for row in digits[..rows] {
-    var sum: i32 = 0
-    for digit in row { sum += digit }
-    all += sum
-  }
-
   (all, unfinished)
 }
 

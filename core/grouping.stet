@@ -28,8 +28,10 @@ pub fn Grouping.enter(edit self, records: [Record]) {
 // up to the right one, since finding a repeat would take memory for every key.
 pub fn Grouping.leave(edit self, totals: [Total]) {
   var records = [Record { key: 0, value: 0 }; block_size]
-  for chunk in totals.chunks(block_size) {
+  for start in 0..totals.size by block_size {
+    chunk = totals[start..min(start + block_size, totals.size)]
     for at, total in chunk {
+      totals.prefetch(start + at + 2 * block_size)
       records[at] = Record { key: total.key, value: Int.of(total.sum) else 0 }
 
       // The rare total that doesn't fit in a record is added by itself.

@@ -71,7 +71,8 @@ pub fn Layer.add_bit_sums(edit self, all: BitSum, sums: BitSums, place: Place) {
     only_low = sums[2 * check] - both
     only_high = sums[2 * check + 1] - both
     for bucket, sum in [all - only_low - only_high - both, only_low, only_high, both] {
-      residues[bucket][check] = u16((sum * unit).floor_mod(modulus))
+      // Adding a multiple of the modulus saves a branch on the sign.
+      residues[bucket][check] = u16((sum * unit + (modulus << 38)) % modulus)
     }
   }
 

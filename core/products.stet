@@ -9,7 +9,7 @@ pub const max_rows = 32
 pub type Routes = [[u16; 32]; max_rows]
 
 // Sixteen bits of each record's weight.
-pub type Digits = [[i16; 32]; max_rows]
+pub type Digits = [i16; 32 * max_rows]
 
 // One layer has a product for each of its route's 8 bits, and then for each check's pair of bits.
 const products_per_layer = 12
@@ -33,14 +33,15 @@ pub simd fn of_layer(routes: Routes, first_bit: Size, digits: Digits, rows: Size
   for row in 0..rows {
     invariant every at in 0..sums.size { -row * (1 << 23) <= sums[at] <= row * (1 << 23) }
 
-    var bits = [u16(0); 32], pairs = [u16(0); 32]
+    var bits = [u16(0); 32], pairs = [u16(0); 32], row_digits = [i16(0); 32]
+    for k in 0..32 { row_digits[k] = digits[32 * row + k] }
     for k in 0..32 { bits[k] = routes[row][k] >> first_bit }
     for k in 0..32 { pairs[k] = bits[k] & (bits[k] >> 1) }
 
     // Adding in place would keep a guard on each addition.
     var next = [i32(0); 16 * products_per_layer]
     for product in 0..products_per_layer {
-      terms = terms_of(if product < 8 { bits } else { pairs }, bit_of(product), digits[row])
+      terms = terms_of(if product < 8 { bits } else { pairs }, bit_of(product), row_digits)
       for k in 0..16 { next[16 * product + k] = sums[16 * product + k] + terms[k] }
     }
 
