@@ -8,7 +8,7 @@ import masks
 import cpu/simd512
 import ./feeder { Feeder, block_size }
 import ./hashing { Hasher, route_row }
-import ./layer { places }
+import ./layer { Place, places }
 import ./products { Digits, Routes }
 import ./records { Record, keys_at, keys_before, values_at }
 import ./tally { Tally }
@@ -20,6 +20,9 @@ const few_weights = 6
 
 // Joining a block's neighbors pays if it leaves no more records than this.
 const max_joined_size = 32
+
+// What a block of 32-bit values can add up to.
+type BlockSum = Int where -(1 << 37) <= it <= 1 << 37
 
 // What one side of a stage has seen, and hasn't yet added to its tally.
 pub type Adder { feeder: Feeder, strip: Box<Strip>? = none }
@@ -59,6 +62,7 @@ inline fn add_block(edit strip: Box<Strip>?, edit tally: Tally, hasher: Hasher, 
   }
 }
 
+// Inlined, this would put a whole strip on the stack of every call.
 fn start(edit strip: Box<Strip>?) {
   hint.no_inline()
   strip = Box.of(Strip { keys: [0; strip_size], weights: [0; strip_size], size: 0 })
@@ -127,9 +131,9 @@ inline fn Strip.push_joined(edit self, block: [Record], starts: u64) {
   @size = start + count
 }
 
-type BlockSum = Int where -(1 << 37) <= it <= 1 << 37
-
 simd fn Strip.empty_into(edit self, edit tally: Tally, hasher: Hasher) {
+  claim @size == 0
+
   hint.no_inline()
   simd512.enable()
   blocks = @size.ceil_div(block_size)
@@ -153,25 +157,28 @@ simd fn Strip.empty_into(edit self, edit tally: Tally, hasher: Hasher) {
   }
 
   // Most weights have only one or two digits.
-  var digits: Digits = [0; strip_size]
+  var digits: Digits = [0; strip_size], unfinished: Int = @size
   for place in 0..places {
-    (all, unfinished) = @take_digits(edit digits, 2 * blocks)
-    tally.add_bit_sums(
-      all,
-      place,
-      layer => products.of_layer(routes[layer / 2], 8 * (layer % 2), digits, 2 * blocks),
-    )
     if unfinished <= few_weights {
-      if unfinished > 0 { @add_one_by_one(edit tally, hasher, 16 * (place + 1)) }
+      if unfinished > 0 { @add_one_by_one(edit tally, hasher, place) }
       break
     }
+
+    taken = @take_digits(edit digits, 2 * blocks)
+    unfinished = taken.unfinished
+    tally.add_bit_sums(taken.sum, place, layer => {
+      products.of_layer(routes[layer / 2], 8 * (layer % 2), digits, 2 * blocks)
+    })
   }
 
   @size = 0
 }
 
-// Moves each weight's lowest digit to `digits`. Returns their sum, and how many weights have more.
-inline fn Strip.take_digits(edit self, edit digits: Digits, rows: Size) -> (Int, Int) {
+// The sum of the digits that were taken, and how many weights have more.
+data Taken { sum: i32, unfinished: Int }
+
+// Moves each weight's lowest digit to `digits`.
+inline fn Strip.take_digits(edit self, edit digits: Digits, rows: Size) -> Taken {
   require rows <= products.max_rows
 
   for row in 0..rows {
@@ -179,19 +186,20 @@ inline fn Strip.take_digits(edit self, edit digits: Digits, rows: Size) -> (Int,
     for k in 0..32 { @weights[32 * row + k] = high_digits(@weights[32 * row + k]) }
   }
 
-  var all: i32 = 0, unfinished = 0
-  for digit in digits[..32 * rows] { all += digit }
+  var sum: i32 = 0, unfinished = 0
+  for digit in digits[..32 * rows] { sum += digit }
   for weight in @weights[..32 * rows] { unfinished += Int(weight != 0) }
-  (all, unfinished)
+  Taken { sum, unfinished }
 }
 
-simd fn Strip.add_one_by_one(self, edit tally: Tally, hasher: Hasher, shift: Size) {
+// Adds what's left of the weights, whose digits below `place` have been taken.
+simd fn Strip.add_one_by_one(self, edit tally: Tally, hasher: Hasher, place: Place) {
   simd512.enable()
   for block in 0..@size.ceil_div(block_size) {
     var found = masks.bitmask_x64(k => @weights[block * block_size + k] != 0)
     while found != 0 {
       at = block * block_size + masks.first_set_bit(found)
-      tally.add(hasher.of_key(@keys[at]), i128(@weights[at]) << shift)
+      tally.add(hasher.of_key(@keys[at]), i128(@weights[at]) << (16 * place))
       found = masks.clear_first_set_bit(found)
     }
   }

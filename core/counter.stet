@@ -126,13 +126,17 @@ simd fn Counts.add_columns(edit self, edit tally: Tally, blocks: Size) {
   require blocks <= max_blocks
 
   simd512.enable()
+  used_digits = min((blocks * rows_per_block).bit_width(), digits)
   tally.add_bit_sums(blocks * block_size, 0, layer => {
     half = @halves.get(layer / 4) else panic("a counter was started for another tally")
     first_bit = 8 * (layer % 4)
     var sums: BitSums = [0; 12]
-    for bit in 0..8 { sums[bit] = times_set(half.bits, first_bit + bit) }
+    for bit in 0..8 {
+      sums[bit] = times_set(half.bits[..used_digits], first_bit + bit)
+    }
+
     for check in 0..4 {
-      sums[8 + check] = times_set(half.pairs, first_bit + 2 * check)
+      sums[8 + check] = times_set(half.pairs[..used_digits], first_bit + 2 * check)
     }
 
     sums
@@ -142,13 +146,13 @@ simd fn Counts.add_columns(edit self, edit tally: Tally, blocks: Size) {
   @blocks = 0
 }
 
-inline fn times_set(columns: Columns, bit: Size) -> Int {
-  require bit < 32
+// Adds up one bit's counters in all 16 lanes.
+inline fn times_set(columns: [RouteRow], bit: Size) -> Int {
+  require columns.size <= digits, bit < 32
 
   var count = 0
-  for digit in 0..digits {
-    count += masks.bitmask_x16(k => (columns[digit][k] & (u32(1) << bit)) != 0).count_ones()
-      << digit
+  for digit, row in columns {
+    count += masks.bitmask_x16(k => (row[k] & (u32(1) << bit)) != 0).count_ones() << digit
   }
 
   count

@@ -46,6 +46,7 @@ pub inline fn Hasher.of_pairs(self, block: [Record]) -> Hashes {
   hashes
 }
 
+// The low or the high halves of 16 of the hashes.
 pub inline fn route_row(hashes: Hashes, row: Size, is_high: Bool) -> RouteRow {
   require row < block_size / 16
 
