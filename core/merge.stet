@@ -17,7 +17,7 @@ pub fn Merge.new(stage: Str, plan: Plan) -> Merge {
 // the first of them is at `position` in it.
 pub fn Merge.enter(edit self, run: Int, position: Size, records: [Record]) {
   is_in_order = @as_sort.enter_sorted(records)
-  edit order = @runs.get_or_insert(run, Order.with_ties())
+  edit order = @runs.get_or_insert_by(run, () => Order.with_ties())
   order.add(position, records, record => record.key, is_in_order)
 }
 

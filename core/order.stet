@@ -2,25 +2,22 @@
 //
 // Each batch is checked by itself, and then only its two ends are kept. Batches that touch are
 // joined, so memory grows with the gaps between them, and not with the records.
-import sorted/numbers { sort_ints }
 import ./records { Record, keys_at, keys_before }
 import ./report { Fault }
-
-// The positions from `start` up to but not including `end`, all of which have been seen.
-data Span { start: Size, end: Int, first_key: Int, last_key: Int }
+import ./spans { Span, Spans }
 
 pub type Order {
   allows_ties: Bool,
-  spans: List<Span> = [],
+  spans: Spans,
   spans_after_join: Size = 0,
   // Only the lowest of each is kept, so that the fault doesn't depend on which batch came first.
   reused_at: Int? = none,
   misplaced_at: Int? = none,
 }
 
-pub fn Order.with_ties() -> Order { Order { allows_ties: true } }
+pub fn Order.with_ties() -> Order { Order { allows_ties: true, spans: Spans.new() } }
 
-pub fn Order.without_ties() -> Order { Order { allows_ties: false } }
+pub fn Order.without_ties() -> Order { Order { allows_ties: false, spans: Spans.new() } }
 
 // Sees a batch whose first item is at `position` in the sequence. A caller that has just found the
 // batch to be in order can say so, and save reading it again.
@@ -59,7 +56,7 @@ pub fn Order.absorb(edit self, other: Order) {
 // A reused position is reported first, since it leaves no one sequence to call sorted or not.
 pub fn Order.fault(self) -> Fault? {
   var reused_at = @reused_at, misplaced_at = @misplaced_at, end = 0, last_key: Int? = none
-  by_start(@spans, span => {
+  @spans.by_start(span => {
     // Positions may be skipped, so the keys on either side of a gap are neighbors too.
     if span.start < end {
       reused_at = lowest(reused_at, span.start)
@@ -77,10 +74,10 @@ pub fn Order.fault(self) -> Fault? {
 
 // Sorts the spans, and joins those that touch or overlap.
 fn Order.join(edit self) {
-  spans = replace(edit @spans, [])
-  @spans.reserve(spans.size)
-  by_start(spans, span => {
-    if edit @spans.last() is some(last) and span.start <= last.end {
+  unjoined = replace(edit @spans, Spans.new())
+  var open: Span? = none
+  unjoined.by_start(span => {
+    if edit open is some(last) and span.start <= last.end {
       if span.start < last.end {
         @reused_at = lowest(@reused_at, span.start)
       } else if not may_follow(last.last_key, span.first_key, @allows_ties) {
@@ -91,41 +88,13 @@ fn Order.join(edit self) {
         last = Span { ..last, end: span.end, last_key: span.last_key }
       }
     } else {
-      @spans.push(span)
+      if open is some(closed) { @spans.push(closed) }
+      open = span
     }
   })
 
+  if open is some(closed) { @spans.push(closed) }
   @spans_after_join = @spans.size
-}
-
-// Visits the spans in order of their starts.
-inline fn by_start(spans: [Span], visit: fn(Span)) {
-  (numbers, index_mask) = sorted_indexes(spans)
-  for at, number in numbers {
-    if numbers.get(at + 16) is some(later) { spans.prefetch(later & index_mask) }
-    visit(spans.get(number & index_mask) else panic("sorting changed an index"))
-  }
-}
-
-// Returns a number for each span, in order of their starts, and the mask that leaves its index.
-fn sorted_indexes(spans: [Span]) -> (List<Int>, Int) {
-  // Plain numbers sort several times faster, so each start is packed above its index if it fits.
-  index_bits = spans.size.bit_width()
-  max_start = Int.max_value() >> index_bits
-  var packed = List<Int>()
-  packed.reserve_exact(spans.size)
-  for index, span in spans {
-    if span.start > max_start {
-      var indexes = List.filled_by(spans.size, at => at)
-      indexes.sort_by_int(at => spans[at].start)
-      return (indexes, Int.max_value())
-    }
-
-    packed.push((span.start << index_bits) | index)
-  }
-
-  sort_ints(edit packed)
-  (packed, (1 << index_bits) - 1)
 }
 
 simd fn first_misplaced<T>(items: [T], key_of: fn(T) -> Int, allows_ties: Bool) -> Size? {
