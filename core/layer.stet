@@ -62,24 +62,36 @@ pub fn Layer.add(edit self, route: u8, weight: i128) {
 // Does what `add` would for each of many records, whose weights add up to `all`. A weight of 1
 // stands for 2^(16 * place).
 pub fn Layer.add_bit_sums(edit self, all: BitSum, sums: BitSums, place: Place) {
-  var residues = [[u16(0); 4]; 4]
-  for check in 0..4 {
-    modulus = @modulus(check)
-    var unit: u16 = 1
-    for _ in 0..place { unit = u16((Int(unit) << 16) % modulus) }
-    both = sums[8 + check]
-    only_low = sums[2 * check] - both
-    only_high = sums[2 * check + 1] - both
-    for bucket, sum in [all - only_low - only_high - both, only_low, only_high, both] {
-      // Adding a multiple of the modulus saves a branch on the sign.
-      residues[bucket][check] = u16((sum * unit + (modulus << 38)) % modulus)
-    }
+  prove lanes.is_reduced(@buckets[0], @moduli)
+  first = residues(all, sums, place, 0, @modulus(0))
+  second = residues(all, sums, place, 1, @modulus(1))
+  third = residues(all, sums, place, 2, @modulus(2))
+  fourth = residues(all, sums, place, 3, @modulus(3))
+  for bucket in 0..4 {
+    packed = lanes.pack(first[bucket], second[bucket], third[bucket], fourth[bucket])
+    @buckets[bucket] = lanes.add(@buckets[bucket], packed, @moduli)
   }
+}
 
-  for bucket, each in residues {
-    @buckets[bucket] =
-      lanes.add(@buckets[bucket], lanes.pack(each[0], each[1], each[2], each[3]), @moduli)
-  }
+// What those records add to each of one check's buckets.
+fn residues(all: BitSum, sums: BitSums, place: Place, check: Lane, modulus: Modulus) -> [u16; 4] {
+  claim every bucket in 0..4 { result[bucket] < modulus }
+
+  var unit: u16 = 1
+  for _ in 0..place { unit = u16((Int(unit) << 16) % modulus) }
+  both = sums[8 + check]
+  only_low = sums[2 * check] - both
+  only_high = sums[2 * check + 1] - both
+  neither = all - only_low - only_high - both
+
+  // Adding a multiple of the modulus saves a branch on each sum's sign.
+  offset = modulus << 38
+  [
+    u16((neither * unit + offset) % modulus),
+    u16((only_low * unit + offset) % modulus),
+    u16((only_high * unit + offset) % modulus),
+    u16((both * unit + offset) % modulus),
+  ]
 }
 
 fn Layer.add_to_bucket(edit self, check: Lane, bucket: Bucket, weight: i128) {
