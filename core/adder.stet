@@ -3,7 +3,6 @@
 // It never looks a bucket up. Records gather in a strip, where neighbors with one key are joined.
 // Then it adds up the weights that have each bit of the hash set, and the tally works the buckets
 // out from those sums.
-import hint
 import masks
 import cpu/simd512
 import ./feeder { Feeder, block_size }
@@ -62,16 +61,13 @@ inline fn add_block(edit strip: Box<Strip>?, edit tally: Tally, hasher: Hasher, 
   }
 }
 
-// Inlined, this would put a whole strip on the stack of every call.
 fn start(edit strip: Box<Strip>?) {
-  hint.no_inline()
   strip = Box.of(Strip { keys: [0; strip_size], weights: [0; strip_size], size: 0 })
 }
 
 simd fn Strip.push_block(edit self, block: [Record]) {
   require block.size == block_size, @size <= strip_size - block_size
 
-  hint.no_inline()
   simd512.enable()
 
   // Bit k of `starts` is set if record k has another key than the one before it.
@@ -134,7 +130,6 @@ inline fn Strip.push_joined(edit self, block: [Record], starts: u64) {
 simd fn Strip.empty_into(edit self, edit tally: Tally, hasher: Hasher) {
   claim @size == 0
 
-  hint.no_inline()
   simd512.enable()
   blocks = @size.ceil_div(block_size)
   @weights[@size..blocks * block_size].fill(0)

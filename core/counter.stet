@@ -2,7 +2,6 @@
 //
 // It never looks a bucket up. It counts how often each bit of the hash is set, which takes a few
 // vector instructions for 16 records, and the tally works the buckets out from those counts.
-import hint
 import masks
 import cpu/simd512
 import ./feeder { Feeder, block_size }
@@ -86,11 +85,10 @@ inline fn Counts.add_block(edit self, edit tally: Tally, hasher: Hasher, block: 
   if @blocks + 1 < max_blocks { @blocks += 1 } else { @add_columns(edit tally, max_blocks) }
 }
 
-// Writes a block's routes to each half's strip. Inlined, it would run short of registers.
+// Writes a block's routes to each half's strip.
 simd fn route_block(edit halves: [Half], first_row: Size, hasher: Hasher, block: [Record]) {
   require block.size == block_size, first_row <= rows_per_strip - rows_per_block
 
-  hint.no_inline()
   simd512.enable()
   hashes = hasher.of_pairs(block)
   for number in 0..2 {
@@ -103,7 +101,6 @@ simd fn route_block(edit halves: [Half], first_row: Size, hasher: Hasher, block:
 }
 
 fn Counts.start(edit self, tally: Tally) {
-  hint.cold_path()
   zeros: Columns = [[0; 16]; digits]
   empty = Half { strip: [[0; 16]; rows_per_strip], bits: zeros, pairs: zeros }
   @halves = List.filled(tally.halves(), empty)

@@ -1,5 +1,4 @@
 // The dot products of a strip's weights with each bit of its routes.
-import hint
 import cpu/simd512
 import ./layer { BitSums }
 
@@ -27,7 +26,6 @@ type FourLanes = i32 where -(1 << 30) <= it <= 1 << 30
 pub simd fn of_layer(routes: Routes, first_bit: Size, digits: Digits, rows: Size) -> BitSums {
   require rows <= max_rows, first_bit <= 8
 
-  hint.no_inline()
   simd512.enable()
   var sums = [i32(0); 16 * products_per_layer]
   for row in 0..rows {
