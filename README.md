@@ -5,7 +5,7 @@ without doing the job a second time. It watches records enter and leave each sta
 a few buckets of seeded modular sums, and names the first stage whose two sides disagree.
 
 For a one-in-a-billion chance of missing a fault, each side of a stage has 128 bytes of buckets,
-however many records go through it.
+however many records go through it. A watcher also keeps up to 25 KB of working space for each side.
 
 ## Using it
 
@@ -69,18 +69,31 @@ Four checks are packed in the 16-bit lanes of each word, so four words make a la
 most one fault in 232. A plan has from one layer (32 bytes, 4.3e-3) to eight (256 bytes, 1.17e-19).
 core/configuration.stet has the table and the argument for it.
 
+Records don't go to their buckets one by one. They're hashed 64 at a time, and their weights are
+added up for each bit of the hash, from which the buckets follow. core/counter.stet does that for a
+sort or a merge, and core/adder.stet for a grouping. core/feeder.stet holds a small batch back, and
+has it checked while the next one is being fetched from memory.
+
 ## Speed
 
-With a miss probability of 1e-9, on one core of a Xeon with AVX-512:
+bench/nightly.stet watches a night's 20 million calls on four threads, at a miss probability of 1e-9.
+A third of the calls come in batches of about 64, a third of 1,000 and a third of 65,000, in no order.
 
-| Stage | Time for a record |
+    stet build bench/nightly.stet -o tmp/nightly
+    tmp/nightly 20000 50
+
+On four shared cores of a Xeon with AVX-512, those 50 nights take:
+
+| Stage | Time for a billion records, in and out |
 |-|-|
-| Grouping, values that fit in 32 bits | 3 ns |
-| Grouping, 64-bit values | 5 ns |
-| Sort or merge, in and out together | 7 ns |
+| Sort | 2.4 s |
+| Merge of 64 runs | 3.0 s |
+| Grouping of the merged calls | 1.2 s |
+| Grouping, if the calls aren't sorted | 1.8 s |
 
-That needs batches of a thousand records or more. A batch of one takes 60 ns. Checking a grouping of
-two billion records took 2 seconds on four cores:
+Much of that is waiting for memory. With batches of 65,000 alone, a sort takes half as long. A
+grouping is slower if most of its values need more than 16 bits and few neighbors share a key.
+bench/main.stet times that case, on records that are in the cache:
 
     stet build bench/main.stet -o tmp/bench
     tmp/bench 2000
@@ -88,20 +101,23 @@ two billion records took 2 seconds on four cores:
 ## What's proved, and what's tested
 
 Proved:
-- No value or total overflows the checker's arithmetic.
+- No value or total overflows the checker's arithmetic. A sort's counters are made of bit operations,
+  which this doesn't cover, so it's only tested that they're emptied before they fill.
 - Every miss probability from 1.17e-19 to 1 gets a plan, and nothing else does. The plan has the
   fewest layers of any configuration whose listed miss probability meets it.
 - `Report.first_failure` returns the first of its reports that isn't a pass, and passes only if all do.
-- Packed checks don't disturb each other. A layer's sums are the same if two records change places,
-  if a record is seen by another thread and absorbed, or if two values give way to their total.
+- Packed checks don't disturb each other. When records are added to a layer one by one, its sums are
+  the same if two records change places, if a record is seen by another thread and absorbed, or if
+  two values give way to their total.
 
 Only tested:
 - That a whole correct stage is never accused, under random batches, orders and threads.
-- That the fast path for batches gives the same sums as adding records one by one.
+- That the fast paths, which nearly every record takes, give the same sums as adding records one by
+  one.
 - That records out of order are always caught. This check leaves nothing to chance.
 - The miss probabilities. They're worked out by hand, supposing that the hash behaves like a random
   function, and measured for one and two layers. The hash isn't cryptographic, and a worker that
   knows the seed can cheat on purpose.
 
 Checked at run time: `absorb` refuses a watcher with another name or plan, and a count of records
-that would reach 2^127 panics.
+that would reach 2^127 panics. So do a few lookups that only a bug in this package could make fail.

@@ -1,4 +1,5 @@
-// The buckets on one side of a stage.
+// The buckets on one side of a stage. `add` is the plain way to fill them, which the counter and
+// the adder are tested against.
 import random
 import ./configuration { Configuration, max_layers }
 import ./lanes { Modulus }
