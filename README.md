@@ -5,7 +5,7 @@ without doing the job a second time. It watches records enter and leave each sta
 a few buckets of seeded modular sums, and names the first stage whose two sides disagree.
 
 For a one-in-a-billion chance of missing a fault, each side of a stage has 128 bytes of buckets,
-however many records go through it. A watcher also keeps up to 25 KB of working space for each side.
+however many records go through it. A watcher also keeps working space, 25 KB or so a side at most.
 
 ## Using it
 
