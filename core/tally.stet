@@ -8,7 +8,7 @@ import ./primes
 
 pub type LayerNumber = Int where 0 <= it < max_layers
 
-pub type Tally { layers: List<Layer> } where layers.size <= max_layers
+pub type Tally { pub readonly layers: List<Layer> } where layers.size <= max_layers
 
 pub fn Tally.new(configuration: Configuration, edit rng: random.Rng) -> Tally {
   var layers = List<Layer>()
