@@ -13,7 +13,7 @@ fn expect_same_as_one_by_one(configuration: Configuration, batches: [List<Record
   }
 
   adder.settle(edit fast, hasher)
-  expect fast == plain
+  expect fast.layers == plain.layers
 }
 
 // Keys come in runs of any length, and values have any width, with or without a few wider ones.

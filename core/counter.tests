@@ -13,7 +13,7 @@ fn expect_same_as_one_by_one(configuration: Configuration, batches: [List<Record
   }
 
   counter.settle(edit fast, hasher)
-  expect fast == plain
+  expect fast.layers == plain.layers
 }
 
 fn any_records(size: Size, edit rng: random.Rng) -> List<Record> {

@@ -2,6 +2,7 @@
 //
 // A check has a modulus and four buckets, and adds each record's weight to one of the buckets. A
 // record's route is a byte of its hash, whose four pairs of bits pick its bucket in each check.
+import ./cell { bucket_sum, scaled }
 import ./lanes { Lane, Modulus }
 
 pub type Bucket = Int where 0 <= it < 4
@@ -37,7 +38,7 @@ pub spec fn Layer.sum_with(self, check: Lane, bucket: Bucket, weight: i128) -> I
   (@sum(check, bucket) + Int(weight.floor_mod(@modulus(check)))) % @modulus(check)
 }
 
-fn bucket_of(route: u8, check: Lane) -> Bucket { Int((route >> (2 * check)) & 3) }
+pub fn bucket_of(route: u8, check: Lane) -> Bucket { Int((route >> (2 * check)) & 3) }
 
 // Adds one record's weight to each check.
 pub fn Layer.add(edit self, route: u8, weight: i128) {
@@ -59,9 +60,22 @@ pub fn Layer.add(edit self, route: u8, weight: i128) {
   @add_to_bucket(3, bucket_of(route, 3), weight)
 }
 
+// What the records behind some bit sums add to a bucket.
+pub spec fn share_of_sums(all: Int, sums: BitSums, check: Lane, bucket: Bucket) -> Int {
+  bucket_sum(bucket, all, sums[2 * check], sums[2 * check + 1], sums[8 + check])
+}
+
 // Does what `add` would for each of many records, whose weights add up to `all`. A weight of 1
 // stands for 2^(16 * place).
 pub fn Layer.add_bit_sums(edit self, all: BitSum, sums: BitSums, place: Place) {
+  claim @moduli == old @moduli
+  claim every check in 0..4 {
+    every bucket in 0..4 {
+      added = scaled(share_of_sums(all, sums, check, bucket), place).floor_mod(@modulus(check))
+      @sum(check, bucket) == ((old self).sum(check, bucket) + added) % @modulus(check)
+    }
+  }
+
   prove lanes.is_reduced(@buckets[0], @moduli)
   first = residues(all, sums, place, 0, @modulus(0))
   second = residues(all, sums, place, 1, @modulus(1))
@@ -76,13 +90,29 @@ pub fn Layer.add_bit_sums(edit self, all: BitSum, sums: BitSums, place: Place) {
 // What those records add to each of one check's buckets.
 fn residues(all: BitSum, sums: BitSums, place: Place, check: Lane, modulus: Modulus) -> [u16; 4] {
   claim every bucket in 0..4 { result[bucket] < modulus }
+  claim every bucket in 0..4 {
+    result[bucket] == scaled(share_of_sums(all, sums, check, bucket), place).floor_mod(modulus)
+  }
 
   var unit: u16 = 1
-  for _ in 0..place { unit = u16((Int(unit) << 16) % modulus) }
+  for done in 0..place {
+    invariant unit == scaled(1, done).floor_mod(modulus)
+
+    proof reduce_factor(1 << 16, scaled(1, done), modulus)
+    unit = u16((Int(unit) << 16) % modulus)
+  }
+
   both = sums[8 + check]
   only_low = sums[2 * check] - both
   only_high = sums[2 * check + 1] - both
   neither = all - only_low - only_high - both
+
+  proof {
+    scales_by_unit(neither, unit, place, modulus)
+    scales_by_unit(only_low, unit, place, modulus)
+    scales_by_unit(only_high, unit, place, modulus)
+    scales_by_unit(both, unit, place, modulus)
+  }
 
   // Adding a multiple of the modulus saves a branch on each sum's sign.
   offset = modulus << 38
@@ -92,6 +122,23 @@ fn residues(all: BitSum, sums: BitSums, place: Place, check: Lane, modulus: Modu
     u16((only_high * unit + offset) % modulus),
     u16((both * unit + offset) % modulus),
   ]
+}
+
+proof fn reduce_factor(a: Int, b: Int, modulus: Int) {
+  require modulus > 0
+
+  claim (a * b.floor_mod(modulus)).floor_mod(modulus) == (a * b).floor_mod(modulus)
+}
+
+proof fn scales_by_unit(sum: Int, unit: Int, place: Place, modulus: Modulus) {
+  require -(1 << 35) <= sum <= 1 << 35, unit == scaled(1, place).floor_mod(modulus)
+
+  claim (sum * unit + modulus * (1 << 38)) % modulus == scaled(sum, place).floor_mod(modulus)
+
+  reduce_factor(sum, scaled(1, place), modulus)
+  prove scaled(sum, place) == sum * scaled(1, place)
+  prove sum * unit + modulus * (1 << 38) >= 0
+  prove (sum * unit + modulus * (1 << 38)).floor_mod(modulus) == (sum * unit).floor_mod(modulus)
 }
 
 fn Layer.add_to_bucket(edit self, check: Lane, bucket: Bucket, weight: i128) {
@@ -125,5 +172,18 @@ pub fn Layer.absorb(edit self, other: Layer) {
 
   for bucket in 0..4 {
     @buckets[bucket] = lanes.add(@buckets[bucket], other.buckets[bucket], @moduli)
+  }
+}
+
+pub proof fn same_sums_are_same_layer(a: Layer, b: Layer) {
+  require a.moduli == b.moduli
+  require every check in 0..4 {
+    every bucket in 0..4 { a.sum(check, bucket) == b.sum(check, bucket) }
+  }
+
+  claim a == b
+
+  prove every bucket in 0..4 { a.buckets[bucket] == b.buckets[bucket] } by {
+    lanes.same_lanes_are_same_word(a.buckets[bucket], b.buckets[bucket])
   }
 }

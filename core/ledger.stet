@@ -34,7 +34,7 @@ pub fn Ledger.absorb(edit self, other: Ledger) fails Mismatch {
 }
 
 pub fn Ledger.fault(self) -> Fault? {
-  if @entered == @left { none } else { :sums_differ }
+  if @entered.agrees_with(@left) { none } else { :sums_differ }
 }
 
 pub fn Ledger.report_of(self, fault: Fault?) -> Report {

@@ -1,30 +1,123 @@
 // The buckets on one side of a stage. `add` is the plain way to fill them, which the counter and
 // the adder are tested against.
 import random
+import ./cell { Cell, scaled, share }
 import ./configuration { Configuration, max_layers }
-import ./lanes { Modulus }
-import ./layer { BitSum, BitSums, Layer, Place }
+import ./lanes { Lane, Modulus }
+import ./layer { BitSum, BitSums, Bucket, Layer, Place, bucket_of, share_of_sums }
 import ./primes
 
 pub type LayerNumber = Int where 0 <= it < max_layers
 
-pub type Tally { pub readonly layers: List<Layer> } where layers.size <= max_layers
+// The exact sum of all that each cell has been given, which only proofs keep.
+spec data Exact { sums: List<Int> }
+
+pub type Tally { pub readonly layers: List<Layer>, given: ProofOnly<Exact> }
+  where layers.size <= max_layers
+  // A bucket holds its exact sum's remainder, however large that sum has grown.
+  claim @given.sums.size == 16 * @layers.size
+  claim every at in 0..@layers.size { stands_for(@layers[at], at, @given.sums) }
+
+spec fn stands_for(layer: Layer, at: Int, sums: [Int]) -> Bool {
+  0 <= at and 16 * at + 16 <= sums.size and every check in 0..4 {
+    every bucket in 0..4 {
+      layer.sum(check, bucket)
+        == remainder(sums[16 * at + 4 * check + bucket], layer.modulus(check))
+    }
+  }
+}
+
+pub spec fn remainder(sum: Int, modulus: Int) -> Int {
+  opaque
+
+  if modulus > 0 { sum.floor_mod(modulus) } else { 0 }
+}
+
+proof fn remainders_add(a: Int, b: Int, modulus: Int) {
+  require modulus > 0
+
+  claim remainder(b, modulus) == b.floor_mod(modulus)
+  claim remainder(a + b, modulus) == (remainder(a, modulus) + remainder(b, modulus)) % modulus
+}
+
+pub spec fn Tally.cells(self) -> Int { 16 * @layers.size }
+
+pub spec fn Tally.exact(self, cell: Int) -> Int { @given.sums.get(cell) else 0 }
+
+pub spec fn Tally.modulus(self, cell: Cell) -> Int {
+  require cell < @cells()
+
+  @layers[cell / 16].modulus(cell / 4 % 4)
+}
+
+// Whether two tallies have the same checks.
+pub spec fn Tally.is_like(self, other: Tally) -> Bool {
+  @layers.size == other.layers.size
+    and every at in 0..@layers.size { @layers[at].moduli == other.layers[at].moduli }
+}
 
 pub fn Tally.new(configuration: Configuration, edit rng: random.Rng) -> Tally {
+  claim result.layers.size == configuration.layers
+  claim every cell in 0..result.cells() { result.exact(cell) == 0 }
+
   var layers = List<Layer>()
-  for _ in 0..configuration.layers {
+  for done in 0..configuration.layers {
+    invariant layers.size == done
+    invariant every layer in layers {
+      every bucket in 0..4 { layer.buckets[bucket] == 0 }
+    }
+
     var moduli: [Modulus; 4] = [primes.pool[0]; 4]
     for edit modulus in moduli { modulus = primes.pool[rng.below(primes.pool.size)] }
     layers.push(Layer.new(moduli))
   }
 
-  Tally { layers }
+  Tally { layers, given: proof_only(Exact { sums: range_list(0, 16 * layers.size).map(_ => 0) }) }
 }
 
 // Each layer takes its route from a different byte of the hash.
 pub fn Tally.add(edit self, hash: u64, weight: i128) {
+  claim @is_like(old self)
+  claim every cell in 0..@cells() {
+    @exact(cell) == (old self).exact(cell) + share(cell, hash, weight)
+  }
+
+  spec before = @layers
+  spec was = @given.sums
+  spec sums = range_list(0, was.size).map(cell => was[cell] + share(cell, hash, weight))
   routes = hash.le_bytes()
-  for at, edit layer in @layers { layer.add(routes[at], weight) }
+  for at, edit layer in @layers {
+    invariant @layers.size == before.size
+    invariant every i in 0..at {
+      @layers[i].moduli == before[i].moduli and stands_for(@layers[i], i, sums)
+    }
+
+    invariant every i in at..before.size { @layers[i] == before[i] }
+
+    layer.add(routes[at], weight)
+    prove every check in 0..4 {
+      every bucket in 0..4 {
+        layer.sum(check, bucket)
+          == remainder(sums[16 * at + 4 * check + bucket], layer.modulus(check))
+      }
+    } by {
+      cell = 16 * at + 4 * check + bucket
+      routed_by_byte(hash, at, check, bucket, weight)
+      remainders_add(was[cell], weight, layer.modulus(check))
+    }
+  }
+
+  @given = proof_only(Exact { sums })
+}
+
+proof fn routed_by_byte(hash: u64, at: LayerNumber, check: Lane, bucket: Bucket, weight: Int) {
+  claim share(16 * at + 4 * check + bucket, hash, weight)
+    == if bucket == bucket_of(hash.le_bytes()[at], check) { weight } else { 0 }
+
+  prove cell.first_bit(16 * at + 4 * check + bucket) == 8 * at + 2 * check
+  prove ((hash >> (8 * at + 2 * check)) & 3) == bucket_of(hash.le_bytes()[at], check) by {
+    cases at
+  }
 }
 
 // How many halves of a hash the layers use.
@@ -37,14 +130,129 @@ pub inline fn Tally.add_bit_sums(
   place: Place,
   sums_of: fn(LayerNumber) -> BitSums,
 ) {
-  for at, edit layer in @layers { layer.add_bit_sums(all, sums_of(at), place) }
+  claim @is_like(old self)
+  claim every cell in 0..@cells() {
+    added = share_of_sums(all, sums_of(cell / 16), cell / 4 % 4, cell % 4)
+    @exact(cell) == (old self).exact(cell) + scaled(added, place)
+  }
+
+  spec before = @layers
+  spec was = @given.sums
+  spec var sums = was
+  for at, edit layer in @layers {
+    invariant @layers.size == before.size and sums.size == was.size
+    invariant every i in 0..at {
+      @layers[i].moduli == before[i].moduli and stands_for(@layers[i], i, sums)
+    }
+
+    invariant every i in at..before.size { @layers[i] == before[i] }
+    invariant every cell in 0..16 * at {
+      sums[cell]
+        == was[cell] + scaled(share_of_sums(all, sums_of(cell / 16), cell / 4 % 4, cell % 4), place)
+    }
+
+    bit_sums = sums_of(at)
+    layer.add_bit_sums(all, bit_sums, place)
+    spec sums = range_list(0, was.size).map(cell => if cell / 16 == at {
+      was[cell] + scaled(share_of_sums(all, bit_sums, cell / 4 % 4, cell % 4), place)
+    } else {
+      sums[cell]
+    })
+
+    prove every check in 0..4 {
+      every bucket in 0..4 {
+        layer.sum(check, bucket)
+          == remainder(sums[16 * at + 4 * check + bucket], layer.modulus(check))
+      }
+    } by {
+      added = scaled(share_of_sums(all, bit_sums, check, bucket), place)
+      remainders_add(was[16 * at + 4 * check + bucket], added, layer.modulus(check))
+    }
+  }
+
+  @given = proof_only(Exact { sums })
 }
 
 // Both tallies must have started as copies of the same one.
 pub fn Tally.absorb(edit self, other: Tally) {
+  claim @is_like(old self)
+  claim every cell in 0..@cells() { @exact(cell) == (old self).exact(cell) + other.exact(cell) }
+
   if @layers.size != other.layers.size { panic("tallies of one plan differ in size") }
+  spec before = @layers
+  spec was = @given.sums
+  spec sums = range_list(0, was.size).map(cell => was[cell] + other.exact(cell))
   for at, edit layer in @layers {
+    invariant @layers.size == before.size
+    invariant every i in 0..at {
+      @layers[i].moduli == before[i].moduli and stands_for(@layers[i], i, sums)
+    }
+
+    invariant every i in at..before.size { @layers[i] == before[i] }
+
     if layer.moduli != other.layers[at].moduli { panic("tallies of one plan differ in moduli") }
     layer.absorb(other.layers[at])
+    prove every check in 0..4 {
+      every bucket in 0..4 {
+        layer.sum(check, bucket)
+          == remainder(sums[16 * at + 4 * check + bucket], layer.modulus(check))
+      }
+    } by {
+      cell = 16 * at + 4 * check + bucket
+      remainders_add(was[cell], other.exact(cell), layer.modulus(check))
+    }
   }
+
+  @given = proof_only(Exact { sums })
+}
+
+// Whether each bucket holds the same as in another tally.
+pub fn Tally.agrees_with(self, other: Tally) -> Bool {
+  claim if @is_like(other) { result == @has_same_remainders(other) }
+
+  proof if @is_like(other) { same_remainders_are_same_layers(self, other) }
+  @layers == other.layers
+}
+
+pub spec fn Tally.has_same_remainders(self, other: Tally) -> Bool {
+  every cell in 0..@cells() {
+    remainder(@exact(cell), @modulus(cell)) == remainder(other.exact(cell), @modulus(cell))
+  }
+}
+
+proof fn same_remainders_are_same_layers(a: Tally, b: Tally) {
+  require a.is_like(b)
+
+  claim a.has_same_remainders(b) == (a.layers == b.layers)
+
+  if a.has_same_remainders(b) {
+    prove every at in 0..a.layers.size { a.layers[at] == b.layers[at] } by {
+      prove every check in 0..4 {
+        every bucket in 0..4 {
+          a.layers[at].sum(check, bucket) == b.layers[at].sum(check, bucket)
+        }
+      } by {
+        holds_remainder(a, 16 * at + 4 * check + bucket)
+        holds_remainder(b, 16 * at + 4 * check + bucket)
+      }
+
+      layer.same_sums_are_same_layer(a.layers[at], b.layers[at])
+    }
+  }
+
+  if a.layers == b.layers {
+    prove every cell in 0..a.cells() {
+      remainder(a.exact(cell), a.modulus(cell)) == remainder(b.exact(cell), a.modulus(cell))
+    } by {
+      holds_remainder(a, cell)
+      holds_remainder(b, cell)
+    }
+  }
+}
+
+proof fn holds_remainder(tally: Tally, cell: Cell) {
+  require cell < tally.cells()
+
+  claim tally.layers[cell / 16].sum(cell / 4 % 4, cell % 4)
+    == remainder(tally.exact(cell), tally.modulus(cell))
 }
