@@ -22,8 +22,22 @@ pub inline fn Hasher.of_pair(self, key: Int, value: Int) -> u64 {
   @value_mixer.mix(@of_key(key) ^ u64.wrap(value))
 }
 
+pub spec fn Hasher.key_hash(self, key: Int) -> u64 {
+  opaque
+
+  @of_key(key)
+}
+
+pub spec fn Hasher.record_hash(self, record: Record) -> u64 {
+  opaque
+
+  @of_pair(record.key, record.value)
+}
+
 // Does `of_key` for a block of keys.
 pub inline fn Hasher.of_keys(self, key_at: fn(BlockIndex) -> Int) -> Hashes {
+  claim every at in 0..block_size { result[at / 8][at % 8] == @key_hash(key_at(at)) }
+
   var hashes: Hashes = [[0; 8]; block_size / 8]
   for row in 0..block_size / 8 {
     for k in 0..8 { hashes[row][k] = u64.wrap(key_at(8 * row + k)) }
@@ -37,6 +51,8 @@ pub inline fn Hasher.of_keys(self, key_at: fn(BlockIndex) -> Int) -> Hashes {
 pub inline fn Hasher.of_pairs(self, block: [Record]) -> Hashes {
   require block.size == block_size
 
+  claim every at in 0..block_size { result[at / 8][at % 8] == @record_hash(block[at]) }
+
   var hashes = @of_keys(at => block[at].key)
   for row in 0..block_size / 8 {
     for k in 0..8 { hashes[row][k] ^= u64.wrap(block[8 * row + k].value) }
@@ -46,9 +62,17 @@ pub inline fn Hasher.of_pairs(self, block: [Record]) -> Hashes {
   hashes
 }
 
+pub spec fn half_of(hash: u64, is_high: Bool) -> u32 {
+  u32.wrap(if is_high { hash >> 32 } else { hash })
+}
+
 // The low or the high halves of 16 of the hashes.
 pub inline fn route_row(hashes: Hashes, row: Size, is_high: Bool) -> RouteRow {
   require row < block_size / 16
+
+  claim every k in 0..16 {
+    result[k] == half_of(hashes[2 * row + k / 8][k % 8], is_high)
+  }
 
   shift = if is_high { 32 } else { 0 }
   var routes = [u32(0); 16]
@@ -80,6 +104,10 @@ inline fn Mixer.mix(self, word: u64) -> u64 {
 // Does `mix` a step at a time for a whole block. A vector multiplication is slow to finish, so one
 // row at a time would leave the multiplier idle.
 inline fn Mixer.mix_all(self, edit words: Hashes) {
+  claim every row in 0..block_size / 8 {
+    every k in 0..8 { words[row][k] == @mix((old words)[row][k]) }
+  }
+
   for row in 0..block_size / 8 {
     for k in 0..8 { words[row][k] ^= @mask }
   }
