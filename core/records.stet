@@ -5,6 +5,11 @@ pub data Record { key: Int, value: Int }
 // One line of a grouping's answer. `sum` is wide enough for the exact total of any values.
 pub data Total { key: Int, sum: i128 }
 
+// Whether no key is less than the one before it.
+pub spec fn is_rising(records: [Record]) -> Bool {
+  every at in 1..records.size { records[at - 1].key <= records[at].key }
+}
+
 // These three make rows for vector code.
 pub inline fn keys_at(records: [Record], at: Size) -> [Int; 8] {
   require at + 8 <= records.size
