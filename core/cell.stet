@@ -13,6 +13,8 @@ pub spec fn first_bit(cell: Cell) -> Int { 2 * (cell / 4) }
 pub spec fn share(cell: Cell, hash: u64, weight: Int) -> Int {
   opaque
 
+  claim if weight == 0 { result == 0 }
+
   if ((hash >> first_bit(cell)) & 3) == cell % 4 { weight } else { 0 }
 }
 

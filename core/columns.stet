@@ -40,6 +40,15 @@ pub spec fn low_reading(columns: Columns, lane: Lane, bit: Bit, used: Int) -> In
   low_reading(columns, lane, bit, used - 1) + (bit_of(columns[used - 1][lane], bit) << (used - 1))
 }
 
+// One bit's counters in all the lanes, added up.
+pub spec fn low_total(columns: Columns, used: Int, bit: Bit) -> Int {
+  opaque
+
+  require 0 <= used <= digits
+
+  range_list(0, 16).sum(lane => low_reading(columns, lane, bit, used))
+}
+
 proof fn spells_out(columns: Columns, lane: Lane, bit: Bit) {
   claim reading(columns, lane, bit)
     == bit_of(columns[0][lane], bit)
@@ -227,7 +236,7 @@ proof fn full_adder(a: u32, b: u32, c: u32, bit: Bit) {
 pub inline fn times_set(columns: Columns, used: Size, bit: Size) -> Int {
   require used <= digits, bit < 32
 
-  claim result == range_list(0, 16).sum(lane => low_reading(columns, lane, bit, used))
+  claim result == low_total(columns, used, bit)
 
   var count = 0
   for digit, row in columns[..used] {

@@ -2,11 +2,14 @@
 //
 // It never looks a bucket up. It counts how often each bit of the hash is set, which takes a few
 // vector instructions for 16 records, and the tally works the buckets out from those counts.
+part proofs/counter
+
 import cpu/simd512
-import ./columns { Bit, Columns, Lane, add_rows, bit_of, digits, reading, times_set }
+import ./cell { Cell, bucket_sum, first_bit, share }
+import ./columns { Bit, Columns, Lane, add_rows, bit_of, digits, low_reading, reading, times_set }
 import ./feeder { Feeder, block_size }
-import ./hashing { Hasher, RouteRow, route_row }
-import ./layer { BitSums }
+import ./hashing { Hasher, RouteRow, half_of, route_row }
+import ./layer { BitSums, share_of_sums }
 import ./records { Record }
 import ./tally { Tally }
 
@@ -19,6 +22,8 @@ const rows_per_strip = blocks_per_strip * rows_per_block
 
 // The columns are emptied after this many blocks, before they could need another digit.
 const max_blocks = (1 << digits) / rows_per_block - blocks_per_strip
+
+const other_tally = "a counter was started for another tally"
 
 // What one side of a stage has seen, and hasn't yet added to its tally.
 pub type Counter { feeder: Feeder, counts: Counts }
@@ -34,39 +39,9 @@ type Counts { halves: List<Half> = [], blocks: Size = 0 } where blocks < max_blo
 // `pairs` counts the bits that are set along with the next higher one.
 data Half { strip: [RouteRow; rows_per_strip], bits: Columns, pairs: Columns }
 
-// One thing that's counted: a bit of a route, or that bit along with the next higher one.
-data Probe { bit: Bit, is_pair: Bool }
-
-spec fn Probe.of(self, route: u32) -> Int {
-  bit_of(if @is_pair { route & (route >> 1) } else { route }, @bit)
-}
-
-// How often the columns have found it in one lane.
-spec fn Half.counted(self, lane: Lane, probe: Probe) -> Int {
-  reading(if probe.is_pair { @pairs } else { @bits }, lane, probe.bit)
-}
-
-// The same, along with the first rows of the strip.
-spec fn Half.seen(self, rows: Int, lane: Lane, probe: Probe) -> Int {
-  require 0 <= rows <= rows_per_strip
-
-  claim result <= @counted(lane, probe) + rows
-
-  @counted(lane, probe) + range_list(0, rows).sum(row => probe.of(@strip[row][lane]))
-}
-
-spec fn Half.has_counted(self, before: Half, rows: Int) -> Bool {
-  require 0 <= rows <= rows_per_strip
-
-  every lane in 0..16 {
-    every probe: Probe { @counted(lane, probe) == before.seen(rows, lane, probe) }
-  }
-}
-
-spec fn Half.counts_at_most(self, limit: Int) -> Bool {
-  every lane in 0..16 {
-    every probe: Probe { @counted(lane, probe) <= limit }
-  }
+// What it's holding back from a cell.
+pub spec fn Counter.held(self, hasher: Hasher, cell: Cell) -> Int {
+  @counts.held(cell) + hasher.counted(@feeder.waiting, cell)
 }
 
 pub fn Counter.new() -> Counter { Counter { feeder: Feeder.new(), counts: Counts {} } }
@@ -80,16 +55,51 @@ pub simd fn Counter.add_all(
   records: [Record],
   on_piece: fn([Record]),
 ) {
+  claim tally.is_like(old tally)
+  claim every cell in 0..tally.cells() {
+    tally.exact(cell) + @held(hasher, cell)
+      == (old tally).exact(cell) + (old self).held(hasher, cell) + hasher.counted(records, cell)
+  }
+
   simd512.enable()
-  @feeder.feed(records, block => @counts.add_block(edit tally, hasher, block), on_piece)
+  @feeder.feed(records, block => {
+    invariant tally.is_like(old tally)
+    invariant every cell in 0..tally.cells() {
+      tally.exact(cell) + @counts.held(cell) - hasher.counted(@feeder.passed, cell)
+        == (old tally).exact(cell)
+          + (old @counts).held(cell)
+          - hasher.counted(old @feeder.passed, cell)
+    }
+
+    @counts.add_block(edit tally, hasher, block)
+  }, on_piece)
+
+  prove every cell in 0..tally.cells() {
+    hasher.counted(@feeder.fed(), cell) == hasher.counted((old @feeder).fed() + records, cell)
+  } by {
+    hashing.counts_in_any_order(hasher, @feeder.fed(), (old @feeder).fed() + records, cell)
+  }
 }
 
 // Adds all that's been held back to a tally of the same plan.
 pub fn Counter.settle(self, edit tally: Tally, hasher: Hasher) {
+  claim tally.is_like(old tally)
+  claim every cell in 0..tally.cells() {
+    tally.exact(cell) == (old tally).exact(cell) + @held(hasher, cell)
+  }
+
   var counts = copy @counts
   for chunk in @feeder.waiting.chunks(block_size) {
+    invariant tally.is_like(old tally)
+    invariant every cell in 0..tally.cells() {
+      tally.exact(cell)
+          + counts.held(cell)
+          + hasher.counted(_rest.remaining().flat_map(part => part), cell)
+        == (old tally).exact(cell) + @held(hasher, cell)
+    }
+
     if chunk.size < min_padded_size {
-      for record in chunk { tally.add(hasher.of_pair(record.key, record.value), 1) }
+      add_one_by_one(edit tally, hasher, chunk)
     } else {
       counts.add_padded(edit tally, hasher, chunk)
     }
@@ -98,11 +108,41 @@ pub fn Counter.settle(self, edit tally: Tally, hasher: Hasher) {
   counts.empty_into(edit tally)
 }
 
+fn add_one_by_one(edit tally: Tally, hasher: Hasher, records: [Record]) {
+  claim tally.is_like(old tally)
+  claim every cell in 0..tally.cells() {
+    tally.exact(cell) == (old tally).exact(cell) + hasher.counted(records, cell)
+  }
+
+  for at, record in records {
+    invariant tally.is_like(old tally)
+    invariant every cell in 0..tally.cells() {
+      tally.exact(cell) == (old tally).exact(cell) + hasher.counted(records[..at], cell)
+    }
+
+    prove hasher.record_hash(record) == hasher.of_pair(record.key, record.value)
+    tally.add(hasher.of_pair(record.key, record.value), 1)
+  }
+}
+
 simd fn Counts.add_padded(edit self, edit tally: Tally, hasher: Hasher, records: [Record]) {
   require records.size <= block_size
 
+  claim tally.is_like(old tally)
+  claim every cell in 0..tally.cells() {
+    tally.exact(cell) + @held(cell)
+      == (old tally).exact(cell) + (old self).held(cell) + hasher.counted(records, cell)
+  }
+
   simd512.enable()
-  @add_block(edit tally, hasher, feeder.padded(records))
+  block = feeder.padded(records)
+  @add_block(edit tally, hasher, block)
+  prove every cell in 0..tally.cells() {
+    hasher.counted(block, cell) + share(cell, hasher.of_pair(0, 0), records.size - block_size)
+      == hasher.counted(records, cell)
+  } by {
+    padding_is_counted(records, block, hasher, cell)
+  }
 
   // The padding was counted too, so take it out again.
   if records.size < block_size { tally.add(hasher.of_pair(0, 0), records.size - block_size) }
@@ -111,10 +151,42 @@ simd fn Counts.add_padded(edit self, edit tally: Tally, hasher: Hasher, records:
 inline fn Counts.add_block(edit self, edit tally: Tally, hasher: Hasher, block: [Record]) {
   require block.size == block_size
 
-  if @blocks == 0 { @start(tally) }
-  route_block(edit @halves, @blocks % blocks_per_strip * rows_per_block, hasher, block)
+  claim tally.is_like(old tally)
+  claim every cell in 0..tally.cells() {
+    tally.exact(cell) + @held(cell)
+      == (old tally).exact(cell) + (old self).held(cell) + hasher.counted(block, cell)
+  }
+
+  if @blocks == 0 { @halves = empty_halves(tally) }
+  if @halves.size != tally.halves() { panic(other_tally) }
+  first_row = @blocks % blocks_per_strip * rows_per_block
+  spec before = @halves
+  route_block(edit @halves, first_row, hasher, block)
+  prove every cell in 0..tally.cells() {
+    @halves[cell / 64].held(@blocks + 1, first_row + rows_per_block, cell)
+      == (old self).held(cell) + hasher.counted(block, cell)
+  } by {
+    if @blocks == 0 { empty_half_holds_nothing(before[cell / 64], cell) }
+    routing_adds_share(
+      before[cell / 64],
+      @halves[cell / 64],
+      @blocks,
+      first_row,
+      hasher,
+      block,
+      cell,
+    )
+  }
+
+  spec routed = @halves
   if (@blocks + 1) % blocks_per_strip == 0 {
     count_strips(edit @halves, @blocks + 1 - blocks_per_strip, rows_per_strip)
+    prove every cell in 0..tally.cells() {
+      @halves[cell / 64].held(@blocks + 1, 0, cell)
+        == routed[cell / 64].held(@blocks + 1, rows_per_strip, cell)
+    } by {
+      counting_keeps_share(routed[cell / 64], @halves[cell / 64], @blocks + 1, rows_per_strip, cell)
+    }
   }
 
   if @blocks + 1 < max_blocks {
@@ -134,6 +206,10 @@ simd fn route_block(edit halves: [Half], first_row: Size, hasher: Hasher, block:
     half.bits == (old halves)[at].bits and half.pairs == (old halves)[at].pairs
   }
 
+  claim every at in 0..min(halves.size, 2) {
+    halves[at].has_routed((old halves)[at], first_row, hasher, block, at > 0)
+  }
+
   simd512.enable()
   hashes = hasher.of_pairs(block)
   for number in 0..2 {
@@ -145,17 +221,37 @@ simd fn route_block(edit halves: [Half], first_row: Size, hasher: Hasher, block:
   }
 }
 
-fn Counts.start(edit self, tally: Tally) {
+fn empty_halves(tally: Tally) -> List<Half> {
+  claim every half in result { half.counts_at_most(0) }
+
   zeros = columns.zeros()
   empty = Half { strip: [[0; 16]; rows_per_strip], bits: zeros, pairs: zeros }
-  @halves = List.filled(tally.halves(), empty)
+  List.filled(tally.halves(), empty)
 }
 
 fn Counts.empty_into(edit self, edit tally: Tally) {
+  claim tally.is_like(old tally)
+  claim every cell in 0..tally.cells() {
+    tally.exact(cell) == (old tally).exact(cell) + (old self).held(cell)
+  }
+
   if @blocks == 0 { return }
+  if @halves.size != tally.halves() { panic(other_tally) }
 
   in_strip = @blocks % blocks_per_strip
   count_strips(edit @halves, @blocks - in_strip, in_strip * rows_per_block)
+  prove every cell in 0..tally.cells() {
+    @halves[cell / 64].held(@blocks, 0, cell) == (old self).held(cell)
+  } by {
+    counting_keeps_share(
+      (old @halves)[cell / 64],
+      @halves[cell / 64],
+      @blocks,
+      in_strip * rows_per_block,
+      cell,
+    )
+  }
+
   add_columns(@halves, edit tally, @blocks)
   self = Counts {}
 }
@@ -164,23 +260,47 @@ fn Counts.empty_into(edit self, edit tally: Tally) {
 simd fn add_columns(halves: [Half], edit tally: Tally, blocks: Size) {
   require blocks <= max_blocks
   proved require every half in halves { half.counts_at_most(blocks * rows_per_block) }
+  proved require tally.cells() <= 64 * halves.size
+
+  claim tally.is_like(old tally)
+  claim every cell in 0..tally.cells() {
+    tally.exact(cell) == (old tally).exact(cell) + halves[cell / 64].held(blocks, 0, cell)
+  }
 
   simd512.enable()
   used_digits = min((blocks * rows_per_block).bit_width(), digits)
+  prove blocks * rows_per_block < 1 << used_digits
   tally.add_bit_sums(blocks * block_size, 0, layer => {
-    half = halves.get(layer / 4) else panic("a counter was started for another tally")
-    first_bit = 8 * (layer % 4)
-    var sums: BitSums = [0; 12]
-    for bit in 0..8 {
-      sums[bit] = times_set(half.bits, used_digits, first_bit + bit)
-    }
-
-    for check in 0..4 {
-      sums[8 + check] = times_set(half.pairs, used_digits, first_bit + 2 * check)
-    }
-
-    sums
+    half = halves.get(layer / 4) else panic(other_tally)
+    half.bit_sums(used_digits, 8 * (layer % 4))
   })
+
+  prove every cell in 0..tally.cells() {
+    tally.exact(cell) == (old tally).exact(cell) + halves[cell / 64].held(blocks, 0, cell)
+  } by {
+    bit_sums_give_share(halves[cell / 64], blocks, used_digits, cell)
+  }
+}
+
+// The counts for the layer whose route starts at `start`.
+inline fn Half.bit_sums(self, used_digits: Size, start: Size) -> BitSums {
+  require used_digits <= digits, start <= 24
+
+  claim every bit in 0..8 {
+    result[bit] == columns.low_total(@bits, used_digits, start + bit)
+  }
+
+  claim every check in 0..4 {
+    result[8 + check] == columns.low_total(@pairs, used_digits, start + 2 * check)
+  }
+
+  var sums: BitSums = [0; 12]
+  for bit in 0..8 { sums[bit] = times_set(@bits, used_digits, start + bit) }
+  for check in 0..4 {
+    sums[8 + check] = times_set(@pairs, used_digits, start + 2 * check)
+  }
+
+  sums
 }
 
 // Does `count_strip` for each half, whose columns have had `blocks` so far.
@@ -254,25 +374,4 @@ inline fn pairs_of(strip: [RouteRow; rows_per_strip]) -> [RouteRow; rows_per_str
   }
 
   pairs
-}
-
-proof fn zeros_add_nothing(
-  strip: [RouteRow; 16],
-  added: [RouteRow; 16],
-  rows: Int,
-  lane: Lane,
-  probe: Probe,
-) {
-  require 0 <= rows <= 16
-  require every row in 0..16 {
-    bit_of(added[row][lane], probe.bit) == if row < rows { probe.of(strip[row][lane]) } else { 0 }
-  }
-
-  claim range_list(0, 16).sum(row => bit_of(added[row][lane], probe.bit))
-    == range_list(0, rows).sum(row => probe.of(strip[row][lane]))
-
-  prove every n in 0..17 {
-    range_list(0, n).sum(row => bit_of(added[row][lane], probe.bit))
-      == range_list(0, min(n, rows)).sum(row => probe.of(strip[row][lane]))
-  }
 }

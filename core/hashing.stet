@@ -1,5 +1,6 @@
 // Seeded hashes, whose bytes route a record through the layers.
 import random
+import ./cell { Cell, share }
 import ./feeder { BlockIndex, block_size }
 import ./records { Record }
 
@@ -32,6 +33,17 @@ pub spec fn Hasher.record_hash(self, record: Record) -> u64 {
   opaque
 
   @of_pair(record.key, record.value)
+}
+
+// What some records add to a cell in a sort or a merge, which counts them whole.
+pub spec fn Hasher.counted(self, records: [Record], cell: Cell) -> Int {
+  records.sum(record => share(cell, @record_hash(record), 1))
+}
+
+pub proof fn counts_in_any_order(hasher: Hasher, a: [Record], b: [Record], cell: Cell) {
+  require is_permutation(a, b)
+
+  claim hasher.counted(a, cell) == hasher.counted(b, cell)
 }
 
 // Does `of_key` for a block of keys.
