@@ -3,12 +3,15 @@
 // It never looks a bucket up. Records gather in a strip, where neighbors with one key are joined.
 // Then it adds up the weights that have each bit of the hash set, and the tally works the buckets
 // out from those sums.
+part proofs/emptying
+
 import masks
 import cpu/simd512
+import ./cell { Cell, bucket_sum, first_bit, scaled, share }
 import ./feeder { Feeder, block_size }
-import ./hashing { Hasher, route_row }
-import ./layer { Place, places }
-import ./products { Digits, Routes }
+import ./hashing { Hasher, RouteRow, half_of, route_row }
+import ./layer { Place, places, share_of_sums }
+import ./products { Digits, Routes, product_of, selects, term_of }
 import ./records { Record, keys_at, keys_before, values_at }
 import ./tally { Tally }
 
@@ -29,6 +32,20 @@ pub type Adder { feeder: Feeder, strip: Box<Strip>? = none }
 // Its first `size` entries are in use.
 type Strip { keys: [Int; strip_size], weights: [Int; strip_size], size: Size }
   where size <= strip_size
+
+// What a strip's first entries add to a cell.
+spec fn weigh(keys: [Int], weights: [Int], size: Int, hasher: Hasher, cell: Cell) -> Int {
+  require keys.size == strip_size, weights.size == strip_size, 0 <= size <= strip_size
+  decreases size
+
+  if size == 0 { return 0 }
+  weigh(keys, weights, size - 1, hasher, cell)
+    + share(cell, hasher.key_hash(keys[size - 1]), weights[size - 1])
+}
+
+spec fn Strip.held(self, hasher: Hasher, cell: Cell) -> Int {
+  weigh(@keys, @weights, @size, hasher, cell)
+}
 
 pub fn Adder.new() -> Adder { Adder { feeder: Feeder.new() } }
 
@@ -128,45 +145,177 @@ inline fn Strip.push_joined(edit self, block: [Record], starts: u64) {
 }
 
 simd fn Strip.empty_into(edit self, edit tally: Tally, hasher: Hasher) {
-  claim @size == 0
+  claim @size == 0 and tally.is_like(old tally)
+  claim every cell in 0..tally.cells() {
+    tally.exact(cell) == (old tally).exact(cell) + (old self).held(hasher, cell)
+  }
 
   simd512.enable()
   blocks = @size.ceil_div(block_size)
+  spec padded_size = blocks * block_size
   @weights[@size..blocks * block_size].fill(0)
-  var routes: [Routes; 4] = [[[0; 32]; products.max_rows]; 4]
-  for block in 0..blocks {
-    hashes = hasher.of_keys(at => @keys[block * block_size + at])
-    for half in 0..2 {
-      if half >= tally.halves() { continue }
-      for row in 0..2 {
-        first = route_row(hashes, 2 * row, half > 0)
-        second = route_row(hashes, 2 * row + 1, half > 0)
-        for quarter in 0..2 {
-          var words = [u16(0); 32]
-          for k in 0..16 { words[k] = u16.wrap(first[k] >> (16 * quarter)) }
-          for k in 0..16 { words[16 + k] = u16.wrap(second[k] >> (16 * quarter)) }
-          routes[2 * half + quarter][2 * block + row] = words
-        }
-      }
-    }
+  prove every cell in 0..tally.cells() {
+    weigh(@keys, @weights, padded_size, hasher, cell) == (old self).held(hasher, cell)
+  } by {
+    same_entries_weigh_the_same(old @keys, old @weights, @keys, @weights, @size, hasher, cell)
+    zeros_weigh_nothing(@keys, @weights, @size, padded_size, hasher, cell)
   }
+
+  routes = routes_of(@keys, blocks, tally.halves(), hasher)
 
   // Most weights have only one or two digits.
   var digits: Digits = [0; strip_size], unfinished: Int = @size
   for place in 0..places {
-    if unfinished <= few_weights {
-      if unfinished > 0 { @add_one_by_one(edit tally, hasher, place) }
-      break
+    invariant tally.is_like(old tally) and @keys == old @keys and @size == old @size
+    invariant unfinished >= 0 and every at in 0..padded_size {
+      is_left_at(@weights[at], place) and (unfinished > 0 or @weights[at] == 0)
     }
 
+    invariant every cell in 0..tally.cells() {
+      tally.exact(cell) + scaled(weigh(@keys, @weights, padded_size, hasher, cell), place)
+        == (old tally).exact(cell) + (old self).held(hasher, cell)
+    }
+
+    if unfinished <= few_weights {
+      if unfinished > 0 { @add_one_by_one(edit tally, hasher, place) }
+      prove every cell in 0..tally.cells() {
+        tally.exact(cell) == (old tally).exact(cell) + (old self).held(hasher, cell)
+      } by {
+        if unfinished == 0 {
+          zeros_weigh_nothing(@keys, @weights, 0, padded_size, hasher, cell)
+        }
+      }
+
+      @size = 0
+      return
+    }
+
+    spec weights = @weights
+    spec before = tally
     taken = @take_digits(edit digits, 2 * blocks)
     unfinished = taken.unfinished
     tally.add_bit_sums(taken.sum, place, layer => {
       products.of_layer(routes[layer / 2], 8 * (layer % 2), digits, 2 * blocks)
     })
+
+    prove every cell in 0..tally.cells() {
+      tally.exact(cell) + scaled(weigh(@keys, @weights, padded_size, hasher, cell), place + 1)
+        == before.exact(cell) + scaled(weigh(@keys, weights, padded_size, hasher, cell), place)
+    } by {
+      digits_give_share(
+        @keys,
+        weights,
+        @weights,
+        digits,
+        routes[cell / 32],
+        padded_size,
+        hasher,
+        cell,
+      )
+      sums = products.of_layer(routes[cell / 16 / 2], 8 * (cell / 16 % 2), digits, 2 * blocks)
+      prove share_of_sums(taken.sum, sums, cell / 4 % 4, cell % 4)
+        == digit_share(routes[cell / 32], digits, padded_size, cell)
+      cases place
+    }
+  }
+
+  prove every cell in 0..tally.cells() {
+    weigh(@keys, @weights, padded_size, hasher, cell) == 0
+  } by {
+    zeros_weigh_nothing(@keys, @weights, 0, padded_size, hasher, cell)
   }
 
   @size = 0
+}
+
+// Cuts the keys' hashes into quarters, as far as this many halves go.
+inline fn routes_of(
+  keys: [Int; strip_size],
+  blocks: Size,
+  halves: Size,
+  hasher: Hasher,
+) -> [Routes; 4] {
+  require blocks * block_size <= strip_size
+
+  claim every quarter in 0..min(2 * halves, 4) {
+    are_routes(result[quarter], quarter, keys, 2 * blocks, hasher)
+  }
+
+  var routes: [Routes; 4] = [[[0; 32]; products.max_rows]; 4]
+  for block in 0..blocks {
+    invariant every quarter in 0..min(2 * halves, 4) {
+      are_routes(routes[quarter], quarter, keys, 2 * block, hasher)
+    }
+
+    hashes = hasher.of_keys(at => keys[block * block_size + at])
+    for half in 0..2 {
+      invariant every quarter in 0..min(2 * halves, 4) {
+        are_routes(
+          routes[quarter],
+          quarter,
+          keys,
+          2 * block + if quarter < 2 * half { 2 } else { 0 },
+          hasher,
+        )
+      }
+
+      if half >= halves { continue }
+      for row in 0..2 {
+        invariant every quarter in 0..min(2 * halves, 4) {
+          are_routes(
+            routes[quarter],
+            quarter,
+            keys,
+            2 * block
+              + if quarter < 2 * half { 2 } else if quarter < 2 * half + 2 { row } else { 0 },
+            hasher,
+          )
+        }
+
+        first = route_row(hashes, 2 * row, half > 0)
+        second = route_row(hashes, 2 * row + 1, half > 0)
+        spec start = 32 * (2 * block + row)
+        prove every k in 0..16 {
+          first[k] == half_of(hasher.key_hash(keys[start + k]), half > 0)
+        } by {
+          prove hashes[(32 * row + k) / 8][(32 * row + k) % 8] == hasher.key_hash(keys[start + k])
+        }
+
+        prove every k in 0..16 {
+          second[k] == half_of(hasher.key_hash(keys[start + 16 + k]), half > 0)
+        } by {
+          prove hashes[(32 * row + 16 + k) / 8][(32 * row + 16 + k) % 8]
+            == hasher.key_hash(keys[start + 16 + k])
+        }
+
+        routes[2 * half][2 * block + row] = quarters_of(first, second, false)
+        routes[2 * half + 1][2 * block + row] = quarters_of(first, second, true)
+        prove is_row(routes[2 * half][2 * block + row], 2 * half, keys, 2 * block + row, hasher)
+        prove is_row(
+          routes[2 * half + 1][2 * block + row],
+          2 * half + 1,
+          keys,
+          2 * block + row,
+          hasher,
+        )
+      }
+    }
+  }
+
+  routes
+}
+
+// The low or the high halves of two rows.
+inline fn quarters_of(first: RouteRow, second: RouteRow, is_high: Bool) -> [u16; 32] {
+  claim every k in 0..32 {
+    result[k] == low_or_high(if k < 16 { first[k] } else { second[k - 16] }, is_high)
+  }
+
+  shift = if is_high { 16 } else { 0 }
+  var words = [u16(0); 32]
+  for k in 0..16 { words[k] = u16.wrap(first[k] >> shift) }
+  for k in 0..16 { words[16 + k] = u16.wrap(second[k] >> shift) }
+  words
 }
 
 // The sum of the digits that were taken, and how many weights have more.
@@ -176,7 +325,23 @@ data Taken { sum: i32, unfinished: Int }
 inline fn Strip.take_digits(edit self, edit digits: Digits, rows: Size) -> Taken {
   require rows <= products.max_rows
 
+  claim @keys == old @keys and @size == old @size
+  claim every at in 0..32 * rows {
+    digits[at] == i16.wrap((old @weights)[at]) and @weights[at] == high_digits((old @weights)[at])
+  }
+
+  claim result.sum == digits[..32 * rows].sum()
+  claim result.unfinished >= 0
+    and every at in 0..32 * rows { result.unfinished > 0 or @weights[at] == 0 }
+
   for row in 0..rows {
+    invariant @keys == old @keys and @size == old @size
+    invariant every at in 0..32 * row {
+      digits[at] == i16.wrap((old @weights)[at]) and @weights[at] == high_digits((old @weights)[at])
+    }
+
+    invariant every at in 32 * row..strip_size { @weights[at] == (old @weights)[at] }
+
     for k in 0..32 { digits[32 * row + k] = i16.wrap(@weights[32 * row + k]) }
     for k in 0..32 { @weights[32 * row + k] = high_digits(@weights[32 * row + k]) }
   }
@@ -189,13 +354,72 @@ inline fn Strip.take_digits(edit self, edit digits: Digits, rows: Size) -> Taken
 
 // Adds what's left of the weights, whose digits below `place` have been taken.
 simd fn Strip.add_one_by_one(self, edit tally: Tally, hasher: Hasher, place: Place) {
+  claim tally.is_like(old tally)
+  claim every cell in 0..tally.cells() {
+    tally.exact(cell)
+      == (old tally).exact(cell) + scaled(
+        weigh(@keys, @weights, @size.ceil_div(block_size) * block_size, hasher, cell),
+        place,
+      )
+  }
+
   simd512.enable()
   for block in 0..@size.ceil_div(block_size) {
+    invariant tally.is_like(old tally)
+    invariant every cell in 0..tally.cells() {
+      tally.exact(cell)
+        == (old tally).exact(cell)
+          + scaled(weigh(@keys, @weights, block * block_size, hasher, cell), place)
+    }
+
     var found = masks.bitmask_x64(k => @weights[block * block_size + k] != 0)
+    spec start = block * block_size
+    spec var done = start
     while found != 0 {
+      invariant tally.is_like(old tally) and start <= done <= start + block_size
+      invariant every k in 0..block_size {
+        has_bit(found, k) == (start + k >= done and @weights[start + k] != 0)
+      }
+
+      invariant every cell in 0..tally.cells() {
+        tally.exact(cell)
+          == (old tally).exact(cell) + scaled(weigh(@keys, @weights, done, hasher, cell), place)
+      }
+
       at = block * block_size + masks.first_set_bit(found)
+      prove at >= done and every skipped in done..at { @weights[skipped] == 0 } by {
+        prove every skipped in done..at { not has_bit(found, skipped - start) }
+      }
+
+      prove hasher.key_hash(@keys[at]) == hasher.of_key(@keys[at])
       tally.add(hasher.of_key(@keys[at]), i128(@weights[at]) << (16 * place))
+      prove every cell in 0..tally.cells() {
+        tally.exact(cell)
+          == (old tally).exact(cell) + scaled(weigh(@keys, @weights, at + 1, hasher, cell), place)
+      } by {
+        zeros_weigh_nothing(@keys, @weights, done, at, hasher, cell)
+        shifting_scales(
+          weigh(@keys, @weights, at, hasher, cell),
+          hasher.key_hash(@keys[at]),
+          @weights[at],
+          place,
+          cell,
+        )
+      }
+
       found = masks.clear_first_set_bit(found)
+      spec done = at + 1
+    }
+
+    prove every at in done..start + block_size { @weights[at] == 0 } by {
+      prove not has_bit(found, at - start)
+    }
+
+    prove every cell in 0..tally.cells() {
+      weigh(@keys, @weights, start + block_size, hasher, cell)
+        == weigh(@keys, @weights, done, hasher, cell)
+    } by {
+      zeros_weigh_nothing(@keys, @weights, done, start + block_size, hasher, cell)
     }
   }
 }

@@ -36,6 +36,7 @@ pub spec fn scaled(digit: Int, place: Int) -> Int {
     1 => digit * (1 << 16)
     2 => digit * (1 << 32)
     3 => digit * (1 << 48)
-    else => digit * (1 << 64)
+    4 => digit * (1 << 64)
+    else => digit * (1 << 80)
   }
 }
