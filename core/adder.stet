@@ -3,7 +3,7 @@
 // It never looks a bucket up. Records gather in a strip, where neighbors with one key are joined.
 // Then it adds up the weights that have each bit of the hash set, and the tally works the buckets
 // out from those sums.
-part proofs/emptying
+part proofs/emptying, proofs/pushing
 
 import masks
 import cpu/simd512
@@ -47,29 +47,106 @@ spec fn Strip.held(self, hasher: Hasher, cell: Cell) -> Int {
   weigh(@keys, @weights, @size, hasher, cell)
 }
 
+spec fn held_in(strip: Box<Strip>?, hasher: Hasher, cell: Cell) -> Int {
+  if strip is some(started) { started.held(hasher, cell) } else { 0 }
+}
+
+// What it's holding back from a cell.
+pub spec fn Adder.held(self, hasher: Hasher, cell: Cell) -> Int {
+  held_in(@strip, hasher, cell) + hasher.added(@feeder.waiting, cell)
+}
+
 pub fn Adder.new() -> Adder { Adder { feeder: Feeder.new() } }
 
 // Adds a batch, though some of it may not reach `tally` until `settle`.
 pub fn Adder.add_all(edit self, edit tally: Tally, hasher: Hasher, records: [Record]) {
-  @feeder.feed(records, block => add_block(edit @strip, edit tally, hasher, block), _ => {})
+  claim tally.is_like(old tally)
+  claim every cell in 0..tally.cells() {
+    tally.exact(cell) + @held(hasher, cell)
+      == (old tally).exact(cell) + (old self).held(hasher, cell) + hasher.added(records, cell)
+  }
+
+  @feeder.feed(
+    records,
+    block => {
+      invariant tally.is_like(old tally)
+      invariant every cell in 0..tally.cells() {
+        tally.exact(cell) + held_in(@strip, hasher, cell) - hasher.added(@feeder.passed, cell)
+          == (old tally).exact(cell)
+            + held_in(old @strip, hasher, cell)
+            - hasher.added(old @feeder.passed, cell)
+      }
+
+      add_block(edit @strip, edit tally, hasher, block)
+    },
+    _ => {},
+  )
+  prove every cell in 0..tally.cells() {
+    hasher.added(@feeder.fed(), cell) == hasher.added((old @feeder).fed() + records, cell)
+  } by {
+    hashing.order_is_ignored(hasher, @feeder.fed(), (old @feeder).fed() + records, cell)
+  }
 }
 
 // Adds all that's been held back to a tally of the same plan.
 pub fn Adder.settle(self, edit tally: Tally, hasher: Hasher) {
+  claim tally.is_like(old tally)
+  claim every cell in 0..tally.cells() {
+    tally.exact(cell) == (old tally).exact(cell) + @held(hasher, cell)
+  }
+
   var strip = copy @strip
   for chunk in @feeder.waiting.chunks(block_size) {
+    invariant tally.is_like(old tally)
+    invariant every cell in 0..tally.cells() {
+      tally.exact(cell)
+          + held_in(strip, hasher, cell)
+          + hasher.added(_rest.remaining().flat_map(part => part), cell)
+        == (old tally).exact(cell) + @held(hasher, cell)
+    }
+
     if chunk.size <= few_weights {
-      for record in chunk { tally.add(hasher.of_key(record.key), record.value) }
+      add_records(edit tally, hasher, chunk)
     } else {
-      add_block(edit strip, edit tally, hasher, feeder.padded(chunk))
+      block = feeder.padded(chunk)
+      prove every cell in 0..tally.cells() {
+        hasher.added(block, cell) == hasher.added(chunk, cell)
+      } by {
+        padding_adds_nothing(chunk, block, hasher, cell)
+      }
+
+      add_block(edit strip, edit tally, hasher, block)
     }
   }
 
   if edit strip is some(rest) { rest.empty_into(edit tally, hasher) }
 }
 
+fn add_records(edit tally: Tally, hasher: Hasher, records: [Record]) {
+  claim tally.is_like(old tally)
+  claim every cell in 0..tally.cells() {
+    tally.exact(cell) == (old tally).exact(cell) + hasher.added(records, cell)
+  }
+
+  for at, record in records {
+    invariant tally.is_like(old tally)
+    invariant every cell in 0..tally.cells() {
+      tally.exact(cell) == (old tally).exact(cell) + hasher.added(records[..at], cell)
+    }
+
+    prove hasher.key_hash(record.key) == hasher.of_key(record.key)
+    tally.add(hasher.of_key(record.key), record.value)
+  }
+}
+
 inline fn add_block(edit strip: Box<Strip>?, edit tally: Tally, hasher: Hasher, block: [Record]) {
   require block.size == block_size
+
+  claim tally.is_like(old tally)
+  claim every cell in 0..tally.cells() {
+    tally.exact(cell) + held_in(strip, hasher, cell)
+      == (old tally).exact(cell) + held_in(old strip, hasher, cell) + hasher.added(block, cell)
+  }
 
   if strip is none { start(edit strip) }
   if edit strip is some(started) {
@@ -85,47 +162,98 @@ fn start(edit strip: Box<Strip>?) {
 simd fn Strip.push_block(edit self, block: [Record]) {
   require block.size == block_size, @size <= strip_size - block_size
 
+  claim @has_gained(old self, block)
+
   simd512.enable()
 
   // Bit k of `starts` is set if record k has another key than the one before it.
   var earlier = [block[0].key; 8], starts: u64 = 0, high_bits = [0; 8]
   for row in 0..block_size / 8 {
+    invariant row == 0 or earlier[7] == block[8 * row - 1].key
+    invariant marks_new_keys(starts, block, 8 * row)
+    invariant every at in 0..8 * row { high_bits[at % 8] != 0 or is_narrow(block[at].value) }
+
     keys = keys_at(block, 8 * row)
     before = keys_before(keys, earlier)
-    var changes: u8 = 0
-    for k in 0..8 {
-      changes |= if keys[k] != before[k] { u8(1) << k } else { 0 }
+    changes = differences(keys, before)
+    prove every k in 0..8 { 8 * row + k == 0 or before[k] == block[8 * row + k - 1].key } by {
+      cases k
     }
 
+    proof marks_a_row(starts, changes, block, row)
     starts |= u64(changes) << (8 * row)
     earlier = keys
     values = values_at(block, 8 * row)
+    spec high_before = high_bits
     for k in 0..8 { high_bits[k] |= values[k] ^ i32.wrap(values[k]) }
+    prove every k in 0..8 {
+      high_bits[k] != 0 or (high_before[k] == 0 and is_narrow(block[8 * row + k].value))
+    } by {
+      keeps_high_bits(high_before[k], values[k])
+    }
   }
 
   var any_high_bits = 0
   for bits in high_bits { any_high_bits |= bits }
+  prove every k in 0..8 { any_high_bits != 0 or high_bits[k] == 0 }
   if starts.count_ones() < max_joined_size and any_high_bits == 0 {
     @push_joined(block, starts)
   } else {
-    start = @size
-    for row in 0..block_size / 8 {
-      keys = keys_at(block, 8 * row)
-      values = values_at(block, 8 * row)
-      for k in 0..8 { @keys[start + 8 * row + k] = keys[k] }
-      for k in 0..8 { @weights[start + 8 * row + k] = values[k] }
-    }
-
-    @size += block_size
+    @push_each(block)
   }
 }
 
-// Pushes one entry for each run of a key. The block's values must fit in 32 bits.
+// Bit k is set if the rows differ at k.
+inline fn differences(a: [Int; 8], b: [Int; 8]) -> u8 {
+  claim every k in 0..8 { has_bit(result, k) or a[k] == b[k] }
+
+  var bits: u8 = 0
+  for k in 0..8 {
+    bits |= if a[k] != b[k] { u8(1) << k } else { 0 }
+  }
+
+  bits
+}
+
+// Pushes one entry for each record.
+inline fn Strip.push_each(edit self, block: [Record]) {
+  require block.size == block_size, @size <= strip_size - block_size
+
+  claim @has_gained(old self, block)
+
+  start = @size
+  for row in 0..block_size / 8 {
+    invariant @size == start and every at in 0..start {
+      @keys[at] == (old @keys)[at] and @weights[at] == (old @weights)[at]
+    }
+
+    invariant every at in start..start + 8 * row {
+      @keys[at] == block[at - start].key and @weights[at] == block[at - start].value
+    }
+
+    keys = keys_at(block, 8 * row)
+    values = values_at(block, 8 * row)
+    for k in 0..8 { @keys[start + 8 * row + k] = keys[k] }
+    for k in 0..8 { @weights[start + 8 * row + k] = values[k] }
+  }
+
+  @size += block_size
+  proof copies_are_gained(old self, self, block)
+}
+
+// Pushes one entry for each run of a key.
 inline fn Strip.push_joined(edit self, block: [Record], starts: u64) {
   require block.size == block_size, @size <= strip_size - block_size
+  proved require marks_new_keys(starts, block, block_size)
+  proved require every record in block { is_narrow(record.value) }
+
+  claim @has_gained(old self, block)
 
   var sums: [BlockSum; block_size] = [0; block_size], sum = 0
   for at in 0..block_size {
+    invariant sum == values_before(block, at) and -at * (1 << 31) <= sum <= at * (1 << 31)
+    invariant every done in 0..at { sums[done] == values_before(block, done + 1) }
+
     sum += i32.wrap(block[at].value)
     sums[at] = sum
   }
@@ -133,14 +261,26 @@ inline fn Strip.push_joined(edit self, block: [Record], starts: u64) {
   var ends = (starts >> 1) | (1 << 63), before: BlockSum = 0
   start = @size
   count = ends.count_ones()
+  spec var done = 0
+  proof finds_ends(starts, block)
   for entry in start..start + count {
+    invariant 0 <= done <= block_size and before == values_before(block, done)
+    invariant marks_ends(ends, block, done) and ends.count_ones() == start + count - entry
+    invariant has_gained(old self, @keys, @weights, entry, block[..done])
+
     at = masks.first_set_bit(ends | (1 << 63))
+    proof takes_a_run(ends, block, done)
+    spec keys = @keys
+    spec weights = @weights
     @keys[entry] = block[at].key
     @weights[entry] = sums[at] - before
+    proof run_is_gained(old self, keys, weights, @keys, @weights, entry, block, done, at + 1)
     before = sums[at]
     ends = masks.clear_first_set_bit(ends)
+    spec done = at + 1
   }
 
+  proof runs_out(ends, block, done)
   @size = start + count
 }
 

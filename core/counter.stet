@@ -77,7 +77,7 @@ pub simd fn Counter.add_all(
   prove every cell in 0..tally.cells() {
     hasher.counted(@feeder.fed(), cell) == hasher.counted((old @feeder).fed() + records, cell)
   } by {
-    hashing.counts_in_any_order(hasher, @feeder.fed(), (old @feeder).fed() + records, cell)
+    hashing.order_is_ignored(hasher, @feeder.fed(), (old @feeder).fed() + records, cell)
   }
 }
 

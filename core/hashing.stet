@@ -40,10 +40,16 @@ pub spec fn Hasher.counted(self, records: [Record], cell: Cell) -> Int {
   records.sum(record => share(cell, @record_hash(record), 1))
 }
 
-pub proof fn counts_in_any_order(hasher: Hasher, a: [Record], b: [Record], cell: Cell) {
+// What they add in a grouping, where a record's key picks the buckets for its value.
+pub spec fn Hasher.added(self, records: [Record], cell: Cell) -> Int {
+  records.sum(record => share(cell, @key_hash(record.key), record.value))
+}
+
+pub proof fn order_is_ignored(hasher: Hasher, a: [Record], b: [Record], cell: Cell) {
   require is_permutation(a, b)
 
   claim hasher.counted(a, cell) == hasher.counted(b, cell)
+  claim hasher.added(a, cell) == hasher.added(b, cell)
 }
 
 // Does `of_key` for a block of keys.

@@ -14,6 +14,8 @@ pub spec fn is_rising(records: [Record]) -> Bool {
 pub inline fn keys_at(records: [Record], at: Size) -> [Int; 8] {
   require at + 8 <= records.size
 
+  claim every k in 0..8 { result[k] == records[at + k].key }
+
   var keys = [0; 8]
   for k in 0..8 { keys[k] = records[at + k].key }
   keys
@@ -21,6 +23,8 @@ pub inline fn keys_at(records: [Record], at: Size) -> [Int; 8] {
 
 pub inline fn values_at(records: [Record], at: Size) -> [Int; 8] {
   require at + 8 <= records.size
+
+  claim every k in 0..8 { result[k] == records[at + k].value }
 
   var values = [0; 8]
   for k in 0..8 { values[k] = records[at + k].value }
