@@ -10,7 +10,7 @@ import ./columns { Bit, Columns, Lane, add_rows, bit_of, digits, low_reading, re
 import ./feeder { Feeder, block_size }
 import ./hashing { Hasher, RouteRow, half_of, route_row }
 import ./layer { BitSums, share_of_sums }
-import ./records { Record }
+import ./records { Record, is_rising }
 import ./tally { Tally }
 
 // Below this many records, adding them one by one is faster than padding them to a block.
@@ -26,7 +26,7 @@ const max_blocks = (1 << digits) / rows_per_block - blocks_per_strip
 const other_tally = "a counter was started for another tally"
 
 // What one side of a stage has seen, and hasn't yet added to its tally.
-pub type Counter { feeder: Feeder, counts: Counts }
+pub type Counter { pub readonly feeder: Feeder, counts: Counts }
 
 // `blocks` have been added to `halves`, which is empty if none has.
 type Counts { halves: List<Half> = [], blocks: Size = 0 } where blocks < max_blocks
@@ -55,6 +55,7 @@ pub simd fn Counter.add_all(
   records: [Record],
   on_piece: fn([Record]),
 ) {
+  claim @feeder.did_pieces_rise == is_rising(records)
   claim tally.is_like(old tally)
   claim every cell in 0..tally.cells() {
     tally.exact(cell) + @held(hasher, cell)

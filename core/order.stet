@@ -2,7 +2,7 @@
 //
 // Each batch is checked by itself, and then only its two ends are kept. Batches that touch are
 // joined, so memory grows with the gaps between them, and not with the records.
-import ./records { Record, keys_at, keys_before }
+import ./records { Record, keys_at, keys_before, is_rising }
 import ./report { Fault }
 import ./spans { Span, Spans }
 
@@ -56,7 +56,8 @@ pub fn Order.absorb(edit self, other: Order) {
 // A reused position is reported first, since it leaves no one sequence to call sorted or not.
 pub fn Order.fault(self) -> Fault? {
   var reused_at = @reused_at, misplaced_at = @misplaced_at, end = 0, last_key: Int? = none
-  @spans.by_start(span => {
+  var visited: ProofOnly<List<Span>> = proof_only([])
+  @spans.by_start(edit visited, span => {
     // Positions may be skipped, so the keys on either side of a gap are neighbors too.
     if span.start < end {
       reused_at = lowest(reused_at, span.start)
@@ -76,7 +77,8 @@ pub fn Order.fault(self) -> Fault? {
 fn Order.join(edit self) {
   unjoined = replace(edit @spans, Spans.new())
   var open: Span? = none
-  unjoined.by_start(span => {
+  var visited: ProofOnly<List<Span>> = proof_only([])
+  unjoined.by_start(edit visited, span => {
     if edit open is some(last) and span.start <= last.end {
       if span.start < last.end {
         @reused_at = lowest(@reused_at, span.start)
@@ -115,16 +117,21 @@ fn lowest(a: Int?, b: Int?) -> Int? {
 
 // Whether no key is less than the one before it.
 pub inline fn is_sorted(records: [Record]) -> Bool {
+  claim result == is_rising(records)
+
   if records.size <= 8 { return records.is_sorted_by(record => record.key) }
 
   // The last row overlaps the one before it, so that no records are left over.
   var earlier = [records[0].key; 8], falls = [0; 8], at: Size = 1
   while at + 8 <= records.size {
+    invariant 1 <= at <= records.size and earlier[7] == records[at - 1].key
+    invariant (every k in 0..8 { falls[k] == 0 }) == rises_before(records, at)
+
     keys = keys_at(records, at)
     before = keys_before(keys, earlier)
-    for k in 0..8 {
-      falls[k] = if keys[k] < before[k] { 1 } else { falls[k] }
-    }
+    prove every k in 0..8 { before[k] == records[at + k - 1].key } by { cases k }
+    proof checks_a_row(records, at, at, keys, before)
+    note_falls(edit falls, keys, before)
 
     earlier = keys
     at += 8
@@ -133,12 +140,41 @@ pub inline fn is_sorted(records: [Record]) -> Bool {
   if at < records.size {
     keys = keys_at(records, records.size - 8)
     before = keys_at(records, records.size - 9)
-    for k in 0..8 {
-      falls[k] = if keys[k] < before[k] { 1 } else { falls[k] }
-    }
+    proof checks_a_row(records, at, records.size - 8, keys, before)
+    note_falls(edit falls, keys, before)
   }
 
   var bits = 0
   for fall in falls { bits |= fall }
+  prove (bits == 0) == every k in 0..8 { falls[k] == 0 }
   bits == 0
+}
+
+inline fn note_falls(edit falls: [Int; 8], keys: [Int; 8], before: [Int; 8]) {
+  claim (every k in 0..8 { falls[k] == 0 })
+    == ((every k in 0..8 { (old falls)[k] == 0 }) and every k in 0..8 { before[k] <= keys[k] })
+
+  for k in 0..8 {
+    falls[k] = if keys[k] < before[k] { 1 } else { falls[k] }
+  }
+}
+
+spec fn rises_before(records: [Record], end: Int) -> Bool {
+  require end <= records.size
+
+  every at in 1..end { records[at - 1].key <= records[at].key }
+}
+
+proof fn checks_a_row(records: [Record], done: Int, start: Int, keys: [Int; 8], before: [Int; 8]) {
+  require 1 <= start <= done <= start + 8 <= records.size
+  require every k in 0..8 {
+    keys[k] == records[start + k].key and before[k] == records[start + k - 1].key
+  }
+
+  claim rises_before(records, start + 8)
+    == (rises_before(records, done) and every k in 0..8 { before[k] <= keys[k] })
+
+  prove every at in start..start + 8 {
+    records[at].key == keys[at - start] and records[at - 1].key == before[at - start]
+  }
 }

@@ -3,7 +3,7 @@ import ./hashing { Hasher }
 import ./ledger { Ledger, Mismatch }
 import ./order { Order, is_sorted }
 import ./plan { Plan }
-import ./records { Record }
+import ./records { Record, is_rising }
 import ./report { Fault, Report }
 import ./tally { Tally }
 
@@ -79,7 +79,14 @@ fn count_sorted(
   hasher: Hasher,
   records: [Record],
 ) -> Bool {
+  claim result == is_rising(records)
+
   var is_in_order = true
-  counter.add_all(edit tally, hasher, records, piece => { is_in_order &= is_sorted(piece) })
+  counter.add_all(edit tally, hasher, records, piece => {
+    invariant is_in_order == counter.feeder.did_pieces_rise
+
+    is_in_order &= is_sorted(piece)
+  })
+
   is_in_order
 }

@@ -15,7 +15,8 @@ test "every span is visited once, in order of its start" (seed: u64) {
   }
 
   var visited = List<(Int, Int)>()
-  all.by_start(span => visited.push((span.start, span.end)))
+  var log: ProofOnly<List<Span>> = proof_only([])
+  all.by_start(edit log, span => visited.push((span.start, span.end)))
   expect all.size == plain.size and visited.is_sorted_by(pair => pair.0)
   expect visited.sorted() == plain.sorted()
 }
