@@ -9,6 +9,7 @@ import ./report { Report }
 // Watches a stage that adds up the values of each key. A key's values and its total go to the same
 // buckets, so the two sides agree if the totals are right.
 pub type Grouping { ledger: Ledger, entering: Adder, leaving: Adder, output: Order }
+  claim not @output.allows_ties
 
 pub fn Grouping.new(stage: Str, plan: Plan) -> Grouping {
   Grouping {
@@ -48,7 +49,7 @@ pub fn Grouping.leave(edit self, totals: [Total]) {
 // first total is at `position` in the output, as in `Sort.leave`.
 pub fn Grouping.leave_sorted(edit self, position: Size, totals: [Total]) {
   @leave(totals)
-  @output.add(position, totals, total => total.key)
+  @output.add(position, totals)
 }
 
 // Adds what another watcher of the same stage has seen, such as another thread's.

@@ -8,6 +8,7 @@ import ./sort { Sort }
 // Watches a stage that merges sorted runs. It has to do all that a sort does, unless one of its
 // runs wasn't sorted.
 pub type Merge { as_sort: Sort, runs: Map<Int, Order> }
+  claim every _, order in @runs { order.allows_ties }
 
 pub fn Merge.new(stage: Str, plan: Plan) -> Merge {
   Merge { as_sort: Sort.new(stage, plan), runs: Map() }
@@ -18,7 +19,7 @@ pub fn Merge.new(stage: Str, plan: Plan) -> Merge {
 pub fn Merge.enter(edit self, run: Int, position: Size, records: [Record]) {
   is_in_order = @as_sort.enter_sorted(records)
   edit order = @runs.get_or_insert_by(run, () => Order.with_ties())
-  order.add(position, records, record => record.key, is_in_order)
+  order.add(position, records, is_in_order)
 }
 
 // Watches a batch of records leave. The first is at `position` in the output, as in `Sort.leave`.

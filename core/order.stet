@@ -2,49 +2,77 @@
 //
 // Each batch is checked by itself, and then only its two ends are kept. Batches that touch are
 // joined, so memory grows with the gaps between them, and not with the records.
-import ./records { Record, keys_at, keys_before, is_rising }
+part proofs/order
+
+import ./records { Keyed, Record, keys_of, keys_at, keys_before, is_rising }
 import ./report { Fault }
-import ./spans { Span, Spans }
+import ./sequence {
+  are_sound, is_chain, is_in_order, is_sound, keys_rise, placed, precedes, stand_for,
+}
+import ./spans { Span, Spans, are_by_start }
 
 pub type Order {
-  allows_ties: Bool,
+  pub readonly allows_ties: Bool,
   spans: Spans,
   spans_after_join: Size = 0,
   // Only the lowest of each is kept, so that the fault doesn't depend on which batch came first.
   reused_at: Int? = none,
   misplaced_at: Int? = none,
+  // For proofs: every item that it has been shown.
+  pub readonly seen: ProofOnly<List<Span>> = proof_only([]),
+}
+  claim stand_for(is_clean(@reused_at, @misplaced_at), @spans.all(), @seen, @allows_ties)
+
+spec fn is_clean(reused_at: Int?, misplaced_at: Int?) -> Bool {
+  reused_at is none and misplaced_at is none
 }
 
-pub fn Order.with_ties() -> Order { Order { allows_ties: true, spans: Spans.new() } }
+pub fn Order.with_ties() -> Order { Order.new(true) }
 
-pub fn Order.without_ties() -> Order { Order { allows_ties: false, spans: Spans.new() } }
+pub fn Order.without_ties() -> Order { Order.new(false) }
+
+fn Order.new(allows_ties: Bool) -> Order {
+  claim result.allows_ties == allows_ties and result.seen.size == 0
+
+  proof sequence.stand_for_themselves([], allows_ties)
+  Order { allows_ties, spans: Spans.new() }
+}
 
 // Sees a batch whose first item is at `position` in the sequence. A caller that has just found the
 // batch to be in order can say so, and save reading it again.
-pub fn Order.add<T>(
-  edit self,
-  position: Size,
-  items: [T],
-  key_of: fn(T) -> Int,
-  is_known_in_order: Bool = false,
-) {
+pub fn Order.add<T: Keyed>(edit self, position: Size, items: [T], is_known_in_order: Bool = false) {
+  spec keys = keys_of(items)
+  proved require if is_known_in_order { keys_rise(keys, @allows_ties) }
+
+  claim @allows_ties == old @allows_ties and @seen == old @seen + placed(position, keys)
+
   if items.is_empty() { return }
-  if not is_known_in_order and first_misplaced(items, key_of, @allows_ties) is some(at) {
+  if not is_known_in_order and first_misplaced(items, @allows_ties) is some(at) {
     @misplaced_at = lowest(@misplaced_at, position + at)
   }
 
-  @spans.push(Span {
+  span = Span {
     start: position,
     end: position + items.size,
-    first_key: key_of(items[0]),
-    last_key: key_of(items[items.size - 1]),
-  })
+    first_key: items[0].order_key(),
+    last_key: items[items.size - 1].order_key(),
+  }
+
+  proof adds_a_batch(old self, span, position, keys)
+  @spans.push(span)
+  @seen = proof_only(@seen + placed(position, keys))
 
   // Waiting for the list to double keeps the cost of each batch low, however many gaps there are.
   if @spans.size > 2 * @spans_after_join + 16 { @join() }
 }
 
 pub fn Order.absorb(edit self, other: Order) {
+  proved require @allows_ties == other.allows_ties
+
+  claim @allows_ties == old @allows_ties and @seen == old @seen + other.seen
+
+  proof adds_another(self, other)
+  @seen = proof_only(@seen + other.seen)
   @reused_at = lowest(@reused_at, other.reused_at)
   @misplaced_at = lowest(@misplaced_at, other.misplaced_at)
   @spans.extend(other.spans)
@@ -55,9 +83,26 @@ pub fn Order.absorb(edit self, other: Order) {
 
 // A reused position is reported first, since it leaves no one sequence to call sorted or not.
 pub fn Order.fault(self) -> Fault? {
+  // Disorder is always found, and nothing else is called disorder.
+  claim (result is none) == is_in_order(@seen, @allows_ties)
+  claim result is none | some(:position_reused(_) | :out_of_order(_) | :key_not_rising(_))
+
   var reused_at = @reused_at, misplaced_at = @misplaced_at, end = 0, last_key: Int? = none
   var visited: ProofOnly<List<Span>> = proof_only([])
   @spans.by_start(edit visited, span => {
+    invariant is_clean(reused_at, misplaced_at)
+        == (is_clean(@reused_at, @misplaced_at) and is_chain(visited, @allows_ties))
+      or not are_sound(visited)
+    invariant is_clean(@reused_at, @misplaced_at) or not is_clean(reused_at, misplaced_at)
+    invariant if visited.last() is some(last) {
+      last_key == last.last_key
+        and (end == last.end or not is_clean(reused_at, misplaced_at) or not are_sound(visited))
+    } else {
+      end == 0 and last_key is none
+    }
+
+    proof extends_chain(visited, span, @allows_ties)
+
     // Positions may be skipped, so the keys on either side of a gap are neighbors too.
     if span.start < end {
       reused_at = lowest(reused_at, span.start)
@@ -68,6 +113,7 @@ pub fn Order.fault(self) -> Fault? {
     (end, last_key) = (max(end, span.end), span.last_key)
   })
 
+  proof chain_gives_verdict(self, visited)
   if reused_at is some(position) { return :position_reused(position) }
   position = try misplaced_at
   if @allows_ties { :out_of_order(position) } else { :key_not_rising(position) }
@@ -75,10 +121,32 @@ pub fn Order.fault(self) -> Fault? {
 
 // Sorts the spans, and joins those that touch or overlap.
 fn Order.join(edit self) {
+  claim @allows_ties == old @allows_ties and @seen == old @seen
+
+  spec was_clean = is_clean(@reused_at, @misplaced_at)
   unjoined = replace(edit @spans, Spans.new())
   var open: Span? = none
   var visited: ProofOnly<List<Span>> = proof_only([])
   unjoined.by_start(edit visited, span => {
+    invariant @allows_ties == old @allows_ties and @seen == old @seen
+    invariant has_joined(
+      was_clean,
+      is_clean(@reused_at, @misplaced_at),
+      @spans.all(),
+      open,
+      visited,
+      @allows_ties,
+    )
+
+    proof takes_next(
+      was_clean,
+      is_clean(@reused_at, @misplaced_at),
+      @spans.all(),
+      open,
+      visited,
+      span,
+      @allows_ties,
+    )
     if edit open is some(last) and span.start <= last.end {
       if span.start < last.end {
         @reused_at = lowest(@reused_at, span.start)
@@ -95,13 +163,16 @@ fn Order.join(edit self) {
     }
   })
 
+  proof has_joined_all(old self, is_clean(@reused_at, @misplaced_at), @spans.all(), open, visited)
   if open is some(closed) { @spans.push(closed) }
   @spans_after_join = @spans.size
 }
 
-simd fn first_misplaced<T>(items: [T], key_of: fn(T) -> Int, allows_ties: Bool) -> Size? {
+simd fn first_misplaced<T: Keyed>(items: [T], allows_ties: Bool) -> Size? {
+  claim (result is none) == keys_rise(keys_of(items), allows_ties)
+
   for at in 1..items.size {
-    if not may_follow(key_of(items[at - 1]), key_of(items[at]), allows_ties) { return at }
+    if not may_follow(items[at - 1].order_key(), items[at].order_key(), allows_ties) { return at }
   }
 
   none
@@ -156,25 +227,5 @@ inline fn note_falls(edit falls: [Int; 8], keys: [Int; 8], before: [Int; 8]) {
 
   for k in 0..8 {
     falls[k] = if keys[k] < before[k] { 1 } else { falls[k] }
-  }
-}
-
-spec fn rises_before(records: [Record], end: Int) -> Bool {
-  require end <= records.size
-
-  every at in 1..end { records[at - 1].key <= records[at].key }
-}
-
-proof fn checks_a_row(records: [Record], done: Int, start: Int, keys: [Int; 8], before: [Int; 8]) {
-  require 1 <= start <= done <= start + 8 <= records.size
-  require every k in 0..8 {
-    keys[k] == records[start + k].key and before[k] == records[start + k - 1].key
-  }
-
-  claim rises_before(records, start + 8)
-    == (rises_before(records, done) and every k in 0..8 { before[k] <= keys[k] })
-
-  prove every at in start..start + 8 {
-    records[at].key == keys[at - start] and records[at - 1].key == before[at - start]
   }
 }

@@ -28,9 +28,7 @@ fn fault_of(take batches: List<Batch>, allows_ties: Bool, edit rng: random.Rng) 
   var all = if allows_ties { Order.with_ties() } else { Order.without_ties() }
   var threads = List.filled(3, all)
   rng.shuffle(edit batches)
-  for batch in batches {
-    threads[rng.below(3)].add(batch.position, batch.keys, key => key)
-  }
+  for batch in batches { threads[rng.below(3)].add(batch.position, batch.keys) }
 
   for thread in threads { all.absorb(thread) }
   all.fault()
@@ -81,7 +79,7 @@ test "a long sequence with few slips or none gets the plain version's answer" (
 test "memory doesn't grow with the batches of streams that have no gaps" {
   var order = Order.with_ties()
   for step in 0..5000 {
-    for position in [step, 20_000 - step] { order.add(position, [position], key => key) }
+    for position in [step, 20_000 - step] { order.add(position, [position]) }
     expect order.spans.size <= 20
   }
 
@@ -115,7 +113,7 @@ test "memory doesn't grow with the watchers that are absorbed, if they leave no 
   for pair in 0..200 {
     for start in [100 * pair, 100 * pair + 1] {
       var part = Order.with_ties()
-      for position in start..start + 100 by 2 { part.add(position, [position], key => key) }
+      for position in start..start + 100 by 2 { part.add(position, [position]) }
       all.absorb(part)
       expect all.spans.size <= 12 * 50
     }

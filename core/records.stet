@@ -5,6 +5,23 @@ pub data Record { key: Int, value: Int }
 // One line of a grouping's answer. `sum` is wide enough for the exact total of any values.
 pub data Total { key: Int, sum: i128 }
 
+// What a sequence can be made of, if its order is to be checked.
+pub trait Keyed { order_key(self) -> Int uses nothing }
+
+pub Record is Keyed {
+  fn order_key(self) -> Int { @key }
+}
+
+pub Total is Keyed {
+  fn order_key(self) -> Int { @key }
+}
+
+pub Int is Keyed {
+  fn order_key(self) -> Int { self }
+}
+
+pub spec fn keys_of<T: Keyed>(items: [T]) -> [Int] { items.map(item => item.order_key()) }
+
 // Whether no key is less than the one before it.
 pub spec fn is_rising(records: [Record]) -> Bool {
   every at in 1..records.size { records[at - 1].key <= records[at].key }

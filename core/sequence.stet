@@ -91,6 +91,12 @@ pub proof fn stand_for_themselves(spans: [Span], allows_ties: Bool) {
   claim stand_for(true, spans, spans, allows_ties)
 }
 
+pub proof fn fault_stands_for(spans: [Span], items: [Span], allows_ties: Bool) {
+  require are_sound(items), not is_in_order(items, allows_ties)
+
+  claim stand_for(false, spans, items, allows_ties)
+}
+
 pub proof fn is_transitive(
   a_is_clean: Bool,
   a: [Span],

@@ -17,6 +17,7 @@ pub type Sort {
   entered: i128 = 0,
   left: i128 = 0,
 }
+  claim @output.allows_ties
 
 pub fn Sort.new(stage: Str, plan: Plan) -> Sort {
   Sort {
@@ -35,6 +36,8 @@ pub fn Sort.enter(edit self, records: [Record]) {
 
 // Like `enter`, and returns whether the batch's keys are in order.
 internal fn Sort.enter_sorted(edit self, records: [Record]) -> Bool {
+  claim result == is_rising(records)
+
   @entered += records.size
   count_sorted(edit @entering, edit @ledger.entered, @ledger.hasher, records)
 }
@@ -45,7 +48,7 @@ internal fn Sort.enter_sorted(edit self, records: [Record]) -> Bool {
 pub fn Sort.leave(edit self, position: Size, records: [Record]) {
   is_in_order = count_sorted(edit @leaving, edit @ledger.left, @ledger.hasher, records)
   @left += records.size
-  @output.add(position, records, record => record.key, is_in_order)
+  @output.add(position, records, is_in_order)
 }
 
 // Adds what another watcher of the same stage has seen, such as another thread's.
