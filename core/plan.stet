@@ -20,6 +20,7 @@ PlanError is Shown {
 // probability. The chance is over the seed, so draw a new one for each job, as in
 // `Random.bytes(8).load_le64(0)`.
 pub fn Plan.new(miss_probability: F64, seed: u64) -> Plan fails PlanError {
+  claim if succeeds { result.seed == seed }
   claim succeeds == (1.17e-19 <= miss_probability <= 1.0)
   claim if succeeds { result.configuration.miss_probability <= miss_probability }
   claim if succeeds {

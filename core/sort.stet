@@ -3,8 +3,10 @@ import ./hashing { Hasher }
 import ./ledger { Ledger, Mismatch }
 import ./order { Order, is_sorted }
 import ./plan { Plan }
-import ./records { Record, is_rising }
+import ./records { Record, is_rising, keys_of }
 import ./report { Fault, Report }
+import ./sequence { is_in_order, placed }
+import ./spans { Span }
 import ./tally { Tally }
 
 // Watches a stage that sorts records by rising key. The buckets count whole records, so the two
@@ -16,10 +18,59 @@ pub type Sort {
   output: Order,
   entered: i128 = 0,
   left: i128 = 0,
+  // For proofs: all the records that it, or a watcher that it absorbed, saw enter and leave.
+  internal readonly records_in: ProofOnly<List<Record>> = proof_only([]),
+  internal readonly records_out: ProofOnly<List<Record>> = proof_only([]),
 }
-  claim @output.allows_ties
+  claim @output.allows_ties and @ledger.has_all_checks()
+  claim @entered == @records_in.size and @left == @records_out.size
+  claim has_counted(@entering, @ledger.entered, @ledger.hasher, @records_in)
+  claim has_counted(@leaving, @ledger.left, @ledger.hasher, @records_out)
+
+// Whether each cell has had just what these records add to it, or is owed it by the counter.
+spec fn has_counted(counter: Counter, tally: Tally, hasher: Hasher, records: [Record]) -> Bool {
+  every cell in 0..tally.cells() {
+    tally.exact(cell) + counter.held(hasher, cell) == hasher.counted(records, cell)
+  }
+}
+
+// The position and the key of each record that it saw leave.
+internal spec fn Sort.places(self) -> [Span] { @output.seen }
+
+internal spec fn Sort.stage(self) -> [u8] { @ledger.stage }
+
+internal spec fn Sort.plan(self) -> Plan { @ledger.plan }
+
+// Whether none of the plan's checks can tell what entered from what left.
+internal spec fn Sort.checks_agree(self) -> Bool {
+  every cell in 0..16 * @plan().configuration.layers {
+    @ledger.confuses(
+      cell,
+      @ledger.hasher.counted(@records_in, cell),
+      @ledger.hasher.counted(@records_out, cell),
+    )
+  }
+}
+
+// Whether it has seen what it had before, and these too.
+internal spec fn Sort.has_also_seen(
+  self,
+  before: Sort,
+  entered: [Record],
+  left: [Record],
+  places: [Span],
+) -> Bool {
+  @stage() == before.stage()
+    and @plan() == before.plan()
+    and @records_in == before.records_in + entered
+    and @records_out == before.records_out + left
+    and @places() == before.places() + places
+}
 
 pub fn Sort.new(stage: Str, plan: Plan) -> Sort {
+  claim result.stage() == stage and result.plan() == plan
+  claim result.records_in.size == 0 and result.records_out.size == 0 and result.places().size == 0
+
   Sort {
     ledger: Ledger.new(stage, plan),
     entering: Counter.new(),
@@ -30,15 +81,20 @@ pub fn Sort.new(stage: Str, plan: Plan) -> Sort {
 
 // Watches a batch of records enter.
 pub fn Sort.enter(edit self, records: [Record]) {
+  claim @has_also_seen(old self, records, [], [])
+
   @entering.add_all(edit @ledger.entered, @ledger.hasher, records, _ => {})
   @entered += records.size
+  @records_in = proof_only(@records_in + records)
 }
 
 // Like `enter`, and returns whether the batch's keys are in order.
 internal fn Sort.enter_sorted(edit self, records: [Record]) -> Bool {
+  claim @has_also_seen(old self, records, [], [])
   claim result == is_rising(records)
 
   @entered += records.size
+  @records_in = proof_only(@records_in + records)
   count_sorted(edit @entering, edit @ledger.entered, @ledger.hasher, records)
 }
 
@@ -46,27 +102,78 @@ internal fn Sort.enter_sorted(edit self, records: [Record]) -> Bool {
 // `position`. Batches may come in any order. Positions may be skipped, so workers that don't know
 // how much the others will write can just start far apart.
 pub fn Sort.leave(edit self, position: Size, records: [Record]) {
-  is_in_order = count_sorted(edit @leaving, edit @ledger.left, @ledger.hasher, records)
+  claim @has_also_seen(old self, [], records, placed(position, keys_of(records)))
+
+  is_sorted_batch = count_sorted(edit @leaving, edit @ledger.left, @ledger.hasher, records)
   @left += records.size
-  @output.add(position, records, is_in_order)
+  @records_out = proof_only(@records_out + records)
+  @output.add(position, records, is_sorted_batch)
 }
 
 // Adds what another watcher of the same stage has seen, such as another thread's.
 pub fn Sort.absorb(edit self, other: Sort) fails Mismatch {
+  claim succeeds == ((old self).stage() == other.stage() and (old self).plan() == other.plan())
+  claim if fails { identical(self, old self) }
+  claim if succeeds {
+    @has_also_seen(old self, other.records_in, other.records_out, other.places())
+  }
+
   @ledger.absorb(other.ledger)
   other.settle(edit @ledger)
   @output.absorb(other.output)
   @entered = @entered.checked_add(other.entered) else panic("2^127 records entered")
   @left = @left.checked_add(other.left) else panic("2^127 records left")
+  @records_in = proof_only(@records_in + other.records_in)
+  @records_out = proof_only(@records_out + other.records_out)
 }
 
 // Judges the stage, once it has finished and all its other watchers have been absorbed.
-pub fn Sort.report(self) -> Report { @ledger.report_of(@fault()) }
+pub fn Sort.report(self) -> Report {
+  spec is_ordered = is_in_order(@places(), true)
+
+  // A correct sort is never accused.
+  claim if is_permutation(@records_in, @records_out) and is_ordered { result is :passed }
+
+  // Disorder is always caught, and so is any fault that even one of the plan's checks can see.
+  claim (result is :passed)
+    == (@records_in.size == @records_out.size and @checks_agree() and is_ordered)
+  claim result is :passed or (result is :failed(stage, _) and stage == @stage())
+  claim if result is :failed(_, :out_of_order(_)) {
+    @records_in.size == @records_out.size and @checks_agree()
+  }
+
+  proof if is_permutation(@records_in, @records_out) { same_records_agree(self) }
+  @ledger.report_of(@fault())
+}
+
+proof fn same_records_agree(sort: Sort) {
+  require is_permutation(sort.records_in, sort.records_out)
+
+  claim sort.checks_agree()
+
+  prove every cell in 0..sort.ledger.cells() {
+    sort.ledger.hasher.counted(sort.records_in, cell)
+      == sort.ledger.hasher.counted(sort.records_out, cell)
+  } by {
+    hashing.order_is_ignored(sort.ledger.hasher, sort.records_in, sort.records_out, cell)
+  }
+}
 
 fn Sort.fault(self) -> Fault? {
+  claim (result is none) == (@entered == @left and @checks_agree() and is_in_order(@places(), true))
+  claim if result is some(:out_of_order(_)) { @entered == @left and @checks_agree() }
+
   if @entered != @left { return :counts_differ(@entered, @left) }
   var ledger = copy @ledger
   @settle(edit ledger)
+  prove every cell in 0..@ledger.cells() {
+    ledger.confuses(cell, ledger.entered.exact(cell), ledger.left.exact(cell)) == @ledger.confuses(
+      cell,
+      @ledger.hasher.counted(@records_in, cell),
+      @ledger.hasher.counted(@records_out, cell),
+    )
+  }
+
   ledger.fault() else @output.fault()
 }
 
@@ -82,14 +189,18 @@ fn count_sorted(
   hasher: Hasher,
   records: [Record],
 ) -> Bool {
-  claim result == is_rising(records)
+  claim result == is_rising(records) and tally.is_like(old tally)
+  claim every cell in 0..tally.cells() {
+    tally.exact(cell) + counter.held(hasher, cell)
+      == (old tally).exact(cell) + (old counter).held(hasher, cell) + hasher.counted(records, cell)
+  }
 
-  var is_in_order = true
+  var is_sorted_so_far = true
   counter.add_all(edit tally, hasher, records, piece => {
-    invariant is_in_order == counter.feeder.did_pieces_rise
+    invariant is_sorted_so_far == counter.feeder.did_pieces_rise
 
-    is_in_order &= is_sorted(piece)
+    is_sorted_so_far &= is_sorted(piece)
   })
 
-  is_in_order
+  is_sorted_so_far
 }

@@ -175,7 +175,7 @@ pub inline fn Tally.add_bit_sums(
 
 // Both tallies must have started as copies of the same one.
 pub fn Tally.absorb(edit self, other: Tally) {
-  claim @is_like(old self)
+  claim @is_like(old self) and @is_like(other)
   claim every cell in 0..@cells() { @exact(cell) == (old self).exact(cell) + other.exact(cell) }
 
   if @layers.size != other.layers.size { panic("tallies of one plan differ in size") }
@@ -189,6 +189,7 @@ pub fn Tally.absorb(edit self, other: Tally) {
     }
 
     invariant every i in at..before.size { @layers[i] == before[i] }
+    invariant every i in 0..at { before[i].moduli == other.layers[i].moduli }
 
     if layer.moduli != other.layers[at].moduli { panic("tallies of one plan differ in moduli") }
     layer.absorb(other.layers[at])
