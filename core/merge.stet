@@ -1,40 +1,106 @@
 import ./ledger { Mismatch }
 import ./order { Order }
 import ./plan { Plan }
-import ./records { Record }
+import ./records { Record, keys_of }
 import ./report { Report }
+import ./sequence { is_in_order, placed }
 import ./sort { Sort }
+import ./spans { Span }
 
 // Watches a stage that merges sorted runs. It has to do all that a sort does, unless one of its
 // runs wasn't sorted.
-pub type Merge { as_sort: Sort, runs: Map<Int, Order> }
+pub type Merge { internal readonly as_sort: Sort, runs: Map<Int, Order> }
   claim every _, order in @runs { order.allows_ties }
 
+// The position and the key of each record that it saw enter in one run.
+internal spec fn Merge.places_in(self, run: Int) -> [Span] { places_in(@runs, run) }
+
+spec fn places_in(runs: Map<Int, Order>, run: Int) -> [Span] {
+  if runs.get(run) is some(order) { order.seen } else { [] }
+}
+
 pub fn Merge.new(stage: Str, plan: Plan) -> Merge {
+  spec sort = Sort.new(stage, plan)
+  claim result.as_sort.has_also_seen(sort, [], [], [])
+  claim every run: Int { result.places_in(run).size == 0 }
+
   Merge { as_sort: Sort.new(stage, plan), runs: Map() }
 }
 
 // Watches a batch of records enter. `run` is any number that tells their run from the others, and
 // the first of them is at `position` in it.
 pub fn Merge.enter(edit self, run: Int, position: Size, records: [Record]) {
-  is_in_order = @as_sort.enter_sorted(records)
+  claim @as_sort.has_also_seen(old @as_sort, records, [], [])
+  claim @places_in(run) == (old self).places_in(run) + placed(position, keys_of(records))
+  claim every other: Int {
+    other == run or @places_in(other) == (old self).places_in(other)
+  }
+
+  is_sorted_batch = @as_sort.enter_sorted(records)
   edit order = @runs.get_or_insert_by(run, () => Order.with_ties())
-  order.add(position, records, is_in_order)
+  order.add(position, records, is_sorted_batch)
 }
 
 // Watches a batch of records leave. The first is at `position` in the output, as in `Sort.leave`.
 pub fn Merge.leave(edit self, position: Size, records: [Record]) {
+  claim @as_sort.has_also_seen(old @as_sort, [], records, placed(position, keys_of(records)))
+  claim identical(@runs, old @runs)
+
   @as_sort.leave(position, records)
 }
 
 // Adds what another watcher of the same stage has seen, such as another thread's.
 pub fn Merge.absorb(edit self, other: Merge) fails Mismatch {
+  spec ours = old @as_sort
+  spec theirs = other.as_sort
+  claim succeeds == (ours.stage() == theirs.stage() and ours.plan() == theirs.plan())
+  claim if fails { identical(self, old self) }
+  claim if succeeds {
+    @as_sort.has_also_seen(ours, theirs.records_in, theirs.records_out, theirs.places())
+  }
+
+  claim if succeeds {
+    every run: Int {
+      @places_in(run) == (old self).places_in(run) + other.places_in(run)
+    }
+  }
+
   @as_sort.absorb(other.as_sort)
-  for run, order in other.runs { @runs.get_or_insert(run, Order.with_ties()).absorb(order) }
+  for run, order in other.runs {
+    invariant every _, each in @runs { each.allows_ties }
+    invariant every each: Int {
+      places_in(@runs, each)
+        == places_in(old @runs, each) + if _rest.has(each) { [] } else { other.places_in(each) }
+    }
+
+    @runs.get_or_insert(run, Order.with_ties()).absorb(order)
+  }
 }
 
 // Judges the stage, once it has finished and all its other watchers have been absorbed.
 pub fn Merge.report(self) -> Report {
+  spec sort = @as_sort
+  spec is_ordered = is_in_order(sort.places(), true)
+
+  // A correct merge is never accused.
+  claim if is_permutation(sort.records_in, sort.records_out) and is_ordered { result is :passed }
+
+  // Disorder is always caught, and so is any fault that even one of the plan's checks can see.
+  claim (result is :passed)
+    == (sort.records_in.size == sort.records_out.size and sort.checks_agree() and is_ordered)
+  claim if result is :failed(stage, _) | :bad_input(stage, _, _) { stage == sort.stage() }
+
+  // Disorder is put down to a run exactly if one was unsorted, and that excuses nothing else.
+  claim if result is :failed(_, :out_of_order(_)) {
+    every run: Int { is_in_order(@places_in(run), true) }
+  }
+
+  claim if result is :bad_input(_, run, _) {
+    not is_in_order(@places_in(run), true)
+      and sort.records_in.size == sort.records_out.size
+      and sort.checks_agree()
+  }
+
   report = @as_sort.report()
 
   // An unsorted run explains an unsorted output, but not a record that was lost or changed.
