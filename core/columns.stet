@@ -11,6 +11,9 @@ pub type Columns = [RouteRow; digits]
 pub type Lane = Int where 0 <= it < 16
 pub type Bit = Int where 0 <= it < 32
 
+// Rows are added 16 at a time.
+pub type Row = Int where 0 <= it < 16
+
 pub spec fn bit_of(word: u32, bit: Bit) -> Int {
   opaque
 
@@ -78,7 +81,7 @@ pub fn zeros() -> Columns {
 }
 
 // Adds 16 rows with a tree of carry-save adders, as in Harley and Seal's population count.
-pub inline fn add_rows(edit columns: Columns, rows: [RouteRow; 16]) {
+pub inline fn add_rows(edit columns: Columns, row_at: fn(Row) -> RouteRow) {
   // No counter may be so full that it could overflow.
   proved require every lane in 0..16 {
     every bit in 0..32 { reading(columns, lane, bit) + 16 < 1 << digits }
@@ -88,21 +91,21 @@ pub inline fn add_rows(edit columns: Columns, rows: [RouteRow; 16]) {
     every bit in 0..32 {
       reading(columns, lane, bit)
         == reading(old columns, lane, bit)
-          + range_list(0, 16).sum(row => bit_of(rows[row][lane], bit))
+          + range_list(0, 16).sum(row => bit_of(row_at(row)[lane], bit))
     }
   }
 
   spec before = columns
   var low = [columns[0], columns[1], columns[2], columns[3]]
-  twos = add_in_pairs<8>(edit low[0], rows)
-  fours = add_in_pairs<4>(edit low[1], twos)
-  eights = add_in_pairs<2>(edit low[2], fours)
+  twos = add_in_pairs<8>(edit low[0], row_at)
+  fours = add_in_pairs<4>(edit low[1], at => twos[at % 8])
+  eights = add_in_pairs<2>(edit low[2], at => fours[at % 4])
   var carry = add_two(edit low[3], eights[0], eights[1])
   (columns[0], columns[1], columns[2], columns[3]) = (low[0], low[1], low[2], low[3])
   prove every lane in 0..16 {
     every bit in 0..32 {
       reading(columns, lane, bit) + 16 * bit_of(carry[lane], bit)
-        == reading(before, lane, bit) + range_list(0, 16).sum(row => bit_of(rows[row][lane], bit))
+        == reading(before, lane, bit) + range_list(0, 16).sum(row => bit_of(row_at(row)[lane], bit))
     }
   } by {
     spells_out(columns, lane, bit)
@@ -180,14 +183,14 @@ proof fn carries_on(
 }
 
 // Adds `2 * n` rows to one digit, and returns the carries.
-inline fn add_in_pairs<n>(edit digit: RouteRow, rows: [RouteRow]) -> [RouteRow; n] {
-  require rows.size == 2 * n
+inline fn add_in_pairs<n>(edit digit: RouteRow, row_at: fn(Row) -> RouteRow) -> [RouteRow; n] {
+  require n <= 8
 
   claim every lane in 0..16 {
     every bit in 0..32 {
       bit_of(digit[lane], bit) + 2 * range_list(0, n).sum(at => bit_of(result[at][lane], bit))
         == bit_of((old digit)[lane], bit)
-          + range_list(0, 2 * n).sum(at => bit_of(rows[at][lane], bit))
+          + range_list(0, 2 * n).sum(at => bit_of(row_at(at)[lane], bit))
     }
   }
 
@@ -197,11 +200,11 @@ inline fn add_in_pairs<n>(edit digit: RouteRow, rows: [RouteRow]) -> [RouteRow; 
       every bit in 0..32 {
         bit_of(digit[lane], bit) + 2 * range_list(0, done).sum(at => bit_of(carries[at][lane], bit))
           == bit_of((old digit)[lane], bit)
-            + range_list(0, 2 * done).sum(at => bit_of(rows[at][lane], bit))
+            + range_list(0, 2 * done).sum(at => bit_of(row_at(at)[lane], bit))
       }
     }
 
-    carries[done] = add_two(edit digit, rows[2 * done], rows[2 * done + 1])
+    carries[done] = add_two(edit digit, row_at(2 * done), row_at(2 * done + 1))
   }
 
   carries

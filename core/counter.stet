@@ -304,7 +304,7 @@ inline fn Half.bit_sums(self, used_digits: Size, start: Size) -> BitSums {
   sums
 }
 
-// Does `count_strip` for each half, whose columns have had `blocks` so far.
+// Does `count_rows` for each half, whose columns have had `blocks` so far.
 inline fn count_strips(edit halves: [Half], blocks: Size, rows: Size) {
   require rows <= rows_per_strip
   proved require blocks < max_blocks
@@ -322,28 +322,40 @@ inline fn count_strips(edit halves: [Half], blocks: Size, rows: Size) {
 
     invariant every i in at..halves.size { halves[i] == (old halves)[i] }
 
-    half.count_strip(rows)
+    half.count_rows(rows)
   }
 }
 
 // Moves the first rows of the strip to the columns.
-simd fn Half.count_strip(edit self, rows: Size) {
+inline fn Half.count_rows(edit self, rows: Size) {
   require rows <= rows_per_strip
   proved require @counts_at_most((1 << digits) - 1 - rows_per_strip)
 
   claim @has_counted(old self, rows)
 
-  simd512.enable()
-
   // A row of zeros has no bits to count.
-  @strip[rows..].fill([0; 16])
+  if rows < rows_per_strip { @strip[rows..].fill([0; 16]) }
+  spec padded = self
   prove every row in 0..16 {
     every k in 0..16 {
       @strip[row][k] == if row < rows { (old self).strip[row][k] } else { 0 }
     }
   }
 
-  pairs = pairs_of(@strip)
+  @count_strip()
+  prove every lane in 0..16 {
+    every probe: Probe { @counted(lane, probe) == (old self).seen(rows, lane, probe) }
+  } by {
+    zeros_add_nothing(old self, padded, rows, lane, probe)
+  }
+}
+
+simd fn Half.count_strip(edit self) {
+  proved require @counts_at_most((1 << digits) - 1 - rows_per_strip)
+
+  claim @has_counted(old self, rows_per_strip)
+
+  simd512.enable()
   prove every lane in 0..16 {
     every bit in 0..32 {
       @counted(lane, Probe { bit, is_pair: false }) == reading(@bits, lane, bit)
@@ -351,28 +363,21 @@ simd fn Half.count_strip(edit self, rows: Size) {
     }
   }
 
-  add_rows(edit @bits, @strip)
-  add_rows(edit @pairs, pairs)
+  add_rows(edit @bits, row => @strip[row])
+  add_rows(edit @pairs, row => pairs_in(@strip[row]))
   prove every lane in 0..16 {
-    every probe: Probe { @counted(lane, probe) == (old self).seen(rows, lane, probe) }
-  } by {
-    if probe.is_pair {
-      zeros_add_nothing((old self).strip, pairs, rows, lane, probe)
-    } else {
-      zeros_add_nothing((old self).strip, @strip, rows, lane, probe)
+    every probe: Probe {
+      @counted(lane, probe) == (old self).seen(rows_per_strip, lane, probe)
     }
+  } by {
+    probes_the_strip(old self, lane, probe)
   }
 }
 
-inline fn pairs_of(strip: [RouteRow; rows_per_strip]) -> [RouteRow; rows_per_strip] {
-  claim every row in 0..rows_per_strip {
-    every k in 0..16 { result[row][k] == strip[row][k] & (strip[row][k] >> 1) }
-  }
+inline fn pairs_in(row: RouteRow) -> RouteRow {
+  claim every k in 0..16 { result[k] == row[k] & (row[k] >> 1) }
 
-  var pairs = [[u32(0); 16]; rows_per_strip]
-  for row in 0..rows_per_strip {
-    for k in 0..16 { pairs[row][k] = strip[row][k] & (strip[row][k] >> 1) }
-  }
-
+  var pairs = [u32(0); 16]
+  for k in 0..16 { pairs[k] = row[k] & (row[k] >> 1) }
   pairs
 }

@@ -279,23 +279,26 @@ proof fn padding_is_counted(records: [Record], block: [Record], hasher: Hasher, 
   }
 }
 
-proof fn zeros_add_nothing(
-  strip: [RouteRow; 16],
-  added: [RouteRow; 16],
-  rows: Int,
-  lane: Lane,
-  probe: Probe,
-) {
-  require 0 <= rows <= 16
-  require every row in 0..16 {
-    bit_of(added[row][lane], probe.bit) == if row < rows { probe.of(strip[row][lane]) } else { 0 }
+proof fn zeros_add_nothing(half: Half, padded: Half, rows: Int, lane: Lane, probe: Probe) {
+  require 0 <= rows <= rows_per_strip, padded.bits == half.bits, padded.pairs == half.pairs
+  require every row in 0..rows_per_strip {
+    padded.strip[row][lane] == if row < rows { half.strip[row][lane] } else { 0 }
   }
 
-  claim range_list(0, 16).sum(row => bit_of(added[row][lane], probe.bit))
-    == range_list(0, rows).sum(row => probe.of(strip[row][lane]))
+  claim padded.seen(rows_per_strip, lane, probe) == half.seen(rows, lane, probe)
 
-  prove every n in 0..17 {
-    range_list(0, n).sum(row => bit_of(added[row][lane], probe.bit))
-      == range_list(0, min(n, rows)).sum(row => probe.of(strip[row][lane]))
+  prove every n in 0..rows_per_strip + 1 {
+    range_list(0, n).sum(row => probe.of(padded.strip[row][lane]))
+      == range_list(0, min(n, rows)).sum(row => probe.of(half.strip[row][lane]))
   }
+}
+
+proof fn probes_the_strip(half: Half, lane: Lane, probe: Probe) {
+  rows = range_list(0, rows_per_strip)
+  bits = rows.sum(row => bit_of(half.strip[row][lane], probe.bit))
+  pairs = rows.sum(row => bit_of(pairs_in(half.strip[row])[lane], probe.bit))
+  claim half.seen(rows_per_strip, lane, probe)
+    == half.counted(lane, probe) + if probe.is_pair { pairs } else { bits }
+
+  cases probe.is_pair
 }
