@@ -79,3 +79,10 @@ test "a sorted output's totals are checked too" {
   grouping.leave_sorted(0, [Total { key: 1, sum }, Total { key: 2, sum: 7 }])
   expect grouping.report() == expected
 }
+
+test "wrong totals are named before their disorder" {
+  var grouping = Grouping.new("total", strict_plan())
+  grouping.enter(records_of([(1, 40), (2, 7)]))
+  grouping.leave_sorted(0, [Total { key: 2, sum: 7 }, Total { key: 1, sum: 41 }])
+  expect grouping.report() == caught
+}

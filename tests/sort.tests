@@ -1,4 +1,4 @@
-import batchcheck { Record, Report, Sort }
+import batchcheck { Fault, Record, Report, Sort }
 import ./helpers { records_of, sorted_by_key, strict_plan }
 
 fn report_on(input: [Record], output: [Record], seed: u64 = 1) -> Report {
@@ -58,4 +58,20 @@ test "two swapped neighbors are caught anywhere in a batch that's read in severa
   var output = copy input
   output.swap(at - 1, at)
   expect report_on(input, output) == :failed("sort", :out_of_order(at))
+}
+
+test "of several faults, the count is named first, then the sums, a reused position, and the order" {
+  (output, position, fault) = each<(List<(Int, Int)>, Size, Fault)>(
+    ([(2, 0), (1, 9), (3, 0), (4, 0)], 1, :counts_differ(3, 4)),
+    ([(2, 0), (1, 9), (3, 0)], 1, :sums_differ),
+    ([(2, 0), (1, 0), (3, 0)], 1, :position_reused(1)),
+    ([(2, 0), (1, 0), (3, 0)], 2, :out_of_order(1)),
+  )
+
+  records = records_of(output)
+  var sort = Sort.new("sort", strict_plan())
+  sort.enter(records_of([(1, 0), (2, 0), (3, 0)]))
+  sort.leave(0, records[..2])
+  sort.leave(position, records[2..])
+  expect sort.report() == :failed("sort", fault)
 }
