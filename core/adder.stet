@@ -244,15 +244,17 @@ inline fn Strip.push_each(edit self, block: [Record]) {
 // Pushes one entry for each run of a key.
 inline fn Strip.push_joined(edit self, block: [Record], starts: u64) {
   require block.size == block_size, @size <= strip_size - block_size
-  proved require marks_new_keys(starts, block, block_size)
-  proved require every record in block { is_narrow(record.value) }
 
-  claim @has_gained(old self, block)
+  spec may_join = marks_new_keys(starts, block, block_size)
+    and every record in block { is_narrow(record.value) }
+  claim if may_join { @has_gained(old self, block) }
 
   var sums: [BlockSum; block_size] = [0; block_size], sum = 0
   for at in 0..block_size {
-    invariant sum == values_before(block, at) and -at * (1 << 31) <= sum <= at * (1 << 31)
-    invariant every done in 0..at { sums[done] == values_before(block, done + 1) }
+    invariant if may_join { sum == values_before(block, at) }
+    invariant if may_join {
+      every done in 0..at { sums[done] == values_before(block, done + 1) }
+    }
 
     sum += i32.wrap(block[at].value)
     sums[at] = sum
@@ -262,25 +264,32 @@ inline fn Strip.push_joined(edit self, block: [Record], starts: u64) {
   start = @size
   count = ends.count_ones()
   spec var done = 0
-  proof finds_ends(starts, block)
+  proof if may_join { finds_ends(starts, block) }
   for entry in start..start + count {
-    invariant 0 <= done <= block_size and before == values_before(block, done)
-    invariant marks_ends(ends, block, done) and ends.count_ones() == start + count - entry
-    invariant has_gained(old self, @keys, @weights, entry, block[..done])
+    invariant 0 <= done <= block_size
+    invariant if may_join {
+      before == values_before(block, done)
+        and marks_ends(ends, block, done)
+        and ends.count_ones() == start + count - entry
+        and has_gained(old self, @keys, @weights, entry, block[..done])
+    }
 
     at = masks.first_set_bit(ends | (1 << 63))
-    proof takes_a_run(ends, block, done)
+    proof if may_join { takes_a_run(ends, block, done) }
     spec keys = @keys
     spec weights = @weights
     @keys[entry] = block[at].key
     @weights[entry] = sums[at] - before
-    proof run_is_gained(old self, keys, weights, @keys, @weights, entry, block, done, at + 1)
+    proof if may_join {
+      run_is_gained(old self, keys, weights, @keys, @weights, entry, block, done, at + 1)
+    }
+
     before = sums[at]
     ends = masks.clear_first_set_bit(ends)
     spec done = at + 1
   }
 
-  proof runs_out(ends, block, done)
+  proof if may_join { runs_out(ends, block, done) }
   @size = start + count
 }
 

@@ -82,16 +82,12 @@ pub fn zeros() -> Columns {
 
 // Adds 16 rows with a tree of carry-save adders, as in Harley and Seal's population count.
 pub inline fn add_rows(edit columns: Columns, row_at: fn(Row) -> RouteRow) {
-  // No counter may be so full that it could overflow.
-  proved require every lane in 0..16 {
-    every bit in 0..32 { reading(columns, lane, bit) + 16 < 1 << digits }
-  }
-
+  // Each counter is right unless it overflows, which the caller has to rule out.
   claim every lane in 0..16 {
     every bit in 0..32 {
-      reading(columns, lane, bit)
-        == reading(old columns, lane, bit)
-          + range_list(0, 16).sum(row => bit_of(row_at(row)[lane], bit))
+      sum = reading(old columns, lane, bit)
+        + range_list(0, 16).sum(row => bit_of(row_at(row)[lane], bit))
+      if reading(old columns, lane, bit) + 16 < 1 << digits { reading(columns, lane, bit) == sum }
     }
   }
 
@@ -117,16 +113,10 @@ pub inline fn add_rows(edit columns: Columns, row_at: fn(Row) -> RouteRow) {
 
 // Adds 16 to each counter whose bit is set in `sixteens`.
 inline fn ripple(edit columns: Columns, sixteens: RouteRow) {
-  proved require every lane in 0..16 {
-    every bit in 0..32 {
-      reading(columns, lane, bit) + 16 * bit_of(sixteens[lane], bit) < 1 << digits
-    }
-  }
-
   claim every lane in 0..16 {
     every bit in 0..32 {
-      reading(columns, lane, bit)
-        == reading(old columns, lane, bit) + 16 * bit_of(sixteens[lane], bit)
+      sum = reading(old columns, lane, bit) + 16 * bit_of(sixteens[lane], bit)
+      if sum < 1 << digits { reading(columns, lane, bit) == sum }
     }
   }
 

@@ -260,12 +260,14 @@ fn Counts.empty_into(edit self, edit tally: Tally) {
 // Adds the counts of this many blocks to the tally.
 simd fn add_columns(halves: [Half], edit tally: Tally, blocks: Size) {
   require blocks <= max_blocks
-  proved require every half in halves { half.counts_at_most(blocks * rows_per_block) }
-  proved require tally.cells() <= 64 * halves.size
 
+  spec fit = (old tally).cells() <= 64 * halves.size
+    and every half in halves { half.counts_at_most(blocks * rows_per_block) }
   claim tally.is_like(old tally)
   claim every cell in 0..tally.cells() {
-    tally.exact(cell) == (old tally).exact(cell) + halves[cell / 64].held(blocks, 0, cell)
+    if fit {
+      tally.exact(cell) == (old tally).exact(cell) + halves[cell / 64].held(blocks, 0, cell)
+    }
   }
 
   simd512.enable()
@@ -277,9 +279,12 @@ simd fn add_columns(halves: [Half], edit tally: Tally, blocks: Size) {
   })
 
   prove every cell in 0..tally.cells() {
-    tally.exact(cell) == (old tally).exact(cell) + halves[cell / 64].held(blocks, 0, cell)
+    if fit {
+      tally.exact(cell) == (old tally).exact(cell) + halves[cell / 64].held(blocks, 0, cell)
+    }
   } by {
-    bit_sums_give_share(halves[cell / 64], blocks, used_digits, cell)
+    sums = halves[cell / 16 / 4].bit_sums(used_digits, 8 * (cell / 16 % 4))
+    bit_sums_give_share(halves[cell / 64], blocks, used_digits, sums, cell)
   }
 }
 
@@ -287,13 +292,7 @@ simd fn add_columns(halves: [Half], edit tally: Tally, blocks: Size) {
 inline fn Half.bit_sums(self, used_digits: Size, start: Size) -> BitSums {
   require used_digits <= digits, start <= 24
 
-  claim every bit in 0..8 {
-    result[bit] == columns.low_total(@bits, used_digits, start + bit)
-  }
-
-  claim every check in 0..4 {
-    result[8 + check] == columns.low_total(@pairs, used_digits, start + 2 * check)
-  }
+  claim are_bit_sums(result, self, used_digits, start)
 
   var sums: BitSums = [0; 12]
   for bit in 0..8 { sums[bit] = times_set(@bits, used_digits, start + bit) }
@@ -307,17 +306,23 @@ inline fn Half.bit_sums(self, used_digits: Size, start: Size) -> BitSums {
 // Does `count_rows` for each half, whose columns have had `blocks` so far.
 inline fn count_strips(edit halves: [Half], blocks: Size, rows: Size) {
   require rows <= rows_per_strip
-  proved require blocks < max_blocks
-  proved require every half in halves { half.counts_at_most(blocks * rows_per_block) }
 
+  spec limit = blocks * rows_per_block
+  spec has_room = blocks < max_blocks and every half in old halves { half.counts_at_most(limit) }
   claim halves.size == old halves.size
-  claim every half in halves { half.counts_at_most(blocks * rows_per_block + rows) }
-  claim every at, half in halves { half.has_counted((old halves)[at], rows) }
+  claim if has_room {
+    every half in halves { half.counts_at_most(limit + rows) }
+  }
+
+  claim if has_room {
+    every at, half in halves { half.has_counted((old halves)[at], rows) }
+  }
 
   for at, edit half in halves {
-    invariant every i in 0..at {
-      halves[i].has_counted((old halves)[i], rows)
-        and halves[i].counts_at_most(blocks * rows_per_block + rows)
+    invariant if has_room {
+      every i in 0..at {
+        halves[i].has_counted((old halves)[i], rows) and halves[i].counts_at_most(limit + rows)
+      }
     }
 
     invariant every i in at..halves.size { halves[i] == (old halves)[i] }
@@ -329,9 +334,8 @@ inline fn count_strips(edit halves: [Half], blocks: Size, rows: Size) {
 // Moves the first rows of the strip to the columns.
 inline fn Half.count_rows(edit self, rows: Size) {
   require rows <= rows_per_strip
-  proved require @counts_at_most((1 << digits) - 1 - rows_per_strip)
 
-  claim @has_counted(old self, rows)
+  claim if (old self).has_room() { @has_counted(old self, rows) }
 
   // A row of zeros has no bits to count.
   if rows < rows_per_strip { @strip[rows..].fill([0; 16]) }
@@ -344,16 +348,16 @@ inline fn Half.count_rows(edit self, rows: Size) {
 
   @count_strip()
   prove every lane in 0..16 {
-    every probe: Probe { @counted(lane, probe) == (old self).seen(rows, lane, probe) }
+    every probe: Probe {
+      padded.seen(rows_per_strip, lane, probe) == (old self).seen(rows, lane, probe)
+    }
   } by {
     zeros_add_nothing(old self, padded, rows, lane, probe)
   }
 }
 
 simd fn Half.count_strip(edit self) {
-  proved require @counts_at_most((1 << digits) - 1 - rows_per_strip)
-
-  claim @has_counted(old self, rows_per_strip)
+  claim if (old self).has_room() { @has_counted(old self, rows_per_strip) }
 
   simd512.enable()
   prove every lane in 0..16 {
@@ -367,7 +371,9 @@ simd fn Half.count_strip(edit self) {
   add_rows(edit @pairs, row => pairs_in(@strip[row]))
   prove every lane in 0..16 {
     every probe: Probe {
-      @counted(lane, probe) == (old self).seen(rows_per_strip, lane, probe)
+      if (old self).has_room() {
+        @counted(lane, probe) == (old self).seen(rows_per_strip, lane, probe)
+      }
     }
   } by {
     probes_the_strip(old self, lane, probe)

@@ -24,7 +24,7 @@ pub type Grouping {
   internal readonly records_in: ProofOnly<List<Record>> = proof_only([]),
   internal readonly totals_out: ProofOnly<List<Total>> = proof_only([]),
 }
-  claim not @output.allows_ties and @ledger.has_all_checks()
+  claim @output.is_trusted and not @output.allows_ties and @ledger.has_all_checks()
   claim every cell in 0..@ledger.cells() {
     @ledger.entered.exact(cell) + @entering.held(@ledger.hasher, cell)
       == @ledger.hasher.added(@records_in, cell)

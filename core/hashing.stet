@@ -26,7 +26,8 @@ pub inline fn Hasher.of_pair(self, key: Int, value: Int) -> u64 {
 pub spec fn Hasher.key_hash(self, key: Int) -> u64 {
   opaque
 
-  @of_key(key)
+  // A proof's numbers have no limit, but no key is beyond these.
+  if Int.min_value() <= key <= Int.max_value() { @of_key(key) } else { 0 }
 }
 
 pub spec fn Hasher.record_hash(self, record: Record) -> u64 {

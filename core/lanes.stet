@@ -31,25 +31,29 @@ pub spec fn is_reduced(word: u64, moduli: u64) -> Bool {
   }
 }
 
-// Does four modular additions at once.
+// Does four modular additions at once. Nothing wraps if both words are reduced.
 pub fn add(a: u64, b: u64, moduli: u64) -> u64 {
-  proved require is_reduced(a, moduli) and is_reduced(b, moduli)
-
-  claim is_reduced(result, moduli)
-  claim every lane in 0..4 {
-    get(result, lane) == (get(a, lane) + get(b, lane)) % get(moduli, lane)
+  spec are_reduced = is_reduced(a, moduli) and is_reduced(b, moduli)
+  claim if are_reduced { is_reduced(result, moduli) }
+  claim if are_reduced {
+    every lane in 0..4 {
+      get(result, lane) == (get(a, lane) + get(b, lane)) % get(moduli, lane)
+    }
   }
 
-  proof adds_without_carries(a, b)
-  sums = a + b
+  proof if are_reduced { adds_without_carries(a, b) }
+  sums = a +% b
 
   // Adding 2^15 - modulus to a lane sets its top bit exactly if it has reached its modulus.
-  proof subtracts_without_borrows(top_bits, moduli)
-  proof adds_without_carries(sums, top_bits - moduli)
-  excess = keep_flagged(moduli, sums + (top_bits - moduli))
+  proof if are_reduced {
+    subtracts_without_borrows(top_bits, moduli)
+    adds_without_carries(sums, top_bits -% moduli)
+  }
 
-  proof subtracts_without_borrows(sums, excess)
-  sums - excess
+  excess = keep_flagged(moduli, sums +% (top_bits -% moduli))
+
+  proof if are_reduced { subtracts_without_borrows(sums, excess) }
+  sums -% excess
 }
 
 // Clears each lane of `word` unless the same lane of `flags` has its top bit set.
@@ -65,14 +69,14 @@ proof fn adds_without_carries(a: u64, b: u64) {
   require every lane in 0..4 { get(a, lane) + get(b, lane) <= 0xffff }
 
   claim a + b <= u64.max_value()
-  claim every lane in 0..4 { get(a + b, lane) == get(a, lane) + get(b, lane) }
+  claim every lane in 0..4 { get(a +% b, lane) == get(a, lane) + get(b, lane) }
 }
 
 proof fn subtracts_without_borrows(a: u64, b: u64) {
   require every lane in 0..4 { get(a, lane) >= get(b, lane) }
 
   claim a >= b
-  claim every lane in 0..4 { get(a - b, lane) == get(a, lane) - get(b, lane) }
+  claim every lane in 0..4 { get(a -% b, lane) == get(a, lane) - get(b, lane) }
 }
 
 pub proof fn same_lanes_are_same_word(a: u64, b: u64) {

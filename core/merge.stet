@@ -10,7 +10,7 @@ import ./spans { Span }
 // Watches a stage that merges sorted runs. It has to do all that a sort does, unless one of its
 // runs wasn't sorted.
 pub type Merge { internal readonly as_sort: Sort, runs: Map<Int, Order> }
-  claim every _, order in @runs { order.allows_ties }
+  claim every _, order in @runs { order.is_trusted and order.allows_ties }
 
 // The position and the key of each record that it saw enter in one run.
 internal spec fn Merge.places_in(self, run: Int) -> [Span] { places_in(@runs, run) }
@@ -67,7 +67,7 @@ pub fn Merge.absorb(edit self, other: Merge) fails Mismatch {
 
   @as_sort.absorb(other.as_sort)
   for run, order in other.runs {
-    invariant every _, each in @runs { each.allows_ties }
+    invariant every _, each in @runs { each.is_trusted and each.allows_ties }
     invariant every each: Int {
       places_in(@runs, each)
         == places_in(old @runs, each) + if _rest.has(each) { [] } else { other.places_in(each) }

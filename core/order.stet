@@ -20,8 +20,13 @@ pub type Order {
   misplaced_at: Int? = none,
   // For proofs: every item that it has been shown.
   pub readonly seen: ProofOnly<List<Span>> = proof_only([]),
+  // For proofs: that no unsorted batch was said to be in order, and no order of the other kind was
+  // absorbed. Each watcher claims this of its own.
+  pub readonly is_trusted: ProofOnly<Bool> = proof_only(true),
 }
-  claim stand_for(is_clean(@reused_at, @misplaced_at), @spans.all(), @seen, @allows_ties)
+  claim if @is_trusted {
+    stand_for(is_clean(@reused_at, @misplaced_at), @spans.all(), @seen, @allows_ties)
+  }
 
 spec fn is_clean(reused_at: Int?, misplaced_at: Int?) -> Bool {
   reused_at is none and misplaced_at is none
@@ -32,7 +37,7 @@ pub fn Order.with_ties() -> Order { Order.new(true) }
 pub fn Order.without_ties() -> Order { Order.new(false) }
 
 fn Order.new(allows_ties: Bool) -> Order {
-  claim result.allows_ties == allows_ties and result.seen.size == 0
+  claim result.allows_ties == allows_ties and result.seen.size == 0 and result.is_trusted
 
   proof sequence.stand_for_themselves([], allows_ties)
   Order { allows_ties, spans: Spans.new() }
@@ -42,7 +47,9 @@ fn Order.new(allows_ties: Bool) -> Order {
 // batch to be in order can say so, and save reading it again.
 pub fn Order.add<T: Keyed>(edit self, position: Size, items: [T], is_known_in_order: Bool = false) {
   spec keys = keys_of(items)
-  proved require if is_known_in_order { keys_rise(keys, @allows_ties) }
+  claim if old @is_trusted and (not is_known_in_order or keys_rise(keys, @allows_ties)) {
+    @is_trusted
+  }
 
   claim @allows_ties == old @allows_ties and @seen == old @seen + placed(position, keys)
 
@@ -58,7 +65,8 @@ pub fn Order.add<T: Keyed>(edit self, position: Size, items: [T], is_known_in_or
     last_key: items[items.size - 1].order_key(),
   }
 
-  proof adds_a_batch(old self, span, position, keys)
+  proof if @is_trusted { adds_a_batch(old self, span, position, keys) }
+  @is_trusted = proof_only(@is_trusted and (not is_known_in_order or keys_rise(keys, @allows_ties)))
   @spans.push(span)
   @seen = proof_only(@seen + placed(position, keys))
 
@@ -67,11 +75,11 @@ pub fn Order.add<T: Keyed>(edit self, position: Size, items: [T], is_known_in_or
 }
 
 pub fn Order.absorb(edit self, other: Order) {
-  proved require @allows_ties == other.allows_ties
-
+  claim @is_trusted == (old @is_trusted and other.is_trusted and @allows_ties == other.allows_ties)
   claim @allows_ties == old @allows_ties and @seen == old @seen + other.seen
 
-  proof adds_another(self, other)
+  @is_trusted = proof_only(@is_trusted and other.is_trusted and @allows_ties == other.allows_ties)
+  proof if @is_trusted { adds_another(old self, other) }
   @seen = proof_only(@seen + other.seen)
   @reused_at = lowest(@reused_at, other.reused_at)
   @misplaced_at = lowest(@misplaced_at, other.misplaced_at)
@@ -84,7 +92,7 @@ pub fn Order.absorb(edit self, other: Order) {
 // A reused position is reported first, since it leaves no one sequence to call sorted or not.
 pub fn Order.fault(self) -> Fault? {
   // Disorder is always found, and nothing else is called disorder.
-  claim (result is none) == is_in_order(@seen, @allows_ties)
+  claim if @is_trusted { (result is none) == is_in_order(@seen, @allows_ties) }
   claim result is none | some(:position_reused(_) | :out_of_order(_) | :key_not_rising(_))
 
   var reused_at = @reused_at, misplaced_at = @misplaced_at, end = 0, last_key: Int? = none
@@ -113,7 +121,7 @@ pub fn Order.fault(self) -> Fault? {
     (end, last_key) = (max(end, span.end), span.last_key)
   })
 
-  proof chain_gives_verdict(self, visited)
+  proof if @is_trusted { chain_gives_verdict(self, visited) }
   if reused_at is some(position) { return :position_reused(position) }
   position = try misplaced_at
   if @allows_ties { :out_of_order(position) } else { :key_not_rising(position) }
@@ -121,14 +129,16 @@ pub fn Order.fault(self) -> Fault? {
 
 // Sorts the spans, and joins those that touch or overlap.
 fn Order.join(edit self) {
-  claim @allows_ties == old @allows_ties and @seen == old @seen
+  claim @allows_ties == old @allows_ties and @seen == old @seen and @is_trusted == old @is_trusted
 
   spec was_clean = is_clean(@reused_at, @misplaced_at)
   unjoined = replace(edit @spans, Spans.new())
   var open: Span? = none
   var visited: ProofOnly<List<Span>> = proof_only([])
   unjoined.by_start(edit visited, span => {
-    invariant @allows_ties == old @allows_ties and @seen == old @seen
+    invariant @allows_ties == old @allows_ties
+      and @seen == old @seen
+      and @is_trusted == old @is_trusted
     invariant has_joined(
       was_clean,
       is_clean(@reused_at, @misplaced_at),
@@ -163,7 +173,10 @@ fn Order.join(edit self) {
     }
   })
 
-  proof has_joined_all(old self, is_clean(@reused_at, @misplaced_at), @spans.all(), open, visited)
+  proof if @is_trusted {
+    has_joined_all(old self, is_clean(@reused_at, @misplaced_at), @spans.all(), open, visited)
+  }
+
   if open is some(closed) { @spans.push(closed) }
   @spans_after_join = @spans.size
 }

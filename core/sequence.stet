@@ -16,12 +16,10 @@ pub spec fn placed(position: Size, keys: [Int]) -> [Span] {
       and item.last_key == keys[at]
   }
 
-  range_list(0, keys.size).map(at => Span {
-    start: position + at,
-    end: position + at + 1,
-    first_key: keys[at],
-    last_key: keys[at],
-  })
+  last = keys.last() else return []
+  at = position + keys.size - 1
+  placed(position, keys[..keys.size - 1])
+    + [Span { start: at, end: at + 1, first_key: last, last_key: last }]
 }
 
 pub spec fn keys_rise(keys: [Int], allows_ties: Bool) -> Bool {

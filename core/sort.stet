@@ -22,7 +22,7 @@ pub type Sort {
   internal readonly records_in: ProofOnly<List<Record>> = proof_only([]),
   internal readonly records_out: ProofOnly<List<Record>> = proof_only([]),
 }
-  claim @output.allows_ties and @ledger.has_all_checks()
+  claim @output.is_trusted and @output.allows_ties and @ledger.has_all_checks()
   claim @entered == @records_in.size and @left == @records_out.size
   claim has_counted(@entering, @ledger.entered, @ledger.hasher, @records_in)
   claim has_counted(@leaving, @ledger.left, @ledger.hasher, @records_out)

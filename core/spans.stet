@@ -58,10 +58,9 @@ pub fn Spans.extend(edit self, other: Spans) {
 // Visits the spans in order of their starts. For the caller's proofs, it adds each to `visited`
 // after its visit.
 pub inline fn Spans.by_start(self, edit visited: ProofOnly<List<Span>>, visit: fn(Span)) {
-  proved require visited.size == 0
-
   claim is_permutation(visited, @all()) and are_by_start(visited)
 
+  visited = proof_only([])
   (numbers, address_mask) = @sorted_addresses()
   for at, number in numbers {
     invariant visited == @named(numbers, address_mask)[..at]

@@ -38,6 +38,9 @@ spec fn Half.counts_at_most(self, limit: Int) -> Bool {
   }
 }
 
+// Whether another strip can't make a counter overflow.
+spec fn Half.has_room(self) -> Bool { @counts_at_most((1 << digits) - 1 - rows_per_strip) }
+
 // How often it has been found in all the lanes.
 spec fn Half.total(self, rows: Int, probe: Probe) -> Int {
   opaque
@@ -245,12 +248,21 @@ proof fn used_digits_give_total(half: Half, limit: Int, used: Int, probe: Probe)
   }
 }
 
-proof fn bit_sums_give_share(half: Half, blocks: Int, used: Int, cell: Cell) {
+spec fn are_bit_sums(sums: BitSums, half: Half, used: Int, start: Int) -> Bool {
+  require 0 <= used <= digits, 0 <= start <= 24
+
+  (every bit in 0..8 { sums[bit] == columns.low_total(half.bits, used, start + bit) })
+    and every check in 0..4 {
+      sums[8 + check] == columns.low_total(half.pairs, used, start + 2 * check)
+    }
+}
+
+proof fn bit_sums_give_share(half: Half, blocks: Int, used: Int, sums: BitSums, cell: Cell) {
   require 0 <= used <= digits,
     half.counts_at_most(blocks * rows_per_block),
     blocks * rows_per_block < 1 << used
+  require are_bit_sums(sums, half, used, 8 * (cell / 16 % 4))
 
-  sums = half.bit_sums(used, 8 * (cell / 16 % 4))
   claim share_of_sums(blocks * block_size, sums, cell / 4 % 4, cell % 4)
     == half.held(blocks, 0, cell)
 

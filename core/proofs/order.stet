@@ -2,6 +2,7 @@
 part of order
 
 proof fn adds_a_batch(order: Order, span: Span, position: Size, keys: [Int]) {
+  require order.is_trusted
   require 0 < keys.size <= 1 << 56, every key in keys { Int.min_value() <= key <= Int.max_value() }
   require span.start == position,
     span.end == position + keys.size,
@@ -35,7 +36,7 @@ proof fn adds_a_batch(order: Order, span: Span, position: Size, keys: [Int]) {
 }
 
 proof fn adds_another(a: Order, b: Order) {
-  require a.allows_ties == b.allows_ties
+  require a.is_trusted, b.is_trusted, a.allows_ties == b.allows_ties
 
   (a_is_clean, b_is_clean) =
     (is_clean(a.reused_at, a.misplaced_at), is_clean(b.reused_at, b.misplaced_at))
@@ -69,7 +70,7 @@ proof fn extends_chain(spans: [Span], next: Span, ties: Bool) {
 }
 
 proof fn chain_gives_verdict(order: Order, visited: [Span]) {
-  require is_permutation(visited, order.spans.all()), are_by_start(visited)
+  require order.is_trusted, is_permutation(visited, order.spans.all()), are_by_start(visited)
 
   (ties, was_clean) = (order.allows_ties, is_clean(order.reused_at, order.misplaced_at))
   claim if was_clean { are_sound(visited) }
@@ -212,7 +213,7 @@ proof fn has_joined_all(
 ) {
   (ties, was_clean) = (order.allows_ties, is_clean(order.reused_at, order.misplaced_at))
 
-  require is_permutation(visited, order.spans.all()), are_by_start(visited)
+  require order.is_trusted, is_permutation(visited, order.spans.all()), are_by_start(visited)
   require has_joined(was_clean, is_clean_now, done, open, visited, ties)
 
   claim stand_for(is_clean_now, done + listed(open), order.seen, ties)
