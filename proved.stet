@@ -90,7 +90,6 @@ pub fn a_grouping_is_judged_fairly(
   theirs.enter(input[cut..])
   theirs.leave_sorted(0, output[..cut])
   ours.absorb(theirs)
-  prove input[..cut] + input[cut..] == input
   prove is_permutation(output[cut..] + output[..cut], output)
   prove keys_of(output[cut..]) == keys_of(output)[cut..]
     and keys_of(output[..cut]) == keys_of(output)[..cut]
@@ -106,13 +105,8 @@ proof fn halves_are_in_order(keys: [Int], cut: Size, allows_ties: Bool) {
   (front, back) = (placed(0, keys[..cut]), placed(cut, keys[cut..]))
   claim is_in_order(back + front, allows_ties) == keys_rise(keys, allows_ties)
 
-  prove front + back == placed(0, keys)
   sequence.arrival_is_ignored(back + front, front + back, allows_ties)
   sequence.neighbors_decide(placed(0, keys), allows_ties)
-  prove every at in 1..keys.size {
-    sequence.precedes(placed(0, keys)[at - 1], placed(0, keys)[at], allows_ties)
-      == if allows_ties { keys[at - 1] <= keys[at] } else { keys[at - 1] < keys[at] }
-  }
 }
 
 // The rest are about a single layer.

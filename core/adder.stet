@@ -97,7 +97,6 @@ pub fn Adder.settle(self, edit tally: Tally, hasher: Hasher) {
 
   var strip = copy @strip
   for chunk in @feeder.waiting.chunks(block_size) {
-    invariant tally.is_like(old tally)
     invariant every cell in 0..tally.cells() {
       tally.exact(cell)
           + held_in(strip, hasher, cell)
@@ -111,8 +110,6 @@ pub fn Adder.settle(self, edit tally: Tally, hasher: Hasher) {
       block = feeder.padded(chunk)
       prove every cell in 0..tally.cells() {
         hasher.added(block, cell) == hasher.added(chunk, cell)
-      } by {
-        padding_adds_nothing(chunk, block, hasher, cell)
       }
 
       add_block(edit strip, edit tally, hasher, block)
@@ -129,7 +126,6 @@ fn add_records(edit tally: Tally, hasher: Hasher, records: [Record]) {
   }
 
   for at, record in records {
-    invariant tally.is_like(old tally)
     invariant every cell in 0..tally.cells() {
       tally.exact(cell) == (old tally).exact(cell) + hasher.added(records[..at], cell)
     }
@@ -176,11 +172,6 @@ simd fn Strip.push_block(edit self, block: [Record]) {
     keys = keys_at(block, 8 * row)
     before = keys_before(keys, earlier)
     changes = differences(keys, before)
-    prove every k in 0..8 { 8 * row + k == 0 or before[k] == block[8 * row + k - 1].key } by {
-      cases k
-    }
-
-    proof marks_a_row(starts, changes, block, row)
     starts |= u64(changes) << (8 * row)
     earlier = keys
     values = values_at(block, 8 * row)
@@ -223,14 +214,6 @@ inline fn Strip.push_each(edit self, block: [Record]) {
 
   start = @size
   for row in 0..block_size / 8 {
-    invariant @size == start and every at in 0..start {
-      @keys[at] == (old @keys)[at] and @weights[at] == (old @weights)[at]
-    }
-
-    invariant every at in start..start + 8 * row {
-      @keys[at] == block[at - start].key and @weights[at] == block[at - start].value
-    }
-
     keys = keys_at(block, 8 * row)
     values = values_at(block, 8 * row)
     for k in 0..8 { @keys[start + 8 * row + k] = keys[k] }
@@ -303,19 +286,11 @@ simd fn Strip.empty_into(edit self, edit tally: Tally, hasher: Hasher) {
   blocks = @size.ceil_div(block_size)
   spec padded_size = blocks * block_size
   @weights[@size..blocks * block_size].fill(0)
-  prove every cell in 0..tally.cells() {
-    weigh(@keys, @weights, padded_size, hasher, cell) == (old self).held(hasher, cell)
-  } by {
-    same_entries_weigh_the_same(old @keys, old @weights, @keys, @weights, @size, hasher, cell)
-    zeros_weigh_nothing(@keys, @weights, @size, padded_size, hasher, cell)
-  }
-
   routes = routes_of(@keys, blocks, tally.halves(), hasher)
 
   // Most weights have only one or two digits.
   var digits: Digits = [0; strip_size], unfinished: Int = @size
   for place in 0..places {
-    invariant tally.is_like(old tally) and @keys == old @keys and @size == old @size
     invariant unfinished >= 0 and every at in 0..padded_size {
       is_left_at(@weights[at], place) and (unfinished > 0 or @weights[at] == 0)
     }
@@ -329,10 +304,6 @@ simd fn Strip.empty_into(edit self, edit tally: Tally, hasher: Hasher) {
       if unfinished > 0 { @add_one_by_one(edit tally, hasher, place) }
       prove every cell in 0..tally.cells() {
         tally.exact(cell) == (old tally).exact(cell) + (old self).held(hasher, cell)
-      } by {
-        if unfinished == 0 {
-          zeros_weigh_nothing(@keys, @weights, 0, padded_size, hasher, cell)
-        }
       }
 
       @size = 0
@@ -361,10 +332,6 @@ simd fn Strip.empty_into(edit self, edit tally: Tally, hasher: Hasher) {
         hasher,
         cell,
       )
-      sums = products.of_layer(routes[cell / 16 / 2], 8 * (cell / 16 % 2), digits, 2 * blocks)
-      prove share_of_sums(taken.sum, sums, cell / 4 % 4, cell % 4)
-        == digit_share(routes[cell / 32], digits, padded_size, cell)
-      cases place
     }
   }
 
@@ -392,10 +359,6 @@ inline fn routes_of(
 
   var routes: [Routes; 4] = [[[0; 32]; products.max_rows]; 4]
   for block in 0..blocks {
-    invariant every quarter in 0..min(2 * halves, 4) {
-      are_routes(routes[quarter], quarter, keys, 2 * block, hasher)
-    }
-
     hashes = hasher.of_keys(at => keys[block * block_size + at])
     for half in 0..2 {
       invariant every quarter in 0..min(2 * halves, 4) {
@@ -423,20 +386,6 @@ inline fn routes_of(
 
         first = route_row(hashes, 2 * row, half > 0)
         second = route_row(hashes, 2 * row + 1, half > 0)
-        spec start = 32 * (2 * block + row)
-        prove every k in 0..16 {
-          first[k] == half_of(hasher.key_hash(keys[start + k]), half > 0)
-        } by {
-          prove hashes[(32 * row + k) / 8][(32 * row + k) % 8] == hasher.key_hash(keys[start + k])
-        }
-
-        prove every k in 0..16 {
-          second[k] == half_of(hasher.key_hash(keys[start + 16 + k]), half > 0)
-        } by {
-          prove hashes[(32 * row + 16 + k) / 8][(32 * row + 16 + k) % 8]
-            == hasher.key_hash(keys[start + 16 + k])
-        }
-
         routes[2 * half][2 * block + row] = quarters_of(first, second, false)
         routes[2 * half + 1][2 * block + row] = quarters_of(first, second, true)
         prove is_row(routes[2 * half][2 * block + row], 2 * half, keys, 2 * block + row, hasher)
@@ -484,11 +433,6 @@ inline fn Strip.take_digits(edit self, edit digits: Digits, rows: Size) -> Taken
     and every at in 0..32 * rows { result.unfinished > 0 or @weights[at] == 0 }
 
   for row in 0..rows {
-    invariant @keys == old @keys and @size == old @size
-    invariant every at in 0..32 * row {
-      digits[at] == i16.wrap((old @weights)[at]) and @weights[at] == high_digits((old @weights)[at])
-    }
-
     invariant every at in 32 * row..strip_size { @weights[at] == (old @weights)[at] }
 
     for k in 0..32 { digits[32 * row + k] = i16.wrap(@weights[32 * row + k]) }
@@ -514,7 +458,6 @@ simd fn Strip.add_one_by_one(self, edit tally: Tally, hasher: Hasher, place: Pla
 
   simd512.enable()
   for block in 0..@size.ceil_div(block_size) {
-    invariant tally.is_like(old tally)
     invariant every cell in 0..tally.cells() {
       tally.exact(cell)
         == (old tally).exact(cell)
@@ -536,11 +479,6 @@ simd fn Strip.add_one_by_one(self, edit tally: Tally, hasher: Hasher, place: Pla
       }
 
       at = block * block_size + masks.first_set_bit(found)
-      prove at >= done and every skipped in done..at { @weights[skipped] == 0 } by {
-        prove every skipped in done..at { not has_bit(found, skipped - start) }
-      }
-
-      prove hasher.key_hash(@keys[at]) == hasher.of_key(@keys[at])
       tally.add(hasher.of_key(@keys[at]), i128(@weights[at]) << (16 * place))
       prove every cell in 0..tally.cells() {
         tally.exact(cell)
@@ -558,17 +496,6 @@ simd fn Strip.add_one_by_one(self, edit tally: Tally, hasher: Hasher, place: Pla
 
       found = masks.clear_first_set_bit(found)
       spec done = at + 1
-    }
-
-    prove every at in done..start + block_size { @weights[at] == 0 } by {
-      prove not has_bit(found, at - start)
-    }
-
-    prove every cell in 0..tally.cells() {
-      weigh(@keys, @weights, start + block_size, hasher, cell)
-        == weigh(@keys, @weights, done, hasher, cell)
-    } by {
-      zeros_weigh_nothing(@keys, @weights, done, start + block_size, hasher, cell)
     }
   }
 }

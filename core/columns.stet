@@ -66,15 +66,11 @@ proof fn spells_out(columns: Columns, lane: Lane, bit: Bit) {
       + 512 * bit_of(columns[9][lane], bit)
       + 1024 * bit_of(columns[10][lane], bit)
       + 2048 * bit_of(columns[11][lane], bit)
-
-  unfold low_reading(columns, lane, bit, digits) 13
 }
 
 pub fn zeros() -> Columns {
   claim every lane in 0..16 {
     every bit in 0..32 { reading(result, lane, bit) == 0 }
-  } by {
-    spells_out(result, lane, bit)
   }
 
   [[0; 16]; digits]
@@ -169,7 +165,6 @@ proof fn carries_on(
 
   spells_out(before, lane, bit)
   spells_out(after, lane, bit)
-  cases digit
 }
 
 // Adds `2 * n` rows to one digit, and returns the carries.
@@ -207,8 +202,6 @@ inline fn add_two(edit digit: RouteRow, a: RouteRow, b: RouteRow) -> RouteRow {
       bit_of(digit[lane], bit) + 2 * bit_of(result[lane], bit)
         == bit_of((old digit)[lane], bit) + bit_of(a[lane], bit) + bit_of(b[lane], bit)
     }
-  } by {
-    full_adder((old digit)[lane], a[lane], b[lane], bit)
   }
 
   var carries = [u32(0); 16]
@@ -218,11 +211,6 @@ inline fn add_two(edit digit: RouteRow, a: RouteRow, b: RouteRow) -> RouteRow {
   }
 
   carries
-}
-
-proof fn full_adder(a: u32, b: u32, c: u32, bit: Bit) {
-  claim bit_of(a ^ (b ^ c), bit) + 2 * bit_of((a & b) | (a & c) | (b & c), bit)
-    == bit_of(a, bit) + bit_of(b, bit) + bit_of(c, bit)
 }
 
 // Adds up one bit's counters in all 16 lanes.
@@ -282,7 +270,4 @@ pub proof fn ignores_high_digits(columns: Columns, lane: Lane, bit: Bit, used: I
   require 0 <= used <= digits, reading(columns, lane, bit) < 1 << used
 
   claim low_reading(columns, lane, bit, used) == reading(columns, lane, bit)
-
-  cases used
-  unfold low_reading(columns, lane, bit, digits) 13
 }

@@ -91,7 +91,6 @@ pub fn Counter.settle(self, edit tally: Tally, hasher: Hasher) {
 
   var counts = copy @counts
   for chunk in @feeder.waiting.chunks(block_size) {
-    invariant tally.is_like(old tally)
     invariant every cell in 0..tally.cells() {
       tally.exact(cell)
           + counts.held(cell)
@@ -116,7 +115,6 @@ fn add_one_by_one(edit tally: Tally, hasher: Hasher, records: [Record]) {
   }
 
   for at, record in records {
-    invariant tally.is_like(old tally)
     invariant every cell in 0..tally.cells() {
       tally.exact(cell) == (old tally).exact(cell) + hasher.counted(records[..at], cell)
     }
@@ -272,7 +270,6 @@ simd fn add_columns(halves: [Half], edit tally: Tally, blocks: Size) {
 
   simd512.enable()
   used_digits = min((blocks * rows_per_block).bit_width(), digits)
-  prove blocks * rows_per_block < 1 << used_digits
   tally.add_bit_sums(blocks * block_size, 0, layer => {
     half = halves.get(layer / 4) else panic(other_tally)
     half.bit_sums(used_digits, 8 * (layer % 4))
@@ -318,17 +315,7 @@ inline fn count_strips(edit halves: [Half], blocks: Size, rows: Size) {
     every at, half in halves { half.has_counted((old halves)[at], rows) }
   }
 
-  for at, edit half in halves {
-    invariant if has_room {
-      every i in 0..at {
-        halves[i].has_counted((old halves)[i], rows) and halves[i].counts_at_most(limit + rows)
-      }
-    }
-
-    invariant every i in at..halves.size { halves[i] == (old halves)[i] }
-
-    half.count_rows(rows)
-  }
+  for edit half in halves { half.count_rows(rows) }
 }
 
 // Moves the first rows of the strip to the columns.
@@ -340,12 +327,6 @@ inline fn Half.count_rows(edit self, rows: Size) {
   // A row of zeros has no bits to count.
   if rows < rows_per_strip { @strip[rows..].fill([0; 16]) }
   spec padded = self
-  prove every row in 0..16 {
-    every k in 0..16 {
-      @strip[row][k] == if row < rows { (old self).strip[row][k] } else { 0 }
-    }
-  }
-
   @count_strip()
   prove every lane in 0..16 {
     every probe: Probe {
@@ -360,13 +341,6 @@ simd fn Half.count_strip(edit self) {
   claim if (old self).has_room() { @has_counted(old self, rows_per_strip) }
 
   simd512.enable()
-  prove every lane in 0..16 {
-    every bit in 0..32 {
-      @counted(lane, Probe { bit, is_pair: false }) == reading(@bits, lane, bit)
-        and @counted(lane, Probe { bit, is_pair: true }) == reading(@pairs, lane, bit)
-    }
-  }
-
   add_rows(edit @bits, row => @strip[row])
   add_rows(edit @pairs, row => pairs_in(@strip[row]))
   prove every lane in 0..16 {

@@ -177,7 +177,6 @@ fn add_totals(edit adder: Adder, edit tally: Tally, hasher: Hasher, totals: [Tot
 
   var records = [Record { key: 0, value: 0 }; block_size]
   for block in 0..totals.size.ceil_div(block_size) {
-    invariant tally.is_like(old tally)
     invariant every cell in 0..tally.cells() {
       tally.exact(cell) + adder.held(hasher, cell)
         == (old tally).exact(cell)
@@ -189,16 +188,13 @@ fn add_totals(edit adder: Adder, edit tally: Tally, hasher: Hasher, totals: [Tot
     chunk = totals[start..min(start + block_size, totals.size)]
     spec before = tally
     for at, total in chunk {
-      invariant tally.is_like(old tally)
       invariant every cell in 0..tally.cells() {
         tally.exact(cell) + hasher.added(records[..at], cell)
           == before.exact(cell) + totaled(chunk[..at], hasher, cell)
       }
 
       totals.prefetch(start + at + 2 * block_size)
-      spec done = records[..at]
       records[at] = Record { key: total.key, value: Int.of(total.sum) else 0 }
-      prove records[..at + 1] == done + [records[at]]
       prove hasher.key_hash(total.key) == hasher.of_key(total.key)
 
       // The rare total that doesn't fit in a record is added by itself.

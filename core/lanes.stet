@@ -78,9 +78,3 @@ proof fn subtracts_without_borrows(a: u64, b: u64) {
   claim a >= b
   claim every lane in 0..4 { get(a -% b, lane) == get(a, lane) - get(b, lane) }
 }
-
-pub proof fn same_lanes_are_same_word(a: u64, b: u64) {
-  require every lane in 0..4 { get(a, lane) == get(b, lane) }
-
-  claim a == b
-}

@@ -98,7 +98,6 @@ fn residues(all: BitSum, sums: BitSums, place: Place, check: Lane, modulus: Modu
   for done in 0..place {
     invariant unit == scaled(1, done).floor_mod(modulus)
 
-    proof reduce_factor(1 << 16, scaled(1, done), modulus)
     unit = u16((Int(unit) << 16) % modulus)
   }
 
@@ -124,21 +123,10 @@ fn residues(all: BitSum, sums: BitSums, place: Place, check: Lane, modulus: Modu
   ]
 }
 
-proof fn reduce_factor(a: Int, b: Int, modulus: Int) {
-  require modulus > 0
-
-  claim (a * b.floor_mod(modulus)).floor_mod(modulus) == (a * b).floor_mod(modulus)
-}
-
 proof fn scales_by_unit(sum: Int, unit: Int, place: Place, modulus: Modulus) {
   require -(1 << 35) <= sum <= 1 << 35, unit == scaled(1, place).floor_mod(modulus)
 
   claim (sum * unit + modulus * (1 << 38)) % modulus == scaled(sum, place).floor_mod(modulus)
-
-  reduce_factor(sum, scaled(1, place), modulus)
-  prove scaled(sum, place) == sum * scaled(1, place)
-  prove sum * unit + modulus * (1 << 38) >= 0
-  prove (sum * unit + modulus * (1 << 38)).floor_mod(modulus) == (sum * unit).floor_mod(modulus)
 }
 
 fn Layer.add_to_bucket(edit self, check: Lane, bucket: Bucket, weight: i128) {
@@ -182,8 +170,4 @@ pub proof fn same_sums_are_same_layer(a: Layer, b: Layer) {
   }
 
   claim a == b
-
-  prove every bucket in 0..4 { a.buckets[bucket] == b.buckets[bucket] } by {
-    lanes.same_lanes_are_same_word(a.buckets[bucket], b.buckets[bucket])
-  }
 }

@@ -39,7 +39,6 @@ pub fn Order.without_ties() -> Order { Order.new(false) }
 fn Order.new(allows_ties: Bool) -> Order {
   claim result.allows_ties == allows_ties and result.seen.size == 0 and result.is_trusted
 
-  proof sequence.stand_for_themselves([], allows_ties)
   Order { allows_ties, spans: Spans.new() }
 }
 
@@ -109,8 +108,6 @@ pub fn Order.fault(self) -> Fault? {
       end == 0 and last_key is none
     }
 
-    proof extends_chain(visited, span, @allows_ties)
-
     // Positions may be skipped, so the keys on either side of a gap are neighbors too.
     if span.start < end {
       reused_at = lowest(reused_at, span.start)
@@ -136,9 +133,6 @@ fn Order.join(edit self) {
   var open: Span? = none
   var visited: ProofOnly<List<Span>> = proof_only([])
   unjoined.by_start(edit visited, span => {
-    invariant @allows_ties == old @allows_ties
-      and @seen == old @seen
-      and @is_trusted == old @is_trusted
     invariant has_joined(
       was_clean,
       is_clean(@reused_at, @misplaced_at),
@@ -213,8 +207,6 @@ pub inline fn is_sorted(records: [Record]) -> Bool {
 
     keys = keys_at(records, at)
     before = keys_before(keys, earlier)
-    prove every k in 0..8 { before[k] == records[at + k - 1].key } by { cases k }
-    proof checks_a_row(records, at, at, keys, before)
     note_falls(edit falls, keys, before)
 
     earlier = keys
@@ -224,7 +216,6 @@ pub inline fn is_sorted(records: [Record]) -> Bool {
   if at < records.size {
     keys = keys_at(records, records.size - 8)
     before = keys_at(records, records.size - 9)
-    proof checks_a_row(records, at, records.size - 8, keys, before)
     note_falls(edit falls, keys, before)
   }
 

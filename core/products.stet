@@ -69,7 +69,6 @@ pub simd fn of_layer(routes: Routes, first_bit: Size, digits: Digits, rows: Size
   simd512.enable()
   var sums = [i32(0); 16 * products_per_layer]
   for row in 0..rows {
-    invariant every at in 0..sums.size { -row * (1 << 23) <= sums[at] <= row * (1 << 23) }
     invariant every at in 0..sums.size {
       sums[at] == lane_sum(routes, first_bit, digits, row, at / 16, at % 16)
     }
@@ -139,14 +138,8 @@ inline fn add_up_lanes(sums: [i32; 16 * products_per_layer]) -> BitSums {
   }
 
   for at in 0..products_per_layer {
-    invariant every product in 0..at {
-      products[product] == lanes_of(sums, product) >> bit_of(product)
-    }
-
     prove lanes_of(sums, at)
-        == fours[4 * at] + fours[4 * at + 1] + fours[4 * at + 2] + fours[4 * at + 3] by {
-      unfold lanes_of(sums, at)
-    }
+      == fours[4 * at] + fours[4 * at + 1] + fours[4 * at + 2] + fours[4 * at + 3]
 
     products[at] =
       (Int(fours[4 * at]) + fours[4 * at + 1] + fours[4 * at + 2] + fours[4 * at + 3]) >> bit_of(at)

@@ -83,40 +83,6 @@ pub proof fn gives_verdict(is_clean: Bool, spans: [Span], items: [Span], allows_
   claim if is_clean { are_sound(spans) }
 }
 
-pub proof fn stand_for_themselves(spans: [Span], allows_ties: Bool) {
-  require are_sound(spans)
-
-  claim stand_for(true, spans, spans, allows_ties)
-}
-
-pub proof fn fault_stands_for(spans: [Span], items: [Span], allows_ties: Bool) {
-  require are_sound(items), not is_in_order(items, allows_ties)
-
-  claim stand_for(false, spans, items, allows_ties)
-}
-
-pub proof fn is_transitive(
-  a_is_clean: Bool,
-  a: [Span],
-  b_is_clean: Bool,
-  b: [Span],
-  items: [Span],
-  allows_ties: Bool,
-) {
-  require stand_for(b_is_clean, b, items, allows_ties)
-  require if b_is_clean { stand_for(a_is_clean, a, b, allows_ties) } else { not a_is_clean }
-
-  claim stand_for(a_is_clean, a, items, allows_ties)
-}
-
-proof fn fits_both(a: [Span], b: [Span], other: Span, allows_ties: Bool) {
-  claim fits_all(a + b, other, allows_ties)
-    == (fits_all(a, other, allows_ties) and fits_all(b, other, allows_ties))
-
-  prove every at in 0..a.size { a[at] == (a + b)[at] }
-  prove every at in 0..b.size { b[at] == (a + b)[a.size + at] }
-}
-
 spec fn all_fit(a: [Span], b: [Span], allows_ties: Bool) -> Bool {
   opaque
 
@@ -133,10 +99,6 @@ proof fn fit_either_way(a: [Span], b: [Span], allows_ties: Bool) {
 proof fn order_of_both(a: [Span], b: [Span], allows_ties: Bool) {
   claim is_in_order(a + b, allows_ties)
     == (is_in_order(a, allows_ties) and is_in_order(b, allows_ties) and all_fit(a, b, allows_ties))
-
-  fit_either_way(a, b, allows_ties)
-  prove every at in 0..a.size { a[at] == (a + b)[at] }
-  prove every at in 0..b.size { b[at] == (a + b)[a.size + at] }
 }
 
 proof fn fit_as_their_items(spans: [Span], items: [Span], others: [Span], allows_ties: Bool) {
@@ -145,10 +107,6 @@ proof fn fit_as_their_items(spans: [Span], items: [Span], others: [Span], allows
     are_sound(others)
 
   claim all_fit(spans, others, allows_ties) == all_fit(items, others, allows_ties)
-
-  prove every other in others {
-    fits_all(spans, other, allows_ties) == fits_all(items, other, allows_ties)
-  }
 }
 
 pub proof fn combine(
@@ -168,17 +126,8 @@ pub proof fn combine(
   order_of_both(a, b, allows_ties)
   order_of_both(a_items, b_items, allows_ties)
   if is_in_order(a_items, allows_ties) and is_in_order(b_items, allows_ties) {
-    fit_as_their_items(a, a_items, b, allows_ties)
     fit_either_way(a_items, b, allows_ties)
     fit_as_their_items(b, b_items, a_items, allows_ties)
-    fit_either_way(a_items, b_items, allows_ties)
-    prove every other: Span {
-      not is_sound(other)
-        or fits_all(a + b, other, allows_ties) == fits_all(a_items + b_items, other, allows_ties)
-    } by {
-      fits_both(a, b, other, allows_ties)
-      fits_both(a_items, b_items, other, allows_ties)
-    }
   }
 }
 
@@ -187,26 +136,10 @@ pub proof fn arrival_is_ignored(a: [Span], b: [Span], allows_ties: Bool) {
 
   claim is_in_order(a, allows_ties) == is_in_order(b, allows_ties)
   claim if are_sound(b) { stand_for(true, a, b, allows_ties) }
-
-  permutation_all_pairs(a, b, (x, y) => fit(x, y, allows_ties))
-  permutation_has_same_items(a, b)
-  prove is_in_order(a, allows_ties) == is_in_order(b, allows_ties)
-  prove every other: Span {
-    fits_all(a, other, allows_ties) == fits_all(b, other, allows_ties)
-  }
 }
 
 pub spec fn is_chain(spans: [Span], allows_ties: Bool) -> Bool {
   every at in 1..spans.size { precedes(spans[at - 1], spans[at], allows_ties) }
-}
-
-proof fn chain_reaches(spans: [Span], from: Int, to: Int, allows_ties: Bool) {
-  require are_sound(spans), is_chain(spans, allows_ties), 0 <= from < to < spans.size
-  decreases to
-
-  claim precedes(spans[from], spans[to], allows_ties)
-
-  if from + 1 < to { chain_reaches(spans, from, to - 1, allows_ties) }
 }
 
 // Once spans are sorted, only neighbors need to be compared.
@@ -214,20 +147,6 @@ pub proof fn neighbors_decide(spans: [Span], allows_ties: Bool) {
   require are_sound(spans), are_by_start(spans)
 
   claim is_in_order(spans, allows_ties) == is_chain(spans, allows_ties)
-
-  if is_chain(spans, allows_ties) {
-    prove every to in 0..spans.size {
-      every from in 0..to { precedes(spans[from], spans[to], allows_ties) }
-    } by {
-      chain_reaches(spans, from, to, allows_ties)
-    }
-  }
-
-  if is_in_order(spans, allows_ties) {
-    prove every at in 1..spans.size { precedes(spans[at - 1], spans[at], allows_ties) } by {
-      prove fit(spans[at - 1], spans[at], allows_ties)
-    }
-  }
 }
 
 // Items that leave no gaps can be replaced by their two ends.
@@ -243,21 +162,10 @@ pub proof fn ends_stand_for(whole: Span, items: [Span], allows_ties: Bool) {
 
   neighbors_decide(items, allows_ties)
   if is_chain(items, allows_ties) {
-    prove every at in 0..items.size {
-      whole.start <= items[at].start and whole.first_key <= items[at].first_key
-    }
-
-    prove every at in 0..items.size {
-      items[at].end <= whole.end and items[at].last_key <= whole.last_key
-    } by {
-      if at < items.size - 1 { chain_reaches(items, at, items.size - 1, allows_ties) }
-    }
-
     prove every other: Span {
       not is_sound(other)
         or fits_all([whole], other, allows_ties) == fits_all(items, other, allows_ties)
     } by {
-      prove fits_all([whole], other, allows_ties) == fit(whole, other, allows_ties)
       if is_sound(other)
           and fits_all(items, other, allows_ties)
           and precedes(items[0], other, allows_ties) {

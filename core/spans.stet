@@ -95,7 +95,6 @@ fn Spans.sorted_addresses(self) -> (List<Int>, Int) {
   numbers.reserve_exact(@size)
   for page_number, page in @pages {
     invariant @named(numbers, address_mask) == @pages[..page_number].flat_map(each => each)
-    invariant if all_fit { @are_packed(numbers, address_bits) }
 
     for index, span in page {
       invariant @named(numbers, address_mask)
@@ -104,7 +103,6 @@ fn Spans.sorted_addresses(self) -> (List<Int>, Int) {
 
       address = page_number * page_size + index
       fits = span.start <= max_start
-      prove address < 1 << address_bits and @found_at(address) == span
       proof packs(if fits { span.start } else { 0 }, address, address_bits)
       numbers.push(if fits { (span.start << address_bits) | address } else { address })
       all_fit &= fits
@@ -119,6 +117,5 @@ fn Spans.sorted_addresses(self) -> (List<Int>, Int) {
     numbers.sort_by_int(number => @at(number & address_mask).start)
   }
 
-  proof permutation_map(numbers, unsorted, number => @found_at(number & address_mask))
   (numbers, address_mask)
 }

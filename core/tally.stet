@@ -1,5 +1,7 @@
 // The buckets on one side of a stage. `add` is the plain way to fill them, which the counter and
-// the adder are tested against.
+// the adder are proved to match.
+part proofs/tally
+
 import random
 import ./cell { Cell, scaled, share }
 import ./configuration { Configuration, max_layers }
@@ -31,13 +33,6 @@ pub spec fn remainder(sum: Int, modulus: Int) -> Int {
   opaque
 
   if modulus > 0 { sum.floor_mod(modulus) } else { 0 }
-}
-
-proof fn remainders_add(a: Int, b: Int, modulus: Int) {
-  require modulus > 0
-
-  claim remainder(b, modulus) == b.floor_mod(modulus)
-  claim remainder(a + b, modulus) == (remainder(a, modulus) + remainder(b, modulus)) % modulus
 }
 
 pub spec fn Tally.cells(self) -> Int { 16 * @layers.size }
@@ -87,11 +82,6 @@ pub fn Tally.add(edit self, hash: u64, weight: i128) {
   spec sums = range_list(0, was.size).map(cell => was[cell] + share(cell, hash, weight))
   routes = hash.le_bytes()
   for at, edit layer in @layers {
-    invariant @layers.size == before.size
-    invariant every i in 0..at {
-      @layers[i].moduli == before[i].moduli and stands_for(@layers[i], i, sums)
-    }
-
     invariant every i in at..before.size { @layers[i] == before[i] }
 
     layer.add(routes[at], weight)
@@ -108,16 +98,6 @@ pub fn Tally.add(edit self, hash: u64, weight: i128) {
   }
 
   @given = proof_only(Exact { sums })
-}
-
-proof fn routed_by_byte(hash: u64, at: LayerNumber, check: Lane, bucket: Bucket, weight: Int) {
-  claim share(16 * at + 4 * check + bucket, hash, weight)
-    == if bucket == bucket_of(hash.le_bytes()[at], check) { weight } else { 0 }
-
-  prove cell.first_bit(16 * at + 4 * check + bucket) == 8 * at + 2 * check
-  prove ((hash >> (8 * at + 2 * check)) & 3) == bucket_of(hash.le_bytes()[at], check) by {
-    cases at
-  }
 }
 
 // How many halves of a hash the layers use.
@@ -140,7 +120,6 @@ pub inline fn Tally.add_bit_sums(
   spec was = @given.sums
   spec var sums = was
   for at, edit layer in @layers {
-    invariant @layers.size == before.size and sums.size == was.size
     invariant every i in 0..at {
       @layers[i].moduli == before[i].moduli and stands_for(@layers[i], i, sums)
     }
@@ -183,13 +162,7 @@ pub fn Tally.absorb(edit self, other: Tally) {
   spec was = @given.sums
   spec sums = range_list(0, was.size).map(cell => was[cell] + other.exact(cell))
   for at, edit layer in @layers {
-    invariant @layers.size == before.size
-    invariant every i in 0..at {
-      @layers[i].moduli == before[i].moduli and stands_for(@layers[i], i, sums)
-    }
-
     invariant every i in at..before.size { @layers[i] == before[i] }
-    invariant every i in 0..at { before[i].moduli == other.layers[i].moduli }
 
     if layer.moduli != other.layers[at].moduli { panic("tallies of one plan differ in moduli") }
     layer.absorb(other.layers[at])
@@ -219,41 +192,4 @@ pub spec fn Tally.has_same_remainders(self, other: Tally) -> Bool {
   every cell in 0..@cells() {
     remainder(@exact(cell), @modulus(cell)) == remainder(other.exact(cell), @modulus(cell))
   }
-}
-
-proof fn same_remainders_are_same_layers(a: Tally, b: Tally) {
-  require a.is_like(b)
-
-  claim a.has_same_remainders(b) == (a.layers == b.layers)
-
-  if a.has_same_remainders(b) {
-    prove every at in 0..a.layers.size { a.layers[at] == b.layers[at] } by {
-      prove every check in 0..4 {
-        every bucket in 0..4 {
-          a.layers[at].sum(check, bucket) == b.layers[at].sum(check, bucket)
-        }
-      } by {
-        holds_remainder(a, 16 * at + 4 * check + bucket)
-        holds_remainder(b, 16 * at + 4 * check + bucket)
-      }
-
-      layer.same_sums_are_same_layer(a.layers[at], b.layers[at])
-    }
-  }
-
-  if a.layers == b.layers {
-    prove every cell in 0..a.cells() {
-      remainder(a.exact(cell), a.modulus(cell)) == remainder(b.exact(cell), a.modulus(cell))
-    } by {
-      holds_remainder(a, cell)
-      holds_remainder(b, cell)
-    }
-  }
-}
-
-proof fn holds_remainder(tally: Tally, cell: Cell) {
-  require cell < tally.cells()
-
-  claim tally.layers[cell / 16].sum(cell / 4 % 4, cell % 4)
-    == remainder(tally.exact(cell), tally.modulus(cell))
 }

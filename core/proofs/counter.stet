@@ -120,12 +120,8 @@ proof fn routing_adds_to_total(
     prove after.seen(first_row, lane, probe) == before.seen(first_row, lane, probe)
     prove after.seen(first_row + 1, lane, probe)
       == after.seen(first_row, lane, probe) + found[16 * 0 + lane]
-    prove after.seen(first_row + 2, lane, probe)
-      == after.seen(first_row + 1, lane, probe) + found[16 * 1 + lane]
     prove after.seen(first_row + 3, lane, probe)
       == after.seen(first_row + 2, lane, probe) + found[16 * 2 + lane]
-    prove after.seen(first_row + 4, lane, probe)
-      == after.seen(first_row + 3, lane, probe) + found[16 * 3 + lane]
   }
 
   prove every n in 0..17 {
@@ -136,9 +132,6 @@ proof fn routing_adds_to_total(
         + found[32..32 + n].sum()
         + found[48..48 + n].sum()
   }
-
-  prove found.sum()
-    == found[..16].sum() + found[16..32].sum() + found[32..48].sum() + found[48..64].sum()
 }
 
 proof fn bits_give_share(hash: u64, cell: Cell) {
@@ -151,16 +144,6 @@ proof fn bits_give_share(hash: u64, cell: Cell) {
     Probe { bit: bit + 1, is_pair: false }.of(route),
     Probe { bit, is_pair: true }.of(route),
   )
-
-  prove ((hash >> first_bit(cell)) & 3) == ((route >> bit) & 3) by { cases cell / 4 }
-  two_bits(route, bit)
-}
-
-proof fn two_bits(route: u32, bit: Bit) {
-  require bit < 31
-
-  claim ((route >> bit) & 3) == bit_of(route, bit) + 2 * bit_of(route, bit + 1)
-  claim bit_of(route & (route >> 1), bit) == min(bit_of(route, bit), bit_of(route, bit + 1))
 }
 
 proof fn bit_counts_give_share(records: [Record], hasher: Hasher, cell: Cell) {
@@ -243,7 +226,6 @@ proof fn used_digits_give_total(half: Half, limit: Int, used: Int, probe: Probe)
   prove every lane in 0..16 {
     half.seen(0, lane, probe) == low_reading(rows, lane, probe.bit, used)
   } by {
-    prove half.counted(lane, probe) <= limit
     columns.ignores_high_digits(rows, lane, probe.bit, used)
   }
 }
@@ -267,7 +249,6 @@ proof fn bit_sums_give_share(half: Half, blocks: Int, used: Int, sums: BitSums, 
     == half.held(blocks, 0, cell)
 
   bit = first_bit(cell) % 32
-  prove bit == 8 * (cell / 16 % 4) + 2 * (cell / 4 % 4)
   used_digits_give_total(half, blocks * rows_per_block, used, Probe { bit, is_pair: false })
   used_digits_give_total(half, blocks * rows_per_block, used, Probe {
     bit: bit + 1,
@@ -284,7 +265,6 @@ proof fn padding_is_counted(records: [Record], block: [Record], hasher: Hasher, 
   padding = share(cell, hasher.of_pair(0, 0), records.size - block.size)
   claim hasher.counted(block, cell) + padding == hasher.counted(records, cell)
 
-  prove hasher.record_hash(Record { key: 0, value: 0 }) == hasher.of_pair(0, 0)
   prove every n in records.size..block.size + 1 {
     hasher.counted(block[..n], cell) + share(cell, hasher.of_pair(0, 0), records.size - n)
       == hasher.counted(records, cell)

@@ -54,25 +54,6 @@ spec fn digit_share(routes: Routes, digits: Digits, size: Int, cell: Cell) -> In
   )
 }
 
-proof fn same_entries_weigh_the_same(
-  keys: [Int],
-  weights: [Int],
-  other_keys: [Int],
-  other_weights: [Int],
-  size: Int,
-  hasher: Hasher,
-  cell: Cell,
-) {
-  require keys.size == strip_size, weights.size == strip_size, 0 <= size <= strip_size
-  require other_keys.size == strip_size, other_weights.size == strip_size
-  require every at in 0..size {
-    keys[at] == other_keys[at] and weights[at] == other_weights[at]
-  }
-
-  claim weigh(keys, weights, size, hasher, cell)
-    == weigh(other_keys, other_weights, size, hasher, cell)
-}
-
 proof fn zeros_weigh_nothing(
   keys: [Int],
   weights: [Int],
@@ -95,8 +76,6 @@ proof fn zeros_weigh_nothing(
 proof fn shifting_scales(sum: Int, hash: u64, weight: Int, place: Place, cell: Cell) {
   claim scaled(sum + share(cell, hash, weight), place)
     == scaled(sum, place) + share(cell, hash, weight << (16 * place))
-
-  cases place
 }
 
 proof fn route_picks_bucket(hash: u64, cell: Cell) {
@@ -105,22 +84,6 @@ proof fn route_picks_bucket(hash: u64, cell: Cell) {
   (low, high) = (selects(route, start, 2 * check), selects(route, start, 2 * check + 1))
   claim ((hash >> first_bit(cell)) & 3) == Int(low) + 2 * Int(high)
   claim selects(route, start, 8 + check) == (low and high)
-
-  prove ((hash >> first_bit(cell)) & 3) == ((route >> (start + 2 * check)) & 3) by {
-    cases cell / 4
-  }
-
-  two_bits(route, start, check)
-}
-
-proof fn two_bits(route: u16, start: Int, check: Int) {
-  require start == 0 or start == 8, 0 <= check < 4
-
-  (low, high) = (selects(route, start, 2 * check), selects(route, start, 2 * check + 1))
-  claim ((route >> (start + 2 * check)) & 3) == Int(low) + 2 * Int(high)
-  claim selects(route, start, 8 + check) == (low and high)
-
-  cases check
 }
 
 proof fn digit_adds_share(routes: Routes, digits: Digits, at: Int, hash: u64, cell: Cell) {
@@ -130,7 +93,6 @@ proof fn digit_adds_share(routes: Routes, digits: Digits, at: Int, hash: u64, ce
     == digit_share(routes, digits, at, cell) + share(cell, hash, digits[at])
 
   route_picks_bucket(hash, cell)
-  cases cell % 4
 }
 
 proof fn digits_give_share(
@@ -158,9 +120,6 @@ proof fn digits_give_share(
     at = size - 1
     hash = hasher.key_hash(keys[at])
     digits_give_share(keys, weights, rest, digits, routes, at, hasher, cell)
-    prove is_row(routes[at / 32], cell / 32, keys, at / 32, hasher)
     digit_adds_share(routes, digits, at, hash, cell)
-    prove share(cell, hash, weights[at])
-      == share(cell, hash, rest[at]) * (1 << 16) + share(cell, hash, digits[at])
   }
 }

@@ -47,28 +47,6 @@ spec fn rises(records: [Record], first: Int, last: Int) -> Bool {
   every at in first + 1..last + 1 { records[at - 1].key <= records[at].key }
 }
 
-proof fn stretches_join(records: [Record], first: Int, middle: Int, last: Int) {
-  require 0 <= first <= middle <= last < records.size
-
-  claim rises(records, first, last)
-    == (rises(records, first, middle) and rises(records, middle, last))
-  claim every record: Record {
-    records[first..last].count_of(record)
-      == records[first..middle].count_of(record) + records[middle..last].count_of(record)
-  }
-}
-
-proof fn piece_rises(records: [Record], first: Int, last: Int) {
-  require 0 <= first <= last < records.size
-
-  claim rises(records, first, last) == is_rising(records[first..last + 1])
-
-  piece = records[first..last + 1]
-  prove every at in first + 1..last + 1 {
-    records[at] == piece[at - first] and records[at - 1] == piece[at - first - 1]
-  }
-}
-
 proof fn reads_one_block(records: [Record], size: Int, step: Int, at: Int) {
   require step >= 0, are_streams(records, size, step + 1)
   require at == step % streams * size + step / streams * block_size
@@ -83,8 +61,6 @@ proof fn reads_one_block(records: [Record], size: Int, step: Int, at: Int) {
     == (streams_rise(records, size, step) and is_rising(records[at..at + block_size + 1]))
 
   cases step % streams
-  stretches_join(records, step % streams * size, at, at + block_size)
-  piece_rises(records, at, at + block_size)
 }
 
 proof fn reads_all(records: [Record], size: Int, step: Int) {
@@ -97,13 +73,4 @@ proof fn reads_all(records: [Record], size: Int, step: Int) {
 
   claim is_rising(records)
     == (streams_rise(records, size, step) and is_rising(records[streams * size..]))
-
-  prove every stream in 0..streams { progress(step, stream) == size }
-
-  stretches_join(records, 0, size, 2 * size)
-  stretches_join(records, 0, 2 * size, 3 * size)
-  stretches_join(records, 0, 3 * size, 4 * size)
-  stretches_join(records, 0, 4 * size, records.size - 1)
-  piece_rises(records, 4 * size, records.size - 1)
-  piece_rises(records, 0, records.size - 1)
 }

@@ -32,7 +32,6 @@ proof fn right_totals_weigh_the_same(
     other_totals = totals.filter(total => total.key != key)
     takes_out_values(records, key, hasher, cell)
     takes_out_totals(totals, key, hasher, cell)
-    prove other_records.size + other_totals.size < records.size + totals.size
     right_totals_weigh_the_same(other_records, other_totals, hasher, cell)
   }
 }

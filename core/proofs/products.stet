@@ -54,8 +54,6 @@ proof fn masks_word(route: u16, first_bit: Int, product: Int) {
   word = if product < 8 { bits } else { bits & (bits >> 1) }
   claim word & (u16(1) << bit_of(product))
     == if selects(route, first_bit, product) { u16(1) << bit_of(product) } else { 0 }
-
-  cases product
 }
 
 proof fn masks_term(
@@ -74,7 +72,6 @@ proof fn masks_term(
     == shifted(term_of(routes, first_bit, digits, 32 * row + k, product), product)
 
   masks_word(routes[row][k], first_bit, product)
-  cases product
 }
 
 proof fn shifts_add(a: Int, b: Int, product: Int) {
@@ -82,8 +79,6 @@ proof fn shifts_add(a: Int, b: Int, product: Int) {
 
   claim shifted(a + b, product) == shifted(a, product) + shifted(b, product)
   claim shifted(a, product) >> bit_of(product) == a
-
-  cases product
 }
 
 // The first `lanes` lanes have had one more row than the others.
@@ -130,15 +125,7 @@ proof fn rows_add_up(routes: Routes, first_bit: Int, digits: Digits, rows: Int, 
   claim range_list(0, 16).sum(lane => lane_sum(routes, first_bit, digits, rows, product, lane))
     == shifted(product_of(routes, first_bit, digits, 32 * rows, product), product)
 
-  if rows == 0 {
-    shifts_add(0, 0, product)
-    sum_bounds(
-      range_list(0, 16),
-      lane => lane_sum(routes, first_bit, digits, rows, product, lane),
-      0,
-      0,
-    )
-  } else {
+  if rows == 0 {} else {
     rows_add_up(routes, first_bit, digits, rows - 1, product)
     lanes_add_up(routes, first_bit, digits, rows - 1, product, 16)
   }
@@ -161,7 +148,5 @@ proof fn lanes_give_product(
     == product_of(routes, first_bit, digits, 32 * rows, product)
 
   rows_add_up(routes, first_bit, digits, rows, product)
-  prove lanes_of(sums, product)
-    == range_list(0, 16).sum(lane => lane_sum(routes, first_bit, digits, rows, product, lane))
   shifts_add(product_of(routes, first_bit, digits, 32 * rows, product), 0, product)
 }

@@ -54,29 +54,11 @@ proof fn keeps_high_bits(bits: Int, value: Int) {
   claim (bits | (value ^ i32.wrap(value))) != 0 or (bits == 0 and is_narrow(value))
 }
 
-proof fn marks_a_row(starts: u64, changes: u8, block: [Record], row: Int) {
-  require block.size == block_size, 0 <= row < 8, marks_new_keys(starts, block, 8 * row)
-  require every k in 0..8 {
-    8 * row + k == 0 or has_bit(changes, k) or block[8 * row + k].key == block[8 * row + k - 1].key
-  }
-
-  marked = starts | (u64(changes) << (8 * row))
-  claim marks_new_keys(marked, block, 8 * row + 8)
-
-  prove every at in 0..64 {
-    has_bit(marked, at) == (has_bit(starts, at) or has_bit(changes, at - 8 * row))
-  } by {
-    cases row
-  }
-}
-
 proof fn finds_ends(starts: u64, block: [Record]) {
   require block.size == block_size, marks_new_keys(starts, block, block_size)
 
   ends = (starts >> 1) | (1 << 63)
   claim marks_ends(ends, block, 0)
-
-  prove every at in 0..63 { has_bit(ends, at) == has_bit(starts, at + 1) }
 }
 
 proof fn clears_one_bit(mask: u64) {
@@ -112,8 +94,6 @@ proof fn runs_out(ends: u64, block: [Record], done: Int) {
     ends.count_ones() == 0
 
   claim done == block_size
-
-  prove ends == 0
 }
 
 proof fn run_adds_its_sum(
@@ -158,7 +138,6 @@ proof fn run_is_gained(
         == before.held(hasher, cell) + hasher.added(block[..to], cell)
     }
   } by {
-    same_entries_weigh_the_same(keys, weights, new_keys, new_weights, entry, hasher, cell)
     run_adds_its_sum(block, from, to, new_keys[entry], hasher, cell)
   }
 }
@@ -180,23 +159,9 @@ proof fn copies_are_gained(before: Strip, after: Strip, block: [Record]) {
       after.held(hasher, cell) == before.held(hasher, cell) + hasher.added(block, cell)
     }
   } by {
-    same_entries_weigh_the_same(
-      before.keys, before.weights, after.keys, after.weights, start, hasher, cell,
-    )
     prove every n in 0..block.size + 1 {
       weigh(after.keys, after.weights, start + n, hasher, cell)
         == before.held(hasher, cell) + hasher.added(block[..n], cell)
     }
-  }
-}
-
-proof fn padding_adds_nothing(records: [Record], block: [Record], hasher: Hasher, cell: Cell) {
-  require records.size <= block.size, block[..records.size] == records
-  require every at in records.size..block.size { block[at].value == 0 }
-
-  claim hasher.added(block, cell) == hasher.added(records, cell)
-
-  prove every n in records.size..block.size + 1 {
-    hasher.added(block[..n], cell) == hasher.added(records, cell)
   }
 }

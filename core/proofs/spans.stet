@@ -30,16 +30,6 @@ proof fn packs(start: Int, address: Int, bits: Int) {
   number = (start << bits) | address
   claim number & ((1 << bits) - 1) == address and number >> bits == start
   claim address & ((1 << bits) - 1) == address
-
-  cases bits
-}
-
-proof fn shifts_keep_order(a: Int, b: Int, bits: Int) {
-  require 0 <= bits < 63, a <= b
-
-  claim a >> bits <= b >> bits
-
-  cases bits
 }
 
 proof fn packed_numbers_sort_by_start(spans: Spans, unsorted: [Int], sorted: [Int], bits: Int) {
@@ -50,7 +40,4 @@ proof fn packed_numbers_sort_by_start(spans: Spans, unsorted: [Int], sorted: [In
   claim are_by_start(named)
 
   prove spans.are_packed(sorted, bits)
-  prove every at in 1..sorted.size { named[at - 1].start <= named[at].start } by {
-    shifts_keep_order(sorted[at - 1], sorted[at], bits)
-  }
 }
