@@ -70,9 +70,9 @@ most one fault in 232. A plan has from one layer (32 bytes, 4.3e-3) to eight (25
 core/configuration.stet has the table and the argument for it.
 
 Records don't go to their buckets one by one. They're hashed 64 at a time, and their weights are
-added up for each bit of the hash, from which the buckets follow. core/counter.stet does that for a
-sort or a merge, and core/adder.stet for a grouping. core/feeder.stet holds a small batch back, and
-has it checked while the next one is being fetched from memory.
+added up for each bit of the hash, from which the buckets follow. core/counter.stet and
+core/columns.stet do that for a sort or a merge, and core/adder.stet for a grouping. core/feeder.stet
+holds a small batch back, and has it checked while the next one is being fetched from memory.
 
 ## Speed
 
@@ -100,24 +100,42 @@ bench/main.stet times that case, on records that are in the cache:
 
 ## What's proved, and what's tested
 
+The watchers' proofs cover any batches, in any order, on any number of watchers that are absorbed
+into one. They go all the way through the fast paths, and are about calls that return.
+
 Proved:
-- No value or total overflows the checker's arithmetic. A sort's counters are made of bit operations,
-  which this doesn't cover, so it's only tested that they're emptied before they fill.
+- **A correct stage is never accused.** A sort or a merge passes if the records that left are the
+  ones that entered, no position was used twice, and no key is less than one at an earlier position.
+  A grouping passes if each key's totals add up to its values, and those shown to `leave_sorted`
+  have positions of their own and keys that rise.
+- **An output that's out of order, or uses a position twice, never passes.** Nor does a sort or a
+  merge with more or fewer records than entered. This leaves nothing to chance.
+- **Every check of the plan is heard.** A stage passes only if all four checks of each of its plan's
+  layers agree, just as if each record had been hashed by itself and added to its buckets once.
+- **No value or total overflows the checker.** Each bucket is the remainder of its exact sum, however
+  large that is, and a sort's bit counters are emptied before they fill.
+- A merge is failed for an output that's out of order only if all its runs were sorted. A run that
+  it blames really wasn't, and it blames none if the counts or the checks disagree.
 - Every miss probability from 1.17e-19 to 1 gets a plan, and nothing else does. The plan has the
   fewest layers of any configuration whose listed miss probability meets it.
-- `Report.first_failure` returns the first of its reports that isn't a pass, and passes only if all do.
-- Packed checks don't disturb each other. When records are added to a layer one by one, its sums are
-  the same if two records change places, if a record is seen by another thread and absorbed, or if
-  two values give way to their total.
+- A failure names its own stage. `Report.first_failure` returns the first of its reports that isn't
+  a pass, and passes only if all do.
+- `absorb` refuses just the watchers that have another name or plan, and then changes nothing.
 
 Only tested:
-- That a whole correct stage is never accused, under random batches, orders and threads.
-- That the fast paths, which nearly every record takes, give the same sums as adding records one by
-  one.
-- That records out of order are always caught. This check leaves nothing to chance.
-- The miss probabilities. They're worked out by hand, supposing that the hash behaves like a random
-  function, and measured for one and two layers. The hash isn't cryptographic, and a worker that
-  knows the seed can cheat on purpose.
+- The miss probabilities. The proofs stop at "all the checks agree", and don't say how seldom that
+  happens to a spoiled answer. It's worked out by hand, supposing that the hash behaves like a random
+  function, and measured for one and two layers. For larger plans, the tests check what it rests on:
+  that every bit of the seed counts, that each check draws its own modulus from all the 15-bit
+  primes, and that no two checks tend to miss together. The hash isn't cryptographic, and a worker
+  that knows the seed can cheat on purpose.
+- Which of a stage's faults is reported, at which position, and which of several unsorted runs.
+- How much memory a watcher holds.
 
-Checked at run time: `absorb` refuses a watcher with another name or plan, and a count of records
-that would reach 2^127 panics. So do a few lookups that only a bug in this package could make fail.
+Checked at run time: a count of records that would reach 2^127 panics. So do a few tests and lookups
+that only a bug in this package could make fail.
+
+To read the claims, start with proved.stet, and then each watcher's `report`. core/cell.stet and
+core/sequence.stet define their words, and core/proofs/ has most of the lemmas. A project that imports
+the package doesn't have to prove any of this again, as long as the package has no `proved require`.
+test/importer.sh checks that.
