@@ -1,6 +1,6 @@
 // Counts how often the hardest faults get through, in configurations that are small enough to miss.
 import batchcheck { Configuration, Grouping, Plan, Record, Sort, Total }
-import ./helpers { records_of }
+import ./helpers { records_of, strict_plan }
 
 const seeds = 20_000
 
@@ -47,4 +47,21 @@ test "a sort that changes a value or swaps two is seldom missed" {
     sort.leave(0, output)
     sort.report() is :passed
   })
+}
+
+// A hash of three rounds missed each of these for one seed in some billions, whatever the plan.
+const top_bit = Int.min_value()
+
+test "a sort that flips the top bits of a record is caught under an unlucky seed" {
+  var sort = Sort.new("sort", strict_plan(each(u64(2_577_773_983), 3_356_588_141)))
+  sort.enter(records_of([(7, 0)]))
+  sort.leave(0, records_of([(7 ^ top_bit, top_bit | (1 << 31))]))
+  expect sort.report() == :failed("sort", :sums_differ)
+}
+
+test "a grouping that flips the top bit of two keys is caught under an unlucky seed" {
+  var grouping = Grouping.new("total", strict_plan(each(u64(88_990_305_298), 108_696_434_954)))
+  grouping.enter(records_of([(7, 100), (3 ^ top_bit, 100)]))
+  grouping.leave([Total { key: 7 ^ top_bit, sum: 100 }, Total { key: 3, sum: 100 }])
+  expect grouping.report() == :failed("total", :sums_differ)
 }
