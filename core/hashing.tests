@@ -1,5 +1,8 @@
 // The miss probabilities suppose that two different records share a bucket in a quarter of the
 // checks, independently. These tests try the near twins that a weak hash would keep together.
+import ./configuration { Configuration }
+import ./ledger { Ledger }
+import ./plan { Plan }
 
 const seeds = 4096
 
@@ -33,4 +36,55 @@ test "records that differ in a bit of the key, the value or both go their own wa
 
 test "a record isn't mistaken for its mirror image" {
   expect_unrelated(hasher => hasher.of_pair(1, 2) ^ hasher.of_pair(2, 1))
+}
+
+// A multiplier whose low 33 bits are 1 or -1 hands a difference in the top half of a word on
+// unmixed. One seed in 2^31 draws one for a given round, which is far more often than a large plan
+// may miss, and far too seldom for a test to meet. So the other rounds have to be enough.
+fn Mixer.weaken(edit self, round: Size) {
+  @multipliers[round] = (@multipliers[round] >> 33 << 33) | 1
+}
+
+// None of the checks misses too often, and no two tend to miss together.
+fn expect_independent(checks: Size, differences: [u64]) {
+  // Each check has a bit for each seed, which is set if it missed.
+  var misses = [[u64(0); seeds / 64]; 32]
+  for seed, difference in differences {
+    for check in 0..checks {
+      misses[check][seed / 64] |= u64(Int(((difference >> (2 * check)) & 3) == 0)) << (seed % 64)
+    }
+  }
+
+  for check in 0..checks {
+    expect misses[check].sum(word => word.count_ones()) < seeds / 4 + 166
+    for other in 0..check {
+      var both = 0
+      for at, word in misses[check] { both += (word & misses[other][at]).count_ones() }
+      expect both < seeds / 16 + 93
+    }
+  }
+}
+
+test "a plan's checks stay independent if any one round draws a weak multiplier" {
+  set_time_limit(120s)
+  configuration = each(Configuration.all)
+  var hashers = List.filled_by(seeds, seed => {
+    Ledger.new("stage", Plan.new(configuration.miss_probability, u64(seed))).hasher
+  })
+
+  round = each(0..hashers[0].key_mixer.multipliers.size)
+  for edit hasher in hashers {
+    hasher.key_mixer.weaken(round)
+    hasher.value_mixer.weaken(round)
+  }
+
+  checks = 4 * configuration.layers
+  for place in 0..64 {
+    bit = u64(1) << place
+    for twin in [Int.wrap(bit), Int.wrap(bit | bit.rotate_left(32))] {
+      expect_independent(checks, hashers.map(h => h.of_key(0) ^ h.of_key(twin)))
+      expect_independent(checks, hashers.map(h => h.of_pair(0, 0) ^ h.of_pair(twin, 0)))
+      expect_independent(checks, hashers.map(h => h.of_pair(0, 0) ^ h.of_pair(0, twin)))
+    }
+  }
 }
