@@ -4,7 +4,7 @@ import ./configuration { Configuration }
 // The plain version hashes each record by itself, and adds 1 to each of its buckets.
 fn expect_same_as_one_by_one(configuration: Configuration, batches: [List<Record>], seed: u64) {
   var rng = random.new(seed), counter = Counter.new()
-  hasher = Hasher.new(edit rng)
+  hasher = Hasher.new(configuration, edit rng)
   var fast = Tally.new(configuration, edit rng)
   var plain = copy fast
   for batch in batches {

@@ -1,6 +1,7 @@
 // Seeded hashes, whose bytes route a record through the layers.
 import random
 import ./cell { Cell, share }
+import ./configuration { Configuration }
 import ./feeder { BlockIndex, block_size }
 import ./records { Record }
 
@@ -12,9 +13,13 @@ pub type RouteRow = [u32; 16]
 
 pub type Hasher { key_mixer: Mixer, value_mixer: Mixer }
 
-pub fn Hasher.new(edit rng: random.Rng) -> Hasher {
-  key_mixer = Mixer.new(edit rng)
-  Hasher { key_mixer, value_mixer: Mixer.new(edit rng) }
+pub fn Hasher.new(configuration: Configuration, edit rng: random.Rng) -> Hasher {
+  // A round doesn't spread a difference in the top bit, and for one seed in 2^31 the next round
+  // hands it back there. Even then, four rounds mix the low half of the hash, but they leave the
+  // high half tied to it. So a plan that uses both halves needs five.
+  has_fifth_round = configuration.layers > 4
+  key_mixer = Mixer.new(has_fifth_round, edit rng)
+  Hasher { key_mixer, value_mixer: Mixer.new(has_fifth_round, edit rng) }
 }
 
 pub inline fn Hasher.of_key(self, key: Int) -> u64 { @key_mixer.mix(u64.wrap(key)) }
@@ -78,7 +83,16 @@ pub inline fn Hasher.of_pairs(self, block: [Record]) -> Hashes {
   }
 
   @value_mixer.mix_all(edit hashes)
+  prove every at in 0..block_size { hashes[at / 8][at % 8] == @record_hash(block[at]) } by {
+    spells_out(self, block[at])
+  }
+
   hashes
+}
+
+proof fn spells_out(hasher: Hasher, record: Record) {
+  key_hash = hasher.key_hash(record.key)
+  claim hasher.record_hash(record) == hasher.value_mixer.mixed(key_hash ^ u64.wrap(record.value))
 }
 
 pub spec fn half_of(hash: u64, is_high: Bool) -> u32 {
@@ -102,39 +116,54 @@ pub inline fn route_row(hashes: Hashes, row: Size, is_high: Bool) -> RouteRow {
 
 // A permutation of the 64-bit words. Its multipliers come from the seed too, since fixed ones have
 // pairs of inputs that they mix badly under every seed.
-type Mixer { mask: u64, multipliers: [u64; 3] }
+type Mixer { mask: u64, multipliers: [u64; 5], has_fifth_round: Bool }
 
-fn Mixer.new(edit rng: random.Rng) -> Mixer {
-  var multipliers = [u64(0); 3]
+fn Mixer.new(has_fifth_round: Bool, edit rng: random.Rng) -> Mixer {
+  var multipliers = [u64(0); 5]
   for edit multiplier in multipliers { multiplier = rng.next() | 1 }
-  Mixer { mask: rng.next(), multipliers }
+  Mixer { mask: rng.next(), multipliers, has_fifth_round }
 }
 
 inline fn Mixer.mix(self, word: u64) -> u64 {
   var mixed = word ^ @mask
-  for round in 0..3 {
-    mixed *%= @multipliers[round]
-    mixed ^= mixed >> 32
-  }
-
-  mixed
+  for round in 0..4 { mixed = stir(mixed, @multipliers[round]) }
+  if @has_fifth_round { stir(mixed, @multipliers[4]) } else { mixed }
 }
 
-// Does `mix` a step at a time for a whole block. A vector multiplication is slow to finish, so one
+// This keeps the multiplications out of the callers' proofs.
+spec fn Mixer.mixed(self, word: u64) -> u64 {
+  opaque
+
+  @mix(word)
+}
+
+// Does `mix` a round at a time for a whole block. A vector multiplication is slow to finish, so one
 // row at a time would leave the multiplier idle.
 inline fn Mixer.mix_all(self, edit words: Hashes) {
   claim every row in 0..block_size / 8 {
-    every k in 0..8 { words[row][k] == @mix((old words)[row][k]) }
+    every k in 0..8 { words[row][k] == @mixed((old words)[row][k]) }
   }
 
   for row in 0..block_size / 8 {
     for k in 0..8 { words[row][k] ^= @mask }
   }
 
-  for round in 0..3 {
-    for row in 0..block_size / 8 {
-      for k in 0..8 { words[row][k] *%= @multipliers[round] }
-      for k in 0..8 { words[row][k] ^= words[row][k] >> 32 }
-    }
+  for round in 0..4 { stir_all(edit words, @multipliers[round]) }
+  if @has_fifth_round { stir_all(edit words, @multipliers[4]) }
+}
+
+// One round.
+inline fn stir(word: u64, multiplier: u64) -> u64 {
+  product = word *% multiplier
+  product ^ (product >> 32)
+}
+
+inline fn stir_all(edit words: Hashes, multiplier: u64) {
+  claim every row in 0..block_size / 8 {
+    every k in 0..8 { words[row][k] == stir((old words)[row][k], multiplier) }
+  }
+
+  for row in 0..block_size / 8 {
+    for k in 0..8 { words[row][k] = stir(words[row][k], multiplier) }
   }
 }

@@ -8,9 +8,10 @@ const seeds = 4096
 
 // Each limit is about six standard deviations from the mean.
 fn expect_unrelated(difference_of: fn(Hasher) -> u64) {
+  configuration = each(Configuration.bytes128, :bytes256)
   var rng = random.new(1), same_bucket = [0; 32], same_route = [0; 8]
   for _ in 0..seeds {
-    difference = difference_of(Hasher.new(edit rng))
+    difference = difference_of(Hasher.new(configuration, edit rng))
     for check in 0..32 {
       same_bucket[check] += Int(((difference >> (2 * check)) & 3) == 0)
     }

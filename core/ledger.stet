@@ -64,7 +64,7 @@ fn draw(plan: Plan) -> (Hasher, Tally) {
   claim before random.new(seed) { seed == plan.seed }
 
   var rng = random.new(plan.seed)
-  hasher = Hasher.new(edit rng)
+  hasher = Hasher.new(plan.configuration, edit rng)
   (hasher, Tally.new(plan.configuration, edit rng))
 }
 

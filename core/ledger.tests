@@ -91,9 +91,9 @@ test "each check draws its own modulus from the whole pool" {
 }
 
 test "two checks miss a fault together no more often than chance has it" {
-  is_sort = each(false, true)
+  (is_sort, configuration) = (each(false, true), each(Configuration.bytes32, :bytes256))
   differences = List.filled_by(seeds, seed => {
-    hasher = ledger_for(:bytes32, u64(seed)).hasher
+    hasher = ledger_for(configuration, u64(seed)).hasher
     if is_sort {
       hasher.of_pair(0, 0) ^ hasher.of_pair(0, 1)
     } else {
