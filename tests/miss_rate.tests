@@ -65,3 +65,11 @@ test "a grouping that flips the top bit of two keys is caught under an unlucky s
   grouping.leave([Total { key: 7 ^ top_bit, sum: 100 }, Total { key: 3, sum: 100 }])
   expect grouping.report() == :failed("total", :sums_differ)
 }
+
+test "a sort that gives one key's numbered records another key is caught under an unlucky seed" {
+  // With seed 1, the hashes of these two keys differ only in their low 12 bits.
+  var sort = Sort.new("sort", strict_plan(1))
+  sort.enter(List.filled_by(1 << 12, value => Record { key: 13_087_583, value }))
+  sort.leave(0, List.filled_by(1 << 12, value => Record { key: 23_361_067, value }))
+  expect sort.report() == :failed("sort", :sums_differ)
+}
