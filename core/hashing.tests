@@ -89,3 +89,16 @@ test "a plan's checks stay independent if any one round draws a weak multiplier"
     }
   }
 }
+
+// Two keys' hashes may happen to differ by no more than their values do. The more values they have,
+// the likelier that is, so it mustn't be enough to make their records look alike.
+test "records stay apart however close their keys' hashes come" (seed: u64) {
+  var rng = random.new(seed)
+  var hasher = Hasher.new(each(Configuration.bytes128, :bytes256), edit rng)
+  hasher.key_mixer.multipliers = [1; 5]
+  for shift in 0..60 {
+    numbers = List.filled_by(8, number => number << shift)
+    hashes = numbers.flat_map(key => numbers.map(value => hasher.of_pair(key, value)))
+    expect Set.of(hashes).size == hashes.size
+  }
+}
