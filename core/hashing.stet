@@ -24,8 +24,11 @@ pub fn Hasher.new(configuration: Configuration, edit rng: random.Rng) -> Hasher 
 
 pub inline fn Hasher.of_key(self, key: Int) -> u64 { @key_mixer.mix(u64.wrap(key)) }
 
+// The key's hash goes in both before and after the mixer, as in the XEX cipher mode. If it only
+// went in before, two keys with close hashes would give a whole range of values the same hashes.
 pub inline fn Hasher.of_pair(self, key: Int, value: Int) -> u64 {
-  @value_mixer.mix(@of_key(key) ^ u64.wrap(value))
+  key_hash = @of_key(key)
+  @value_mixer.mix(key_hash ^ u64.wrap(value)) ^ key_hash
 }
 
 pub spec fn Hasher.key_hash(self, key: Int) -> u64 {
@@ -77,12 +80,17 @@ pub inline fn Hasher.of_pairs(self, block: [Record]) -> Hashes {
 
   claim every at in 0..block_size { result[at / 8][at % 8] == @record_hash(block[at]) }
 
-  var hashes = @of_keys(at => block[at].key)
+  key_hashes = @of_keys(at => block[at].key)
+  var hashes = key_hashes
   for row in 0..block_size / 8 {
     for k in 0..8 { hashes[row][k] ^= u64.wrap(block[8 * row + k].value) }
   }
 
   @value_mixer.mix_all(edit hashes)
+  for row in 0..block_size / 8 {
+    for k in 0..8 { hashes[row][k] ^= key_hashes[row][k] }
+  }
+
   prove every at in 0..block_size { hashes[at / 8][at % 8] == @record_hash(block[at]) } by {
     spells_out(self, block[at])
   }
@@ -92,7 +100,8 @@ pub inline fn Hasher.of_pairs(self, block: [Record]) -> Hashes {
 
 proof fn spells_out(hasher: Hasher, record: Record) {
   key_hash = hasher.key_hash(record.key)
-  claim hasher.record_hash(record) == hasher.value_mixer.mixed(key_hash ^ u64.wrap(record.value))
+  claim hasher.record_hash(record)
+    == hasher.value_mixer.mixed(key_hash ^ u64.wrap(record.value)) ^ key_hash
 }
 
 pub spec fn half_of(hash: u64, is_high: Bool) -> u32 {
