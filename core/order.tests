@@ -121,3 +121,16 @@ test "memory doesn't grow with the watchers that are absorbed, if they leave no 
 
   expect all.fault() is none
 }
+
+test "nor if each new watcher absorbs all that came before" {
+  var all = Order.with_ties()
+  for position in 0..2000 {
+    var next = Order.with_ties()
+    next.add(position, [position])
+    next.absorb(all)
+    all = next
+  }
+
+  expect all.spans.size <= 200
+  expect all.fault() is none
+}
