@@ -134,3 +134,35 @@ test "nor if each new watcher absorbs all that came before" {
   expect all.spans.size <= 200
   expect all.fault() is none
 }
+
+// Who absorbs whom, among watchers that have each seen one stretch of the sequence.
+type Shape = into_first | into_last | in_pairs | at_random
+
+// Combines the watchers of the stretches from `start` up to `end`, none of which has a gap.
+fn combined(start: Size, end: Size, shape: Shape, edit rng: random.Rng) -> Order {
+  max_depth 400
+
+  if end - start == 1 {
+    var order = Order.with_ties()
+    for position in 3 * start..3 * end { order.add(position, [position]) }
+    return order
+  }
+
+  (cut, is_into_first) = match shape {
+    :into_first => (end - 1, true)
+    :into_last => (end - 1, false)
+    :in_pairs => ((start + end) / 2, true)
+    :at_random => (rng.between(start + 1, end - 1), rng.chance(0.5))
+  }
+
+  var ours = combined(start, cut, shape, edit rng), theirs = combined(cut, end, shape, edit rng)
+  if not is_into_first { swap(edit ours, edit theirs) }
+  ours.absorb(theirs)
+  expect ours.spans.size <= 200
+  ours
+}
+
+test "nor in any other way of combining them" (shape: Shape, seed: u64) {
+  var rng = random.new(seed)
+  expect combined(0, 300, shape, edit rng).fault() is none
+}
