@@ -14,6 +14,7 @@ import ./spans { Span, Spans, are_by_start }
 pub type Order {
   pub readonly allows_ties: Bool,
   spans: Spans,
+  // How many its last join left, or that of an order that it absorbed since, if that left more.
   spans_after_join: Size = 0,
   // Only the lowest of each is kept, so that the fault doesn't depend on which batch came first.
   reused_at: Int? = none,
@@ -85,7 +86,8 @@ pub fn Order.absorb(edit self, other: Order) {
   @spans.extend(other.spans)
 
   // The other threads wait for this, so a few watchers' spans are left for `fault` to sort once.
-  if @spans.size > 2 * @spans_after_join + 8 * other.spans.size + 16 { @join() }
+  @spans_after_join = max(@spans_after_join, other.spans_after_join)
+  if @spans.size > 8 * (@spans_after_join + 16) { @join() }
 }
 
 // A reused position is reported first, since it leaves no one sequence to call sorted or not.
