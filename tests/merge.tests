@@ -34,6 +34,22 @@ test "an unsorted run doesn't excuse a changed record" {
   expect report_on([with_keys([3, 2])], with_keys([3, 1])) == :failed("merge", :sums_differ)
 }
 
+test "an unsorted run doesn't excuse a position that's used twice" {
+  var merge = Merge.new("merge", strict_plan())
+  merge.enter(0, 0, with_keys([2, 1]))
+  merge.leave(0, with_keys([2]))
+  merge.leave(0, with_keys([1]))
+  expect merge.report() == :failed("merge", :position_reused(0))
+}
+
+test "a run that uses a position twice is blamed like an unsorted one" {
+  var merge = Merge.new("merge", strict_plan())
+  merge.enter(0, 0, with_keys([1, 2]))
+  merge.enter(0, 0, with_keys([3]))
+  merge.leave(0, with_keys([3, 1, 2]))
+  expect merge.report() == :bad_input("merge", 0, :position_reused(0))
+}
+
 test "a right answer passes even if a run was unsorted" {
   expect report_on([with_keys([3, 2])], with_keys([2, 3])) == :passed
 }
