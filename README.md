@@ -43,14 +43,17 @@ stage "total by caller" failed: what left doesn't match what entered
 | `Merge` | `enter(run, position, records)` | `leave(position, records)` | The same, but disorder is put down to an unsorted run if there was one. |
 
 - **Positions.** `position` is where a batch starts in its output or its run, so batches may be shown
-  in any order. Positions may be skipped. The order check's memory grows with the gaps between the
-  batches that a watcher has seen, and not with their size.
+  in any order. A batch may start anywhere from 0 to 2^56, and positions may be skipped. The order
+  check's memory grows with the gaps between the batches that a watcher has seen, and not with their
+  size. A merge also keeps 200 bytes or more for each run.
 - **Threads.** Give each thread a new watcher with the same name and plan. When they've finished,
-  `absorb` each into one, once, and ask that one for its `report()`.
+  `absorb` each into one, once, and ask that one for its `report()`. They may be combined in pairs
+  first. An `absorb` copies the other watcher's gaps and runs, so give the smaller to the larger.
 - **Other records.** A key and a value are each an Int. For a sort or a merge of wider records, make
   the value a hash of the other fields. For a falling order, use `~key`.
 - **What it can't see.** A grouping may drop or invent a key whose total is 0, and with plain `leave`
-  it may split a key's total in two. Equal keys may leave a sort or a merge in any order.
+  it may split a key's total in two, even if one part goes to `leave_sorted`. Equal keys may leave a
+  sort or a merge in any order. An output may have holes. A stage that's shown nothing passes.
 
 The demo sorts, merges and totals a million call charges on four workers. Name a stage, and one of
 its workers goes wrong by a cent.
@@ -115,7 +118,8 @@ Proved:
 - **No value or total overflows the checker.** Each bucket is the remainder of its exact sum, however
   large that is, and a sort's bit counters are emptied before they fill.
 - A merge is failed for an output that's out of order only if all its runs were sorted. A run that
-  it blames really wasn't, and it blames none if the counts or the checks disagree.
+  it blames really was out of order, or used a position twice. It blames none if the counts or the
+  checks disagree.
 - Every miss probability from 1.17e-19 to 1 gets a plan, and nothing else does. The plan has the
   fewest layers of any configuration whose listed miss probability meets it.
 - A failure names its own stage. `Report.first_failure` returns the first of its reports that isn't
@@ -127,8 +131,10 @@ Only tested:
   happens to a spoiled answer. It's worked out by hand, supposing that the hash behaves like a random
   function, and measured for one and two layers. For larger plans, the tests check what it rests on:
   that every bit of the seed counts, that each check draws its own modulus from all the 15-bit
-  primes, and that no two checks tend to miss together. The hash isn't cryptographic, and a worker
-  that knows the seed can cheat on purpose.
+  primes, and that no two checks tend to miss together, even if the seed leaves one round of the
+  hash weak. The largest plan's 1.17e-19 is just two of the 2^64 seeds, so take it as the rate for a
+  typical fault, and not as a limit for every one. The hash isn't cryptographic, and a worker that
+  knows the seed can cheat on purpose.
 - Which of a stage's faults is reported, at which position, and which of several unsorted runs.
 - How much memory a watcher holds.
 
