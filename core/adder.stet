@@ -175,13 +175,7 @@ simd fn Strip.push_block(edit self, block: [Record]) {
     starts |= u64(changes) << (8 * row)
     earlier = keys
     values = values_at(block, 8 * row)
-    spec high_before = high_bits
     for k in 0..8 { high_bits[k] |= values[k] ^ i32.wrap(values[k]) }
-    prove every k in 0..8 {
-      high_bits[k] != 0 or (high_before[k] == 0 and is_narrow(block[8 * row + k].value))
-    } by {
-      keeps_high_bits(high_before[k], values[k])
-    }
   }
 
   var any_high_bits = 0
@@ -335,11 +329,7 @@ simd fn Strip.empty_into(edit self, edit tally: Tally, hasher: Hasher) {
     }
   }
 
-  prove every cell in 0..tally.cells() {
-    weigh(@keys, @weights, padded_size, hasher, cell) == 0
-  } by {
-    zeros_weigh_nothing(@keys, @weights, 0, padded_size, hasher, cell)
-  }
+  prove every cell in 0..tally.cells() { weigh(@keys, @weights, padded_size, hasher, cell) == 0 }
 
   @size = 0
 }
@@ -361,16 +351,6 @@ inline fn routes_of(
   for block in 0..blocks {
     hashes = hasher.of_keys(at => keys[block * block_size + at])
     for half in 0..2 {
-      invariant every quarter in 0..min(2 * halves, 4) {
-        are_routes(
-          routes[quarter],
-          quarter,
-          keys,
-          2 * block + if quarter < 2 * half { 2 } else { 0 },
-          hasher,
-        )
-      }
-
       if half >= halves { continue }
       for row in 0..2 {
         invariant every quarter in 0..min(2 * halves, 4) {

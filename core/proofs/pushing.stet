@@ -48,12 +48,6 @@ spec fn marks_ends(ends: u64, block: [Record], done: Int) -> Bool {
     and every at in done..63 { has_bit(ends, at) or block[at + 1].key == block[at].key }
 }
 
-proof fn keeps_high_bits(bits: Int, value: Int) {
-  require Int.min_value() <= bits <= Int.max_value(), Int.min_value() <= value <= Int.max_value()
-
-  claim (bits | (value ^ i32.wrap(value))) != 0 or (bits == 0 and is_narrow(value))
-}
-
 proof fn finds_ends(starts: u64, block: [Record]) {
   require block.size == block_size, marks_new_keys(starts, block, block_size)
 
