@@ -1,32 +1,36 @@
 # Notes
 
 ## Open questions
-- **Is a grouping always a sum by key?** The spec speaks only of totals, so it's taken to be one.
-  A count is a sum of ones. A minimum or a median can't be checked by sums.
-- **Is it a fault to leave out a key whose total is 0, or to invent one?** Sums can't tell such a
-  key from an absent one, so it passes.
-- **Must a key that's split over two totals be caught?** If they add up to the right one, no small
-  checker can see it in an unordered output. `leave_sorted` catches it, and `leave` doesn't.
-- **Must a sort or a merge be stable?** The spec doesn't say, so equal keys may leave in any order.
-- **Is a hole in an output's positions a fault?** It passes, so that workers can start far apart. A
-  batch that's written too far along a shared array then goes unnoticed, if the keys still rise.
-  Catching that would take a way to say that an output has no gaps.
-- **Should a stage that has seen no records pass?** It does, since a job may be empty. So does a
-  watcher that was never hooked up. A report of its own for that would be the alternative.
-- **Should the largest plan be offered?** Its 1.17e-19 is two seeds of the 2^64, so by chance alone
-  some faults are missed under three or more, which bends rule 2. It's kept, with a warning in
-  README.md. The alternatives are to stop at 2.72e-17, or to widen the seed and the hash.
+None.
 
 ## Rules that always hold
 1. A correct stage is never accused, whatever order its records arrive in, and however they're
-   split among threads.
-2. A spoiled answer gets through no more often than the miss probability that I asked for.
+   split among threads or workers.
+2. A spoiled answer gets through no more often than the miss probability that I asked for. For the
+   largest plan, that's the rate for a typical fault, and not a limit for every one.
 3. No value or total, however large, overflows the checker.
 4. I get the smallest configuration that meets my miss probability, or else a refusal.
 5. The report names the first stage that fails.
 6. A sort or a merge whose output is out of order is always caught.
+7. Once every worker's receipt is in, the report is exactly what absorbing those watchers once each
+   would give, in whatever order and however often the receipts arrive.
+8. A stage never passes while a worker's receipt is missing.
+9. A receipt that's cut short, lengthened or changed in one byte is refused, and no refusal changes
+   the collector.
+10. No bytes, even ones forged with care, crash the collector or make it take memory out of
+    proportion to their size.
 
 ## Other rules
+### Judging a stage
+These hold for a collector's reports as they do for a watcher's.
+- A grouping is always a sum by key. A count is a sum of ones.
+- A grouping may leave out a key whose total is 0, or invent one.
+- A key may be split over two totals that add up to the right one, unless both are shown to
+  `leave_sorted`.
+- A sort or a merge needn't be stable: equal keys may leave in any order.
+- A hole in an output's positions isn't a fault, so workers can start far apart.
+- A stage that has seen no records passes.
+- The largest plan is offered, with its warning in README.md.
 - A stage with several faults reports one: a wrong count, or else wrong sums, or else the lowest
   position that was used twice, or else the lowest that's out of order.
 - A merge whose output is right passes even if a run was unsorted. An unsorted run never excuses a
@@ -35,3 +39,23 @@
 - Each stage is judged by itself. To cover the way between two stages, show the second's `enter` the
   same batch as the first's `leave`.
 - A refused `absorb` changes nothing.
+
+### Receipts
+- A stage has 1 to 1,000,000 workers, numbered from 0. Anything else is refused, by a watcher and by
+  a new collector. If both numbers are wrong, the refusal is for the number of workers.
+- Writing a receipt leaves the watcher as it was. It may have seen only one side, or nothing.
+- At a miss probability of 1e-9, a receipt takes at most 512 bytes plus the stage's name, 100 for
+  each run and 40 for each gap in positions.
+- A worker that sees the same records at the same positions again writes the same bytes, however
+  they were batched, ordered or split among its threads, unless it used a position twice. An empty
+  batch leaves no trace, even if it's all that a run had.
+- A receipt that the collector already has is accepted, and counts once. Otherwise it's refused for
+  the first of these that applies: it's damaged or isn't a receipt; it's for another version, kind
+  of stage, stage name, plan or number of workers; that worker has handed in a different one.
+- A receipt counts as damaged if its count of records, times its number of workers, reaches 2^127,
+  since the stage's count could then overflow. It takes forgery to get there, or absorbing one
+  watcher over and over.
+- Any change to a receipt's bytes, or to the sums in it, needs a new version, and a test notices it.
+- While any worker is missing, the report is `incomplete` and names the lowest, whatever else looks
+  wrong. That isn't a pass, so it can be a job's first failure. The collector can then go on.
+- The package touches no files or network.
