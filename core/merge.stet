@@ -1,30 +1,26 @@
 import ./ledger { Mismatch }
-import ./order { Order }
 import ./plan { Plan }
 import ./records { Record, keys_of }
 import ./report { Report }
+import ./runs { Runs }
 import ./sequence { is_in_order, placed }
 import ./sort { Sort }
 import ./spans { Span }
 
 // Watches a stage that merges sorted runs. It has to do all that a sort does, unless one of its
 // runs wasn't sorted.
-pub type Merge { internal readonly as_sort: Sort, runs: Map<Int, Order> }
-  claim every _, order in @runs { order.is_trusted and order.allows_ties }
+pub type Merge { internal readonly as_sort: Sort, runs: Runs }
+  claim @runs.are_trusted()
 
 // The position and the key of each record that it saw enter in one run.
-internal spec fn Merge.places_in(self, run: Int) -> [Span] { places_in(@runs, run) }
-
-spec fn places_in(runs: Map<Int, Order>, run: Int) -> [Span] {
-  if runs.get(run) is some(order) { order.seen } else { [] }
-}
+internal spec fn Merge.places_in(self, run: Int) -> [Span] { @runs.places_in(run) }
 
 pub fn Merge.new(stage: Str, plan: Plan) -> Merge {
   spec sort = Sort.new(stage, plan)
   claim result.as_sort.has_also_seen(sort, [], [], [])
   claim every run: Int { result.places_in(run).size == 0 }
 
-  Merge { as_sort: Sort.new(stage, plan), runs: Map() }
+  Merge { as_sort: Sort.new(stage, plan), runs: Runs.new() }
 }
 
 // Watches a batch of records enter. `run` is any number that tells their run from the others, and
@@ -37,8 +33,7 @@ pub fn Merge.enter(edit self, run: Int, position: Size, records: [Record]) {
   }
 
   is_sorted_batch = @as_sort.enter_sorted(records)
-  edit order = @runs.get_or_insert_by(run, () => Order.with_ties())
-  order.add(position, records, is_sorted_batch)
+  @runs.add(run, position, records, is_sorted_batch)
 }
 
 // Watches a batch of records leave. The first is at `position` in the output, as in `Sort.leave`.
@@ -66,15 +61,7 @@ pub fn Merge.absorb(edit self, other: Merge) fails Mismatch {
   }
 
   @as_sort.absorb(other.as_sort)
-  for run, order in other.runs {
-    invariant every _, each in @runs { each.is_trusted and each.allows_ties }
-    invariant every each: Int {
-      places_in(@runs, each)
-        == places_in(old @runs, each) + if _rest.has(each) { [] } else { other.places_in(each) }
-    }
-
-    @runs.get_or_insert(run, Order.with_ties()).absorb(order)
-  }
+  @runs.absorb(other.runs)
 }
 
 // Judges the stage, once it has finished and all its other watchers have been absorbed.
@@ -101,14 +88,5 @@ pub fn Merge.report(self) -> Report {
       and sort.checks_agree()
   }
 
-  report = @as_sort.report()
-
-  // An unsorted run explains an unsorted output, but not a record that was lost or changed.
-  if report is :failed(stage, :out_of_order(_)) {
-    for run in @runs.keys().sorted() {
-      if @runs[run].fault() is some(fault) { return :bad_input(stage, run, fault) }
-    }
-  }
-
-  report
+  @runs.explain(@as_sort.report())
 }

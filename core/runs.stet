@@ -1,0 +1,84 @@
+// The order of each of the runs that enter a merge.
+import ./order { Order }
+import ./records { Record, is_rising, keys_of }
+import ./report { Report }
+import ./sequence { is_in_order, placed }
+import ./spans { Span }
+
+pub type Runs { orders: Map<Int, Order> }
+
+// Whether no unsorted batch was said to be in order.
+pub spec fn Runs.are_trusted(self) -> Bool {
+  every _, order in @orders { order.is_trusted and order.allows_ties }
+}
+
+// The position and the key of each record that it saw in one run.
+pub spec fn Runs.places_in(self, run: Int) -> [Span] {
+  if @orders.get(run) is some(order) { order.seen } else { [] }
+}
+
+pub fn Runs.new() -> Runs {
+  claim result.are_trusted() and every run: Int { result.places_in(run).size == 0 }
+
+  Runs { orders: Map() }
+}
+
+// Sees a batch of one run, as `Order.add` does.
+pub inline fn Runs.add(
+  edit self,
+  run: Int,
+  position: Size,
+  records: [Record],
+  is_known_in_order: Bool,
+) {
+  claim if (old self).are_trusted() and (not is_known_in_order or is_rising(records)) {
+    @are_trusted()
+  }
+
+  claim @places_in(run) == (old self).places_in(run) + placed(position, keys_of(records))
+  claim every other: Int {
+    other == run or @places_in(other) == (old self).places_in(other)
+  }
+
+  edit order = @orders.get_or_insert_by(run, () => Order.with_ties())
+  order.add(position, records, is_known_in_order)
+}
+
+pub fn Runs.absorb(edit self, other: Runs) {
+  spec are_both_trusted = (old self).are_trusted() and other.are_trusted()
+  claim if are_both_trusted { @are_trusted() }
+  claim every run: Int {
+    @places_in(run) == (old self).places_in(run) + other.places_in(run)
+  }
+
+  for run, order in other.orders {
+    invariant if are_both_trusted { @are_trusted() }
+    invariant every each: Int {
+      @places_in(each)
+        == (old self).places_in(each) + if _rest.has(each) { [] } else { other.places_in(each) }
+    }
+
+    @orders.get_or_insert(run, Order.with_ties()).absorb(order)
+  }
+}
+
+// Turns a sort's report into a merge's. An unsorted run explains an unsorted output, but not a
+// record that was lost or changed.
+pub fn Runs.explain(self, take report: Report) -> Report {
+  claim result == report
+    or (report is :failed(stage, :out_of_order(_))
+      and result is :bad_input(named, run, _)
+      and named == stage
+      and (not @are_trusted() or not is_in_order(@places_in(run), true)))
+  claim if @are_trusted() and result is :failed(_, :out_of_order(_)) {
+    every run: Int { is_in_order(@places_in(run), true) }
+  }
+
+  if report is :failed(stage, :out_of_order(_)) {
+    for run in @orders.keys().sorted() {
+      if @orders[run].fault() is some(fault) { return :bad_input(stage, run, fault) }
+    }
+  }
+
+  report
+}
