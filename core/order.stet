@@ -29,6 +29,9 @@ pub type Order {
     stand_for(is_clean(@reused_at, @misplaced_at), @spans.all(), @seen, @allows_ties)
   }
 
+// All that matters about an order, as plain data for a receipt.
+pub data Outline { spans: List<Span>, reused_at: Int?, misplaced_at: Int? }
+
 spec fn is_clean(reused_at: Int?, misplaced_at: Int?) -> Bool {
   reused_at is none and misplaced_at is none
 }
@@ -124,6 +127,37 @@ pub fn Order.fault(self) -> Fault? {
   if reused_at is some(position) { return :position_reused(position) }
   position = try misplaced_at
   if @allows_ties { :out_of_order(position) } else { :key_not_rising(position) }
+}
+
+// Has one span for each stretch between gaps, lowest first. Unless a position was reused, it's the
+// same however the items were batched. Keys aren't compared across a gap, which another worker may
+// yet fill.
+pub fn Order.outline(self) -> Outline {
+  var joined = copy self
+  joined.join()
+  Outline {
+    spans: joined.spans.list(),
+    reused_at: joined.reused_at,
+    misplaced_at: joined.misplaced_at,
+  }
+}
+
+// Returns none if an outline that has found no fault has a span that's empty, or whose keys fall.
+pub fn Order.from_outline(outline: Outline, allows_ties: Bool) -> Order? {
+  has_fault = outline.reused_at is not none or outline.misplaced_at is not none
+  var spans = Spans.new()
+  for span in outline.spans {
+    if not has_fault and (span.end <= span.start or span.last_key < span.first_key) { return none }
+    spans.push(span)
+  }
+
+  Order {
+    allows_ties,
+    spans,
+    spans_after_join: spans.size,
+    reused_at: outline.reused_at,
+    misplaced_at: outline.misplaced_at,
+  }
 }
 
 // Sorts the spans, and joins those that touch or overlap.

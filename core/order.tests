@@ -23,15 +23,23 @@ fn plain_fault(batches: [Batch], allows_ties: Bool) -> Fault? {
   none
 }
 
-// Deals the batches to three threads in a random order, and combines what they saw.
-fn fault_of(take batches: List<Batch>, allows_ties: Bool, edit rng: random.Rng) -> Fault? {
-  var all = if allows_ties { Order.with_ties() } else { Order.without_ties() }
-  var threads = List.filled(3, all)
+// Deals the batches to three threads in a random order.
+fn dealt(take batches: List<Batch>, allows_ties: Bool, edit rng: random.Rng) -> List<Order> {
+  var threads = List.filled(3, Order.new(allows_ties))
   rng.shuffle(edit batches)
   for batch in batches { threads[rng.below(3)].add(batch.position, batch.keys) }
+  threads
+}
 
-  for thread in threads { all.absorb(thread) }
-  all.fault()
+// Combines what those threads saw.
+fn order_of(batches: List<Batch>, allows_ties: Bool, edit rng: random.Rng) -> Order {
+  var all = Order.new(allows_ties)
+  for thread in dealt(batches, allows_ties, edit rng) { all.absorb(thread) }
+  all
+}
+
+fn fault_of(batches: List<Batch>, allows_ties: Bool, edit rng: random.Rng) -> Fault? {
+  order_of(batches, allows_ties, edit rng).fault()
 }
 
 fn rising_batches(count: Size, edit rng: random.Rng) -> List<Batch> {
@@ -165,4 +173,48 @@ fn combined(start: Size, end: Size, shape: Shape, edit rng: random.Rng) -> Order
 test "nor in any other way of combining them" (shape: Shape, seed: u64) {
   var rng = random.new(seed)
   expect combined(0, 300, shape, edit rng).fault() is none
+}
+
+test "outlines of any batches get the plain version's answer" (
+  batches: List<Batch>,
+  allows_ties: Bool,
+  seed: u64,
+) {
+  var rng = random.new(seed), all = Order.new(allows_ties)
+  for worker in dealt(batches, allows_ties, edit rng) {
+    all.absorb(Order.from_outline(worker.outline(), allows_ties) else panic("it was refused"))
+  }
+
+  expect all.fault() == plain_fault(batches, allows_ties)
+}
+
+test "an outline doesn't depend on the batches, even if keys fall" (allows_ties: Bool, seed: u64) {
+  var rng = random.new(seed), singles = List<Batch>()
+  var batches = rising_batches(150, edit rng)
+  for edit batch in batches {
+    for at, edit key in batch.keys {
+      if rng.chance(0.01) { key -= rng.below(4) }
+      singles.push(Batch { position: batch.position + at, keys: [key] })
+    }
+  }
+
+  outline = order_of(batches, allows_ties, edit rng).outline()
+  expect outline == order_of(singles, allows_ties, edit rng).outline()
+  gaps = singles.count(one => not singles.any(next => next.position == one.position + 1)) - 1
+  expect outline.spans.size == gaps + 1
+}
+
+test "an outline leaves a fall across a gap for whoever sees all the positions" {
+  var ends = Order.with_ties(), middle = Order.with_ties()
+  ends.add(0, [5])
+  ends.add(10, [4])
+  middle.add(3, [1])
+  middle.absorb(Order.from_outline(ends.outline(), true) else panic("it was refused"))
+  expect middle.fault() == :out_of_order(3)
+}
+
+test "an outline can't hide a span that's empty or whose keys fall" {
+  (end, last_key) = each((5, 1), (Int.min_value(), 1), (7, 0))
+  spans = [Span { start: 5, end, first_key: 1, last_key }]
+  expect Order.from_outline(Outline { spans, reused_at: none, misplaced_at: none }, true) is none
 }

@@ -55,6 +55,12 @@ pub fn Spans.extend(edit self, other: Spans) {
   @size = Size.of(@size + other.size) else panic("more spans than memory holds")
 }
 
+pub fn Spans.list(self) -> List<Span> {
+  claim result == @all()
+
+  @pages.flat_map(page => page)
+}
+
 // Visits the spans in order of their starts. For the caller's proofs, it adds each to `visited`
 // after its visit.
 pub inline fn Spans.by_start(self, edit visited: ProofOnly<List<Span>>, visit: fn(Span)) {
