@@ -18,6 +18,7 @@ import ./core/plan
 import ./core/records
 import ./core/report
 import ./core/sort
+import ./core/workers
 
 pub type Plan = plan.Plan
 pub type PlanError = plan.PlanError
@@ -30,6 +31,8 @@ pub type Grouping = grouping.Grouping
 pub type Sort = sort.Sort
 pub type Merge = merge.Merge
 pub type Mismatch = ledger.Mismatch
+
+pub type WorkerError = workers.WorkerError
 
 pub type Report = report.Report
 pub type Fault = report.Fault

@@ -22,5 +22,8 @@ test "refusals and faults explain themselves" {
   expect "{PlanError.not_a_probability}" == "the miss probability isn't a number from 0 to 1"
   expect "{Mismatch.other_stage}" == "the watchers belong to different stages"
   expect "{Mismatch.other_plan}" == "the watchers have different plans"
+  expect "{WorkerError.bad_count}" == "a stage has from 1 to 1,000,000 workers"
+  expect "{WorkerError.no_such_worker}"
+    == "a worker's number is from 0 to one less than the number of workers"
   expect "{Fault.counts_differ(1, 0)}" == "1 record entered, but 0 left"
 }

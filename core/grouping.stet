@@ -11,7 +11,9 @@ import ./records { Record, Total, keys_of }
 import ./report { Report }
 import ./sequence { is_in_order, placed }
 import ./spans { Span }
+import ./summary { Summary }
 import ./tally { Tally }
+import ./workers { WorkerError }
 
 // Watches a stage that adds up the values of each key. A key's values and its total go to the same
 // buckets, so the two sides agree if the totals are right.
@@ -161,6 +163,18 @@ pub fn Grouping.report(self) -> Report {
   }
 
   ledger.report_of(ledger.fault() else @output.fault())
+}
+
+// Returns bytes that stand for all that it has seen or absorbed, for a Collector in any process.
+// `worker` says which of the stage's `workers` this is, counting from 0.
+pub fn Grouping.receipt(self, worker: Int, workers: Int) -> List<u8> fails WorkerError {
+  @summary().receipt(worker, workers).write()
+}
+
+internal fn Grouping.summary(self) -> Summary {
+  var ledger = copy @ledger
+  @settle(edit ledger)
+  Summary { kind: :grouping, ledger, output: @output }
 }
 
 fn Grouping.settle(self, edit ledger: Ledger) {

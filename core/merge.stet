@@ -6,6 +6,8 @@ import ./runs { Runs }
 import ./sequence { is_in_order, placed }
 import ./sort { Sort }
 import ./spans { Span }
+import ./summary { Summary }
+import ./workers { WorkerError }
 
 // Watches a stage that merges sorted runs. It has to do all that a sort does, unless one of its
 // runs wasn't sorted.
@@ -89,4 +91,14 @@ pub fn Merge.report(self) -> Report {
   }
 
   @runs.explain(@as_sort.report())
+}
+
+// Returns bytes that stand for all that it has seen or absorbed, for a Collector in any process.
+// `worker` says which of the stage's `workers` this is, counting from 0.
+pub fn Merge.receipt(self, worker: Int, workers: Int) -> List<u8> fails WorkerError {
+  @summary().receipt(worker, workers).write()
+}
+
+internal fn Merge.summary(self) -> Summary {
+  Summary { ..@as_sort.summary(), kind: :merge, runs: @runs }
 }

@@ -1,5 +1,5 @@
 // The order of each of the runs that enter a merge.
-import ./order { Order }
+import ./order { Order, Outline }
 import ./records { Record, is_rising, keys_of }
 import ./report { Report }
 import ./sequence { is_in_order, placed }
@@ -60,6 +60,17 @@ pub fn Runs.absorb(edit self, other: Runs) {
 
     @orders.get_or_insert(run, Order.with_ties()).absorb(order)
   }
+}
+
+// These are the same however the runs arrived: lowest first, and none for a run of empty batches.
+pub fn Runs.outlines(self) -> Map<Int, Outline> {
+  var outlines = Map<Int, Outline>()
+  for run in @orders.keys().sorted() {
+    outline = @orders[run].outline()
+    if not outline.spans.is_empty() { outlines[run] = outline }
+  }
+
+  outlines
 }
 
 // Turns a sort's report into a merge's. An unsorted run explains an unsorted output, but not a

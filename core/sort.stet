@@ -7,7 +7,9 @@ import ./records { Record, is_rising, keys_of }
 import ./report { Fault, Report }
 import ./sequence { is_in_order, placed }
 import ./spans { Span }
+import ./summary { Summary }
 import ./tally { Tally }
+import ./workers { WorkerError }
 
 // Watches a stage that sorts records by rising key. The buckets count whole records, so the two
 // sides agree if the records that left are the ones that entered.
@@ -145,6 +147,18 @@ pub fn Sort.report(self) -> Report {
   // The same records add the same to each cell, in any order.
   prove if is_permutation(@records_in, @records_out) { @checks_agree() }
   @ledger.report_of(@fault())
+}
+
+// Returns bytes that stand for all that it has seen or absorbed, for a Collector in any process.
+// `worker` says which of the stage's `workers` this is, counting from 0.
+pub fn Sort.receipt(self, worker: Int, workers: Int) -> List<u8> fails WorkerError {
+  @summary().receipt(worker, workers).write()
+}
+
+internal fn Sort.summary(self) -> Summary {
+  var ledger = copy @ledger
+  @settle(edit ledger)
+  Summary { kind: :sort, ledger, entered: @entered, left: @left, output: @output }
 }
 
 fn Sort.fault(self) -> Fault? {

@@ -100,6 +100,8 @@ pub fn Tally.add(edit self, hash: u64, weight: i128) {
   @given = proof_only(Exact { sums })
 }
 
+pub fn Tally.buckets(self) -> List<[u64; 4]> { @layers.map(layer => layer.buckets) }
+
 // How many halves of a hash the layers use.
 pub fn Tally.halves(self) -> Size { @layers.size.ceil_div(4) }
 
