@@ -30,6 +30,17 @@ pub fn Layer.new(moduli: [Modulus; 4]) -> Layer {
   }
 }
 
+// The same checks with other sums, or none if one of those isn't less than its modulus.
+pub fn Layer.with_buckets(self, buckets: [u64; 4]) -> Layer? {
+  for bucket in 0..4 {
+    for check in 0..4 {
+      if lanes.get(buckets[bucket], check) >= @modulus(check) { return none }
+    }
+  }
+
+  Layer { moduli: @moduli, buckets }
+}
+
 pub fn Layer.modulus(self, check: Lane) -> Int { lanes.get(@moduli, check) }
 
 pub fn Layer.sum(self, check: Lane, bucket: Bucket) -> Int { lanes.get(@buckets[bucket], check) }

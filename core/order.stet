@@ -40,7 +40,7 @@ pub fn Order.with_ties() -> Order { Order.new(true) }
 
 pub fn Order.without_ties() -> Order { Order.new(false) }
 
-fn Order.new(allows_ties: Bool) -> Order {
+pub fn Order.new(allows_ties: Bool) -> Order {
   claim result.allows_ties == allows_ties and result.seen.size == 0 and result.is_trusted
 
   Order { allows_ties, spans: Spans.new() }

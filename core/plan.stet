@@ -32,3 +32,7 @@ pub fn Plan.new(miss_probability: F64, seed: u64) -> Plan fails PlanError {
   if not (0.0 <= miss_probability <= 1.0) { fail :not_a_probability }
   Plan { configuration: smallest_meeting(miss_probability) else fail :too_strict, seed }
 }
+
+internal fn Plan.of(configuration: Configuration, seed: u64) -> Plan {
+  Plan { configuration, seed }
+}

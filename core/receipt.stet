@@ -4,6 +4,7 @@ import bytes { Bytes }
 import ./configuration { Configuration }
 import ./envelope
 import ./order { Outline }
+import ./refusal { Refusal }
 import ./workers { Worker, WorkerCount }
 
 pub type Kind = grouping | sort | merge
@@ -25,3 +26,7 @@ pub data Receipt is Bytes {
 pub data Side { count: i128, buckets: List<[u64; 4]> }
 
 pub fn Receipt.write(self) -> List<u8> { envelope.wrap(bytes.encode(self)) }
+
+pub fn Receipt.read(written: [u8]) -> Receipt fails Refusal {
+  bytes.try_decode<Receipt>(envelope.unwrap(written)) else fail :damaged
+}

@@ -73,6 +73,12 @@ pub fn Runs.outlines(self) -> Map<Int, Outline> {
   outlines
 }
 
+pub fn Runs.from_outlines(outlines: Map<Int, Outline>) -> Runs? {
+  var orders = Map<Int, Order>()
+  for run, outline in outlines { orders[run] = try Order.from_outline(outline, true) }
+  Runs { orders }
+}
+
 // Turns a sort's report into a merge's. An unsorted run explains an unsorted output, but not a
 // record that was lost or changed.
 pub fn Runs.explain(self, take report: Report) -> Report {

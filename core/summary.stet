@@ -1,7 +1,9 @@
 // All that a watcher of any kind has seen, without its working space. It's what a receipt carries.
-import ./ledger { Ledger }
+import ./ledger { Ledger, Mismatch }
 import ./order { Order }
+import ./plan { Plan }
 import ./receipt { Kind, Receipt, Side }
+import ./report { Fault, Report }
 import ./runs { Runs }
 import ./workers { Worker, WorkerCount, WorkerError }
 
@@ -13,6 +15,10 @@ pub data Summary {
   left: i128 = 0,
   output: Order,
   runs: Runs = Runs.new(),
+}
+
+pub fn Summary.new(kind: Kind, stage: Str, plan: Plan) -> Summary {
+  Summary { kind, ledger: Ledger.new(stage, plan), output: Order.new(kind is not :grouping) }
 }
 
 pub fn Summary.receipt(self, worker: Int, workers: Int) -> Receipt fails WorkerError {
@@ -30,4 +36,46 @@ pub fn Summary.receipt(self, worker: Int, workers: Int) -> Receipt fails WorkerE
     output: @output.outline(),
     runs: @runs.outlines(),
   }
+}
+
+// Returns none for a receipt that makes no sense, as a forged one may, whatever its checksum.
+pub fn Summary.from_receipt(receipt: Receipt) -> Summary? {
+  if receipt.worker >= receipt.workers { return none }
+  if receipt.kind is not :merge and not receipt.runs.is_empty() { return none }
+  limit = if receipt.kind is :grouping { 0 } else { max_count(receipt.workers) }
+  if not (0 <= receipt.entered.count <= limit and 0 <= receipt.left.count <= limit) { return none }
+
+  var ledger = Ledger.new(receipt.stage, Plan.of(receipt.configuration, receipt.seed))
+  ledger.entered = try ledger.entered.with_buckets(receipt.entered.buckets)
+  ledger.left = try ledger.left.with_buckets(receipt.left.buckets)
+  Summary {
+    kind: receipt.kind,
+    ledger,
+    entered: receipt.entered.count,
+    left: receipt.left.count,
+    output: try Order.from_outline(receipt.output, receipt.kind is not :grouping),
+    runs: try Runs.from_outlines(receipt.runs),
+  }
+}
+
+// The most records that each worker may count on one side, so that their total can't overflow.
+pub fn max_count(workers: WorkerCount) -> i128 { i128.max_value() / workers }
+
+// Adds a summary of the same kind.
+pub fn Summary.absorb(edit self, other: Summary) fails Mismatch {
+  require @entered.checked_add(other.entered) is not none, @left.checked_add(other.left) is not none
+
+  @ledger.absorb(other.ledger)
+  @entered += other.entered
+  @left += other.left
+  @output.absorb(other.output)
+  @runs.absorb(other.runs)
+}
+
+// What the watcher that it stands for would report.
+pub fn Summary.report(self) -> Report { @runs.explain(@ledger.report_of(@fault())) }
+
+fn Summary.fault(self) -> Fault? {
+  if @entered != @left { return :counts_differ(@entered, @left) }
+  @ledger.fault() else @output.fault()
 }

@@ -102,6 +102,15 @@ pub fn Tally.add(edit self, hash: u64, weight: i128) {
 
 pub fn Tally.buckets(self) -> List<[u64; 4]> { @layers.map(layer => layer.buckets) }
 
+// The same checks with other sums, or none if no tally like this one could have those.
+pub fn Tally.with_buckets(self, buckets: [[u64; 4]]) -> Tally? {
+  if buckets.size != @layers.size { return none }
+  var layers = List<Layer>()
+  for at, layer in @layers { layers.push(try layer.with_buckets(buckets[at])) }
+  spec sums = range_list(0, @cells()).map(cell => layers[cell / 16].sum(cell / 4 % 4, cell % 4))
+  Tally { layers, given: proof_only(Exact { sums }) }
+}
+
 // How many halves of a hash the layers use.
 pub fn Tally.halves(self) -> Size { @layers.size.ceil_div(4) }
 
