@@ -27,3 +27,13 @@ test "refusals and faults explain themselves" {
     == "a worker's number is from 0 to one less than the number of workers"
   expect "{Fault.counts_differ(1, 0)}" == "1 record entered, but 0 left"
 }
+
+test "a collector's refusals explain themselves" {
+  expect "{Refusal.damaged}" == "the receipt is damaged, or isn't a receipt"
+  expect "{Refusal.other_version}" == "the receipt is from another version of batchcheck"
+  expect "{Refusal.other_kind}" == "the receipt is for another kind of stage"
+  expect "{Refusal.other_stage}" == "the receipt is for a stage with another name"
+  expect "{Refusal.other_plan}" == "the receipt is for another plan"
+  expect "{Refusal.other_worker_count}" == "the receipt is for another number of workers"
+  expect "{Refusal.conflicting(3)}" == "worker 3 has already handed in a different receipt"
+}

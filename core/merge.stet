@@ -78,6 +78,7 @@ pub fn Merge.report(self) -> Report {
   claim (result is :passed)
     == (sort.records_in.size == sort.records_out.size and sort.checks_agree() and is_ordered)
   claim if result is :failed(stage, _) | :bad_input(stage, _, _) { stage == sort.stage() }
+  claim result is not :incomplete(_, _)
 
   // Disorder is put down to a run exactly if one was unsorted, and that excuses nothing else.
   claim if result is :failed(_, :out_of_order(_)) {

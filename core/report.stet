@@ -12,6 +12,9 @@ pub type Report =
   | failed(stage: Text, fault: Fault)
   // A merge's output is out of order, but so was one of its runs, so the merge isn't accused.
   | bad_input(stage: Text, run: Int, fault: Fault)
+  // A collector has no receipt from this worker, which is the lowest that's missing. That accuses
+  // nobody, but it isn't a pass.
+  | incomplete(stage: Text, worker: Int)
 
 Fault is Shown {
   fn text(self) -> Text {
@@ -32,6 +35,8 @@ Report is Shown {
       :passed => "passed"
       :failed(stage, fault) => "stage \"{stage}\" failed: {fault}"
       :bad_input(stage, run, fault) => "stage \"{stage}\" got bad input: in run {run}, {fault}"
+      :incomplete(stage, worker) =>
+        "stage \"{stage}\" is incomplete: no receipt from worker {worker}"
     }
   }
 }

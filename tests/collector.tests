@@ -1,0 +1,160 @@
+import batchcheck { Collector, Grouping, Merge, Plan, Record, Report, Sort, Total }
+import cores
+import ./helpers { records_of }
+
+fn plan(seed: u64 = 1) -> Plan { Plan.new(1e-9, seed) }
+
+fn collected(take collector: Collector, receipts: [List<u8>]) -> Collector {
+  for receipt in receipts { collector.collect(receipt) }
+  collector
+}
+
+// A grouping "total" has these two workers. The second's total should be 150.
+fn first_worker(stage: Str = "total", seed: u64 = 1) -> Grouping {
+  var grouping = Grouping.new(stage, plan(seed))
+  grouping.enter(records_of([(7, 120), (3, 45)]))
+  grouping.leave_sorted(0, [Total { key: 3, sum: 45 }])
+  grouping
+}
+
+fn second_worker(sum: i128) -> Grouping {
+  var grouping = Grouping.new("total", plan())
+  grouping.enter(records_of([(7, 30)]))
+  grouping.leave_sorted(1, [Total { key: 7, sum }])
+  grouping
+}
+
+fn total_collector() -> Collector { Collector.new(:grouping, "total", plan(), 2) }
+
+fn total_report(sum: i128, is_reversed: Bool = false) -> Report {
+  var receipts = [first_worker().receipt(0, 2), second_worker(sum).receipt(1, 2)]
+  if is_reversed { receipts.reverse() }
+  collected(total_collector(), receipts).report()
+}
+
+// A worker of a sort sees one record enter and leave.
+fn sort_receipt(worker: Int, workers: Int, key: Int, position: Size) -> List<u8> {
+  var sort = Sort.new("sort", plan())
+  sort.enter(records_of([(key, 1)]))
+  sort.leave(position, records_of([(key, 1)]))
+  sort.receipt(worker, workers)
+}
+
+test "a grouping is judged from its receipts, in either order" {
+  is_reversed = each(false, true)
+  expect total_report(150, is_reversed) == :passed
+  expect "{total_report(151, is_reversed)}"
+    == `stage "total" failed: what left doesn't match what entered`
+}
+
+test "a stage is incomplete until every worker's receipt is in" {
+  var collector = Collector.new(:sort, "sort", plan(), 4)
+  for worker in [3, 0] { collector.collect(sort_receipt(worker, 4, worker, worker)) }
+  expect collector.missing() == [1, 2]
+  report = collector.report()
+  expect "{report}" == `stage "sort" is incomplete: no receipt from worker 1`
+  expect Report.first_failure([:passed, report, total_report(151)]) == report
+
+  for worker in [2, 1] { collector.collect(sort_receipt(worker, 4, worker, worker)) }
+  expect collector.missing() == [] and collector.report() == :passed
+}
+
+test "a missing worker is reported whatever else looks wrong" {
+  receipts = [sort_receipt(0, 3, 5, 0), sort_receipt(1, 3, 4, 0)]
+  expect collected(Collector.new(:sort, "sort", plan(), 3), receipts).report()
+    == :incomplete("sort", 2)
+}
+
+test "disorder between two workers is caught" {
+  (position, fault) =
+    each((10, "the record at position 10 is out of order"), (0, "position 0 was used twice"))
+  receipts = [sort_receipt(0, 2, 5, 0), sort_receipt(1, 2, 4, position)]
+  expect "{collected(Collector.new(:sort, "sort", plan(), 2), receipts).report()}"
+    == "stage \"sort\" failed: {fault}"
+}
+
+test "a run that's unsorted between two workers is blamed" {
+  var collector = Collector.new(:merge, "merge", plan(), 2)
+  for worker, key in [9, 2] {
+    var merge = Merge.new("merge", plan())
+    merge.enter(6, worker, records_of([(key, 1)]))
+    merge.leave(worker, records_of([(key, 1)]))
+    collector.collect(merge.receipt(worker, 2))
+  }
+
+  expect "{collector.report()}"
+    == `stage "merge" got bad input: in run 6, the record at position 1 is out of order`
+}
+
+test "a retried worker counts once, and a worker's first receipt stands" {
+  threads = cores.map(records_of([(3, 45), (7, 120)]), record => {
+    var thread = Grouping.new("total", plan())
+    thread.enter([record])
+    thread
+  })
+
+  var retried = copy threads[0]
+  retried.absorb(threads[1])
+  retried.leave_sorted(0, [Total { key: 3, sum: 45 }])
+  copies = [first_worker().receipt(0, 2), retried.receipt(0, 2)]
+  expect copies[0] == copies[1]
+
+  var collector = collected(total_collector(), copies)
+  collector.collect(second_worker(150).receipt(1, 2))
+  expect collector.report() == :passed
+  expect collector.collect(second_worker(151).receipt(1, 2)) fails :conflicting(1)
+  expect collector.report() == :passed
+}
+
+test "a receipt that's damaged or is for something else is refused, and changes nothing" {
+  var collector = total_collector()
+  real = first_worker().receipt(0, 2)
+  expect collector.collect(real + [0]) fails :damaged
+  for at in 0..real.size {
+    expect collector.collect(real[..at]) fails :damaged
+    for bit in 0..8 {
+      var changed = copy real
+      changed[at] ^= u8(1) << bit
+      expect collector.collect(changed) fails :damaged
+    }
+  }
+
+  expect collector.collect(Sort.new("total", plan()).receipt(0, 2)) fails :other_kind
+  expect collector.collect(first_worker("totals").receipt(0, 2)) fails :other_stage
+  expect collector.collect(first_worker(seed: 2).receipt(0, 2)) fails :other_plan
+  expect collector.collect(Grouping.new("total", Plan.new(1e-3, 1)).receipt(0, 2)) fails :other_plan
+  expect collector.collect(first_worker().receipt(0, 3)) fails :other_worker_count
+  expect collector.missing() == [0, 1]
+  expect collected(collector, [real, second_worker(150).receipt(1, 2)]).report() == :passed
+}
+
+test "of several reasons to refuse, the first is given" {
+  var collector = collected(total_collector(), [first_worker().receipt(0, 2)])
+  expect collector.collect(Sort.new("x", plan(2)).receipt(0, 3)) fails :other_kind
+  expect collector.collect(Grouping.new("x", plan(2)).receipt(0, 3)) fails :other_stage
+  expect collector.collect(Grouping.new("total", plan(2)).receipt(0, 3)) fails :other_plan
+  expect collector.collect(Grouping.new("total", plan()).receipt(0, 3)) fails :other_worker_count
+  expect collector.collect(Grouping.new("total", plan()).receipt(0, 2)) fails :conflicting(0)
+}
+
+test "a sort and a merge are different kinds" {
+  var sort = Collector.new(:sort, "a", plan(), 1), merge = Collector.new(:merge, "a", plan(), 1)
+  expect sort.collect(Merge.new("a", plan()).receipt(0, 1)) fails :other_kind
+  expect merge.collect(Sort.new("a", plan()).receipt(0, 1)) fails :other_kind
+}
+
+test "a collector is only for 1 to a million workers" {
+  expect Collector.new(:sort, "a", plan(), each(0, -1, 1_000_001)) fails :bad_count
+  expect Collector.new(:sort, "a", plan(), 1_000_000).report() == :incomplete("a", 0)
+}
+
+test "a record that's lost between two stages is caught, if its sender is a worker of the second" {
+  sent = records_of([(3, 45), (7, 120)])
+  arrived = sent[..each(1, 2)]
+  var sender = Sort.new("sort", plan()), receiver = Sort.new("sort", plan())
+  sender.enter(sent)
+  receiver.leave(0, arrived)
+  receipts = [sender.receipt(0, 2), receiver.receipt(1, 2)]
+  expect collected(Collector.new(:sort, "sort", plan(), 2), receipts).report()
+    == if arrived == sent { :passed } else { :failed("sort", :counts_differ(2, 1)) }
+}
