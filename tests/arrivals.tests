@@ -1,0 +1,127 @@
+// However its receipts arrive, a collector has to say just what absorbing the watchers would.
+import batchcheck { Collector, Grouping, Kind, Merge, Plan, Record, Report, Sort, Total }
+import random
+import ./helpers { sorted_by_key }
+
+// Stream 0 is the output, and the rest are runs.
+data Batch { stream: Int, position: Size, records: List<Record> }
+
+// The batches of a correct merge, which has a gap after each. Its keys differ, so it's a correct
+// sort and a correct grouping too.
+fn correct_batches(edit rng: random.Rng) -> List<Batch> {
+  var runs = List.filled(3, List<Record>()), batches = List<Batch>()
+  for key in -20..rng.below(80) - 20 {
+    runs[rng.below(3)].push(Record { key, value: Int.wrap(rng.next()) })
+  }
+
+  (size, gap) = (rng.between(1, 6), rng.below(2))
+  for stream, records in [sorted_by_key(runs.flatten())] + runs {
+    for at, chunk in records.chunks(size) {
+      batches.push(Batch { stream, position: at * (size + gap), records: chunk })
+    }
+  }
+
+  batches
+}
+
+fn spoil(edit batches: List<Batch>, edit rng: random.Rng) {
+  if batches.is_empty() { return }
+  edit batch = batches[rng.below(batches.size)]
+  match rng.below(6) {
+    0 => batch.records.clear()
+    1 => for edit record in batch.records { record.value ^= 1 }
+    2 | 3 => batch.records.reverse()
+    4 => batch.position = rng.below(100)
+    else => batch.position += 1000
+  }
+}
+
+// Has each worker watch its share. Returns their receipts, and the report from absorbing them.
+fn watch(kind: Kind, plan: Plan, shares: [List<Batch>]) -> (List<List<u8>>, Report) {
+  var receipts = List<List<u8>>()
+  var groupings = Grouping.new("a", plan)
+  var sorts = Sort.new("a", plan)
+  var merges = Merge.new("a", plan)
+  for worker, share in shares {
+    var grouping = Grouping.new("a", plan), sort = Sort.new("a", plan), merge = Merge.new("a", plan)
+    for batch in share {
+      totals = batch.records.map(record => Total { key: record.key, sum: record.value })
+      match (kind, batch.stream) {
+        (:grouping, 0) => grouping.leave_sorted(batch.position, totals)
+        (:grouping, _) => grouping.enter(batch.records)
+        (:sort, 0) => sort.leave(batch.position, batch.records)
+        (:sort, _) => sort.enter(batch.records)
+        (:merge, 0) => merge.leave(batch.position, batch.records)
+        (:merge, run) => merge.enter(run, batch.position, batch.records)
+      }
+    }
+
+    groupings.absorb(grouping)
+    sorts.absorb(sort)
+    merges.absorb(merge)
+    receipts.push(match kind {
+      :grouping => grouping.receipt(worker, shares.size)
+      :sort => sort.receipt(worker, shares.size)
+      :merge => merge.receipt(worker, shares.size)
+    })
+  }
+
+  match kind {
+    :grouping => (receipts, groupings.report())
+    :sort => (receipts, sorts.report())
+    :merge => (receipts, merges.report())
+  }
+}
+
+// Delivers the receipts at random, some often and some damaged, and looks after each. Returns the
+// report.
+fn try_a_stage(kind: Kind, faults: Size, edit rng: random.Rng) -> Report {
+  plan = Plan.new(F64(0.1).powi(rng.below(19)), rng.next())
+  var batches = correct_batches(edit rng), shares = List.filled(rng.between(1, 6), List<Batch>())
+  for _ in 0..faults { spoil(edit batches, edit rng) }
+  for batch in batches { shares[rng.below(shares.size)].push(batch) }
+  (receipts, absorbed) = watch(kind, plan, shares)
+
+  var collector = Collector.new(kind, "a", plan, shares.size)
+  var missing = List.filled_by(shares.size, worker => worker), late_copies = 2
+  while late_copies > 0 {
+    worker = rng.below(shares.size)
+    if rng.chance(0.2) {
+      expect collector.collect(receipts[worker][1..]) fails :damaged
+    } else {
+      collector.collect(receipts[worker])
+      missing.retain(other => other != worker)
+    }
+
+    expect collector.missing() == missing
+    expect collector.report()
+      == if missing.first() is some(lowest) { :incomplete("a", lowest) } else { absorbed }
+    if missing.is_empty() { late_copies -= 1 }
+  }
+
+  collector.report()
+}
+
+test "a collector reports what absorbing would, in any order of arrival" (kind: Kind, seed: u64) {
+  var rng = random.new(seed)
+  expect try_a_stage(kind, 0, edit rng) == :passed
+  _ = try_a_stage(kind, rng.between(1, 5), edit rng)
+}
+
+test "and so it does for every kind of fault" {
+  var rng = random.new(1), seen = Set<Text>()
+  for round in 0..600 {
+    seen.add(match try_a_stage(Kind.all[round % 3], rng.between(1, 4), edit rng) {
+      :failed(_, :sums_differ) => "sums"
+      :failed(_, :counts_differ(_, _)) => "counts"
+      :failed(_, :out_of_order(_)) => "order"
+      :failed(_, :key_not_rising(_)) => "keys"
+      :failed(_, :position_reused(_)) => "reuse"
+      :bad_input(_, _, :position_reused(_)) => "reuse in a run"
+      :bad_input(_, _, _) => "order in a run"
+      :passed | :incomplete(_, _) => continue
+    })
+  }
+
+  expect seen.size == 7
+}
