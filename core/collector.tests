@@ -5,6 +5,7 @@ import ./merge { Merge }
 import ./order { Outline }
 import ./receipt { Side }
 import ./records { Record }
+import ./runs { Run }
 import ./summary { max_count }
 
 fn plan() -> Plan { Plan.new(1e-9, 1) }
@@ -27,7 +28,9 @@ fn offer(forged: [u8]) {
   collector.collect(sample(1, 2))
   var is_refused = false
   collector.collect(forged) catch _ { is_refused = true }
-  if is_refused {
+
+  // A change to the worker's number can make it a true copy of the other's.
+  if is_refused or forged == sample(1, 2) {
     expect collector.missing() == [0]
     collector.collect(sample(0, 2))
     expect collector.report() == :failed("merge", :position_reused(0))
@@ -59,18 +62,16 @@ test "no change to a real receipt's contents crashes a collector" (seed: u64) {
   }
 }
 
-// In Stet's format, these bytes start a text, a list or a list of records whose size is in the next
-// five bytes.
-test "a size that's far beyond the bytes that follow is refused" {
+test "no size that's far beyond the bytes that follow is believed" {
+  size = each(u64(1) << 32, 1 << 47, 1 << 56, 1 << 62, u64.max_value())
   real = copy envelope.unwrap(sample(0, 2))
-  start = each(u8(92), 124, 188)
-  for at in 0..real.size {
-    offer(envelope.wrap(concat([real[..at], [start, 0, 0, 0, 0, 0xff], real[at + 1..]])))
+  for at in 0..=real.size - 8 {
+    offer(envelope.wrap(concat([real[..at], size.be_bytes(), real[at + 8..]])))
   }
 }
 
-test "no spans crash a collector" (output: Outline, runs: List<(Int, Outline)>) {
-  offer(Receipt { ..Receipt.read(sample(0, 2)), output, runs: Map.of_pairs(runs) }.write())
+test "no spans crash a collector" (output: Outline, runs: List<Run>) {
+  offer(Receipt { ..Receipt.read(sample(0, 2)), output, runs }.write())
 }
 
 test "nor do the spans of many workers, which get joined" (outputs: List<Outline>) {

@@ -7,6 +7,9 @@ import ./spans { Span }
 
 pub type Runs { orders: Map<Int, Order> }
 
+// One of them, as plain data for a receipt.
+pub data Run { number: Int, outline: Outline }
+
 // Whether no unsorted batch was said to be in order.
 pub spec fn Runs.are_trusted(self) -> Bool {
   every _, order in @orders { order.is_trusted and order.allows_ties }
@@ -63,19 +66,24 @@ pub fn Runs.absorb(edit self, other: Runs) {
 }
 
 // These are the same however the runs arrived: lowest first, and none for a run of empty batches.
-pub fn Runs.outlines(self) -> Map<Int, Outline> {
-  var outlines = Map<Int, Outline>()
-  for run in @orders.keys().sorted() {
-    outline = @orders[run].outline()
-    if not outline.spans.is_empty() { outlines[run] = outline }
+pub fn Runs.list(self) -> List<Run> {
+  var runs = List<Run>()
+  for number in @orders.keys().sorted() {
+    outline = @orders[number].outline()
+    if not outline.spans.is_empty() { runs.push(Run { number, outline }) }
   }
 
-  outlines
+  runs
 }
 
-pub fn Runs.from_outlines(outlines: Map<Int, Outline>) -> Runs? {
+// Returns none if a run is listed twice, or has no order.
+pub fn Runs.from_list(runs: [Run]) -> Runs? {
   var orders = Map<Int, Order>()
-  for run, outline in outlines { orders[run] = try Order.from_outline(outline, true) }
+  for run in runs {
+    if orders.has(run.number) { return none }
+    orders[run.number] = try Order.from_outline(run.outline, true)
+  }
+
   Runs { orders }
 }
 

@@ -34,7 +34,7 @@ pub fn Summary.receipt(self, worker: Int, workers: Int) -> Receipt fails WorkerE
     entered: Side { count: @entered, buckets: @ledger.entered.buckets() },
     left: Side { count: @left, buckets: @ledger.left.buckets() },
     output: @output.outline(),
-    runs: @runs.outlines(),
+    runs: @runs.list(),
   }
 }
 
@@ -54,7 +54,7 @@ pub fn Summary.from_receipt(receipt: Receipt) -> Summary? {
     entered: receipt.entered.count,
     left: receipt.left.count,
     output: try Order.from_outline(receipt.output, receipt.kind is not :grouping),
-    runs: try Runs.from_outlines(receipt.runs),
+    runs: try Runs.from_list(receipt.runs),
   }
 }
 

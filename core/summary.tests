@@ -45,6 +45,7 @@ type Nonsense =
   | sum_at_its_modulus
   | empty_span
   | falling_span_in_a_run
+  | run_listed_twice
 
 test "a receipt that makes no sense has no summary" {
   var merge = Merge.new("merge", Plan.new(1e-9, 1))
@@ -63,10 +64,11 @@ test "a receipt that makes no sense has no summary" {
       side.buckets[3][3] = u64(merge.summary().ledger.left.layers[3].modulus(3)) << 48
     :worker_too_high => receipt.worker = 2
     :runs_in_a_sort => receipt.kind = :sort
-    :count_in_a_grouping => receipt = Receipt { ..receipt, kind: :grouping, runs: Map() }
+    :count_in_a_grouping => receipt = Receipt { ..receipt, kind: :grouping, runs: [] }
     :layers_of_another_plan => receipt.configuration = :bytes256
     :empty_span => receipt.output.spans[0].end = 0
-    :falling_span_in_a_run => receipt.runs[6].spans[0].last_key = 8
+    :falling_span_in_a_run => receipt.runs[0].outline.spans[0].last_key = 8
+    :run_listed_twice => receipt.runs.push(receipt.runs[0])
   }
 
   expect Summary.from_receipt(Receipt.read(receipt.write())) is none

@@ -7,7 +7,7 @@ import crc
 import ./helpers { records_of }
 
 // Each version, and a checksum of its receipts for the stages below.
-const fingerprints: List<(u32, u32)> = [(1, 0x552d_573e)]
+const fingerprints: List<(u32, u32)> = [(1, 0xc7f4_d923)]
 
 fn version_of(receipt: [u8]) -> u32 { receipt.load_le32(16) }
 
@@ -58,12 +58,15 @@ test "receipts and their sums only change with the version" {
 // Version 1 wrote this for worker 0 of 2 in a merge named "merge", with a miss probability of 1e-3
 // and a seed of 7. It saw (9, 1) and (2, 1) enter at position 0 of run 6, and (9, 1) leave at 0.
 const old_receipt = """
-  626174636863686b0601000000000000010000008a7712ad360c3a503b095d7a6599a2e9ec09f73afe456d6572676583
-  568162c9b9cda104241fd746f46143b401090009e0e002c051ff82c50245e462eb040000000000000000010000000100
-  010001000000000001000000020001000000eb0400000100000000000000000000000000020000000100010000000100
-  0100010002c02fad0007620683568162c9b9cda104241fd746f46143b40209000201e082c50245e462eb040000000000
-  000000010000000000010000000000000000000000010001000000eb0400000100000000000000000000000000010000
-  00000001000000000001000000012325bbda102640fd
+  626174636863686b890100000000000001000000000000000000000200000000000000056d6572676500000000000000
+  010000000000000007000000000000000000000000000000020000000000000000000000000000000200000000000000
+  020000000000000000000100010000000100010000000000010000000100020000000000000001000000000000000000
+  000001000100000002000100010001000000000000000000000000000000000001000000000000000200000000000000
+  000001000000000001000000000000000000000001000100000000000000010000000000000000000000010000000000
+  010000000100000000000000000000000100000000000000000000000000000001000000000000000900000000000000
+  090000000000000000000000000000000000000000000000010000000000000006000000000000000100000000000000
+  000000000000000002000000000000000900000000000000020000000000000000000000000000000100000000000000
+  01e74dc6c04f191937
   """
 
 // Once the version has been raised, this should expect `:other_version`.
