@@ -32,6 +32,9 @@ pub fn Layer.new(moduli: [Modulus; 4]) -> Layer {
 
 // The same checks with other sums, or none if one of those isn't less than its modulus.
 pub fn Layer.with_buckets(self, buckets: [u64; 4]) -> Layer? {
+  claim (result is not none) == @can_hold(buckets)
+  claim if result is some(layer) { layer.moduli == @moduli and layer.buckets == buckets }
+
   for bucket in 0..4 {
     for check in 0..4 {
       if lanes.get(buckets[bucket], check) >= @modulus(check) { return none }
@@ -39,6 +42,10 @@ pub fn Layer.with_buckets(self, buckets: [u64; 4]) -> Layer? {
   }
 
   Layer { moduli: @moduli, buckets }
+}
+
+pub spec fn Layer.can_hold(self, buckets: [u64; 4]) -> Bool {
+  every bucket in 0..4 { lanes.is_reduced(buckets[bucket], @moduli) }
 }
 
 pub fn Layer.modulus(self, check: Lane) -> Int { lanes.get(@moduli, check) }

@@ -32,6 +32,22 @@ pub type Order {
 // All that matters about an order, as plain data for a receipt.
 pub data Outline { spans: List<Span>, reused_at: Int?, misplaced_at: Int? }
 
+pub spec fn Outline.makes_sense(self) -> Bool {
+  not is_clean(@reused_at, @misplaced_at) or are_sound(@spans)
+}
+
+// What an order that's made from it is taken to have seen: its spans, or after a fault, any two
+// items that clash.
+pub spec fn Outline.items(self) -> [Span] {
+  item = Span { start: 0, end: 1, first_key: 0, last_key: 0 }
+  if is_clean(@reused_at, @misplaced_at) { @spans } else { [item, item] }
+}
+
+// Whether it says all that matters about some items.
+pub spec fn Outline.stands_for(self, seen: [Span], allows_ties: Bool) -> Bool {
+  @makes_sense() and stand_for(true, @items(), seen, allows_ties)
+}
+
 spec fn is_clean(reused_at: Int?, misplaced_at: Int?) -> Bool {
   reused_at is none and misplaced_at is none
 }
@@ -133,30 +149,45 @@ pub fn Order.fault(self) -> Fault? {
 // same however the items were batched. Keys aren't compared across a gap, which another worker may
 // yet fill.
 pub fn Order.outline(self) -> Outline {
+  claim if @is_trusted { result.stands_for(@seen, @allows_ties) }
+
   var joined = copy self
   joined.join()
-  Outline {
+  outline = Outline {
     spans: joined.spans.list(),
     reused_at: joined.reused_at,
     misplaced_at: joined.misplaced_at,
   }
+
+  proof if @is_trusted { outlines_its_items(outline, @seen, @allows_ties) }
+  outline
 }
 
 // Returns none if an outline that has found no fault has a span that's empty, or whose keys fall.
 pub fn Order.from_outline(outline: Outline, allows_ties: Bool) -> Order? {
+  claim (result is not none) == outline.makes_sense()
+  claim if result is some(order) {
+    order.is_trusted and order.allows_ties == allows_ties and order.seen == outline.items()
+  }
+
   has_fault = outline.reused_at is not none or outline.misplaced_at is not none
   var spans = Spans.new()
-  for span in outline.spans {
+  for at, span in outline.spans {
+    invariant spans.all() == outline.spans[..at]
+    invariant has_fault or are_sound(outline.spans[..at])
+
     if not has_fault and (span.end <= span.start or span.last_key < span.first_key) { return none }
     spans.push(span)
   }
 
+  proof stands_for_its_own_items(outline, allows_ties)
   Order {
     allows_ties,
     spans,
     spans_after_join: spans.size,
     reused_at: outline.reused_at,
     misplaced_at: outline.misplaced_at,
+    seen: proof_only(outline.items()),
   }
 }
 

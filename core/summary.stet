@@ -40,6 +40,10 @@ pub fn Summary.receipt(self, worker: Int, workers: Int) -> Receipt fails WorkerE
 
 // Returns none for a receipt that makes no sense, as a forged one may, whatever its checksum.
 pub fn Summary.from_receipt(receipt: Receipt) -> Summary? {
+  claim if result is some(summary) {
+    receipt.worker < receipt.workers and summary.has_counts_within(max_count(receipt.workers))
+  }
+
   if receipt.worker >= receipt.workers { return none }
   if receipt.kind is not :merge and not receipt.runs.is_empty() { return none }
   limit = if receipt.kind is :grouping { 0 } else { max_count(receipt.workers) }
@@ -61,9 +65,17 @@ pub fn Summary.from_receipt(receipt: Receipt) -> Summary? {
 // The most records that each worker may count on one side, so that their total can't overflow.
 pub fn max_count(workers: WorkerCount) -> i128 { i128.max_value() / workers }
 
+pub spec fn Summary.has_counts_within(self, limit: Int) -> Bool {
+  0 <= @entered <= limit and 0 <= @left <= limit
+}
+
 // Adds a summary of the same kind.
 pub fn Summary.absorb(edit self, other: Summary) fails Mismatch {
   require @entered.checked_add(other.entered) is not none, @left.checked_add(other.left) is not none
+
+  claim if succeeds {
+    @entered == old @entered + other.entered and @left == old @left + other.left
+  }
 
   @ledger.absorb(other.ledger)
   @entered += other.entered

@@ -104,11 +104,33 @@ pub fn Tally.buckets(self) -> List<[u64; 4]> { @layers.map(layer => layer.bucket
 
 // The same checks with other sums, or none if no tally like this one could have those.
 pub fn Tally.with_buckets(self, buckets: [[u64; 4]]) -> Tally? {
+  claim (result is not none) == @can_hold(buckets)
+  claim if result is some(tally) {
+    tally.is_like(self) and every cell in 0..@cells() { tally.exact(cell) == sum_in(buckets, cell) }
+  }
+
   if buckets.size != @layers.size { return none }
   var layers = List<Layer>()
-  for at, layer in @layers { layers.push(try layer.with_buckets(buckets[at])) }
-  spec sums = range_list(0, @cells()).map(cell => layers[cell / 16].sum(cell / 4 % 4, cell % 4))
+  for at, layer in @layers {
+    invariant layers.size == at
+    invariant every i in 0..at {
+      layers[i].moduli == @layers[i].moduli and layers[i].buckets == buckets[i]
+    }
+
+    layers.push(try layer.with_buckets(buckets[at]))
+  }
+
+  spec sums = range_list(0, @cells()).map(cell => sum_in(buckets, cell))
   Tally { layers, given: proof_only(Exact { sums }) }
+}
+
+pub spec fn Tally.can_hold(self, buckets: [[u64; 4]]) -> Bool {
+  buckets.size == @layers.size and every at in 0..@layers.size { @layers[at].can_hold(buckets[at]) }
+}
+
+// What a list of buckets has in one cell.
+pub spec fn sum_in(buckets: [[u64; 4]], cell: Cell) -> Int {
+  if buckets.get(cell / 16) is some(words) { lanes.get(words[cell % 4], cell / 4 % 4) } else { 0 }
 }
 
 // How many halves of a hash the layers use.
