@@ -18,7 +18,17 @@ pub type Ledger {
 
 // Whether both sides have every check of the plan.
 pub spec fn Ledger.has_all_checks(self) -> Bool {
-  @entered.layers.size == @plan.configuration.layers and @left.is_like(@entered)
+  @entered.layers.size == @plan.configuration.layers
+    and @left.is_like(@entered)
+    and @entered.is_like(empty_tally(@plan))
+}
+
+// What every ledger of a plan starts from, in any process.
+pub spec fn empty_tally(plan: Plan) -> Tally { draw(plan).1 }
+
+pub spec fn modulus_of(plan: Plan, cell: Int) -> Int {
+  empty = empty_tally(plan)
+  if 0 <= cell < empty.cells() { empty.modulus(cell) } else { 0 }
 }
 
 pub spec fn Ledger.cells(self) -> Int { @entered.cells() }

@@ -20,7 +20,16 @@ pub spec fn Runs.places_in(self, run: Int) -> [Span] {
   if @orders.get(run) is some(order) { order.seen } else { [] }
 }
 
+pub spec fn Runs.is_empty(self) -> Bool { @orders.size == 0 }
+
+pub spec fn make_sense(runs: [Run]) -> Bool {
+  every at, run in runs {
+    run.outline.makes_sense() and every before in 0..at { runs[before].number != run.number }
+  }
+}
+
 pub fn Runs.new() -> Runs {
+  claim result.is_empty()
   claim result.are_trusted() and every run: Int { result.places_in(run).size == 0 }
 
   Runs { orders: Map() }
@@ -67,8 +76,15 @@ pub fn Runs.absorb(edit self, other: Runs) {
 
 // These are the same however the runs arrived: lowest first, and none for a run of empty batches.
 pub fn Runs.list(self) -> List<Run> {
+  claim if @are_trusted() { make_sense(result) }
+  claim if @is_empty() { result.size == 0 }
+
   var runs = List<Run>()
-  for number in @orders.keys().sorted() {
+  numbers = @orders.keys().sorted()
+  for at, number in numbers {
+    invariant runs.size <= at and every run in runs { numbers[..at].has(run.number) }
+    invariant if @are_trusted() { make_sense(runs) }
+
     outline = @orders[number].outline()
     if not outline.spans.is_empty() { runs.push(Run { number, outline }) }
   }
@@ -78,8 +94,17 @@ pub fn Runs.list(self) -> List<Run> {
 
 // Returns none if a run is listed twice, or has no order.
 pub fn Runs.from_list(runs: [Run]) -> Runs? {
+  claim (result is not none) == make_sense(runs)
+  claim if result is some(made) { made.are_trusted() }
+
   var orders = Map<Int, Order>()
-  for run in runs {
+  for at, run in runs {
+    invariant make_sense(runs[..at])
+      and every _, order in orders { order.is_trusted and order.allows_ties }
+    invariant every number: Int {
+      orders.has(number) == any before in 0..at { runs[before].number == number }
+    }
+
     if orders.has(run.number) { return none }
     orders[run.number] = try Order.from_outline(run.outline, true)
   }

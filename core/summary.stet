@@ -1,10 +1,14 @@
 // All that a watcher of any kind has seen, without its working space. It's what a receipt carries.
-import ./ledger { Ledger, Mismatch }
+part proofs/summary
+
+import ./ledger { Ledger, Mismatch, empty_tally, modulus_of }
 import ./order { Order }
 import ./plan { Plan }
 import ./receipt { Kind, Receipt, Side }
 import ./report { Fault, Report }
 import ./runs { Runs }
+import ./seen { Seen, agree, cells_of }
+import ./tally { Tally, remainder, sum_in }
 import ./workers { Worker, WorkerCount, WorkerError }
 
 // Only a merge has runs, and a grouping doesn't count its records.
@@ -18,13 +22,25 @@ pub data Summary {
 }
 
 pub fn Summary.new(kind: Kind, stage: Str, plan: Plan) -> Summary {
+  claim result.is_sound() and result.has_counts_within(0)
+
   Summary { kind, ledger: Ledger.new(stage, plan), output: Order.new(kind is not :grouping) }
 }
 
 pub fn Summary.receipt(self, worker: Int, workers: Int) -> Receipt fails WorkerError {
+  claim succeeds == (0 <= worker < workers <= 1_000_000)
+  claim if succeeds { result.worker == worker and result.workers == workers }
+  claim if succeeds and @is_sound() { seen_in(result).stands_for(@seen()) }
+  claim if succeeds
+      and @is_sound()
+      and @fits_its_kind()
+      and @has_counts_within(max_count(workers)) {
+    makes_sense(result)
+  }
+
   if WorkerCount.of(workers) is none { fail :bad_count }
   if not (0 <= worker < workers) { fail :no_such_worker }
-  Receipt {
+  receipt = Receipt {
     kind: @kind,
     stage: @ledger.stage,
     configuration: @ledger.plan.configuration,
@@ -36,10 +52,20 @@ pub fn Summary.receipt(self, worker: Int, workers: Int) -> Receipt fails WorkerE
     output: @output.outline(),
     runs: @runs.list(),
   }
+
+  proof if @is_sound() {
+    prove runs.make_sense(receipt.runs)
+    buckets_agree(@ledger, @ledger.entered, receipt.entered.buckets)
+    buckets_agree(@ledger, @ledger.left, receipt.left.buckets)
+  }
+
+  receipt
 }
 
 // Returns none for a receipt that makes no sense, as a forged one may, whatever its checksum.
 pub fn Summary.from_receipt(receipt: Receipt) -> Summary? {
+  claim (result is not none) == makes_sense(receipt)
+  claim if result is some(summary) { summary.is_sound() and summary.seen() == seen_in(receipt) }
   claim if result is some(summary) {
     receipt.worker < receipt.workers and summary.has_counts_within(max_count(receipt.workers))
   }
@@ -73,6 +99,12 @@ pub spec fn Summary.has_counts_within(self, limit: Int) -> Bool {
 pub fn Summary.absorb(edit self, other: Summary) fails Mismatch {
   require @entered.checked_add(other.entered) is not none, @left.checked_add(other.left) is not none
 
+  claim succeeds
+    == (old @ledger.stage == other.ledger.stage and old @ledger.plan == other.ledger.plan)
+  claim if succeeds and (old self).is_sound() and other.is_sound() and @kind == other.kind {
+    @is_sound() and @seen() == (old self).seen().plus(other.seen())
+  }
+
   claim if succeeds {
     @entered == old @entered + other.entered and @left == old @left + other.left
   }
@@ -85,7 +117,13 @@ pub fn Summary.absorb(edit self, other: Summary) fails Mismatch {
 }
 
 // What the watcher that it stands for would report.
-pub fn Summary.report(self) -> Report { @runs.explain(@ledger.report_of(@fault())) }
+pub fn Summary.report(self) -> Report {
+  claim if @is_sound() { (result is :passed) == @seen().passes() }
+  claim result is :passed
+    or (result is :failed(stage, _) | :bad_input(stage, _, _) and stage == @ledger.stage)
+
+  @runs.explain(@ledger.report_of(@fault()))
+}
 
 fn Summary.fault(self) -> Fault? {
   if @entered != @left { return :counts_differ(@entered, @left) }

@@ -100,7 +100,11 @@ pub fn Tally.add(edit self, hash: u64, weight: i128) {
   @given = proof_only(Exact { sums })
 }
 
-pub fn Tally.buckets(self) -> List<[u64; 4]> { @layers.map(layer => layer.buckets) }
+pub fn Tally.buckets(self) -> List<[u64; 4]> {
+  claim @has_buckets(result)
+
+  @layers.map(layer => layer.buckets)
+}
 
 // The same checks with other sums, or none if no tally like this one could have those.
 pub fn Tally.with_buckets(self, buckets: [[u64; 4]]) -> Tally? {
@@ -122,6 +126,11 @@ pub fn Tally.with_buckets(self, buckets: [[u64; 4]]) -> Tally? {
 
   spec sums = range_list(0, @cells()).map(cell => sum_in(buckets, cell))
   Tally { layers, given: proof_only(Exact { sums }) }
+}
+
+pub spec fn Tally.has_buckets(self, buckets: [[u64; 4]]) -> Bool {
+  buckets.size == @layers.size
+    and every at in 0..@layers.size { buckets[at] == @layers[at].buckets }
 }
 
 pub spec fn Tally.can_hold(self, buckets: [[u64; 4]]) -> Bool {

@@ -1,7 +1,7 @@
 // Why a tally's buckets go on holding the remainders of its exact sums.
 part of tally
 
-proof fn remainders_add(a: Int, b: Int, modulus: Int) {
+pub proof fn remainders_add(a: Int, b: Int, modulus: Int) {
   require modulus > 0
 
   claim remainder(b, modulus) == b.floor_mod(modulus)
@@ -42,4 +42,13 @@ proof fn holds_remainder(tally: Tally, cell: Cell) {
 
   claim tally.layers[cell / 16].sum(cell / 4 % 4, cell % 4)
     == remainder(tally.exact(cell), tally.modulus(cell))
+}
+
+pub proof fn buckets_are_remainders(tally: Tally, buckets: [[u64; 4]], cell: Cell) {
+  require tally.has_buckets(buckets), cell < tally.cells()
+
+  claim remainder(sum_in(buckets, cell), tally.modulus(cell))
+    == remainder(tally.exact(cell), tally.modulus(cell))
+
+  holds_remainder(tally, cell)
 }
