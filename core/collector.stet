@@ -1,8 +1,12 @@
+part proofs/collector
+
+import ./envelope
 import ./plan { Plan }
-import ./receipt { Kind, Receipt }
+import ./receipt { Kind, Receipt, spells }
 import ./refusal { Refusal }
 import ./report { Report }
-import ./summary { Summary, max_count }
+import ./seen { Seen }
+import ./summary { Summary, makes_sense, max_count, seen_in }
 import ./workers { WorkerCount, WorkerError }
 
 // Judges one stage from its workers' receipts.
@@ -20,9 +24,7 @@ pub type Collector {
   claim every worker in 0..@lowest_missing { @receipts.has(worker) }
   // So no receipts can overflow the counts.
   claim @summary.has_counts_within(@receipts.size * max_count(@workers))
-
-// Whether this worker's receipt is in.
-internal spec fn Collector.has(self, worker: Int) -> Bool { @receipts.has(worker) }
+  claim @summary.is_sound()
 
 pub fn Collector.new(kind: Kind, stage: Str, plan: Plan, workers: Int) -> Collector
     fails WorkerError {
@@ -30,6 +32,8 @@ pub fn Collector.new(kind: Kind, stage: Str, plan: Plan, workers: Int) -> Collec
   claim if succeeds {
     result.workers == workers and every worker: Int { not result.has(worker) }
   }
+
+  claim if succeeds { result.seen() == seen.nothing(kind, stage, plan) }
 
   Collector {
     workers: WorkerCount.of(workers) else fail :bad_count,
@@ -41,6 +45,31 @@ pub fn Collector.new(kind: Kind, stage: Str, plan: Plan, workers: Int) -> Collec
 // that it already has is accepted and counts once.
 pub fn Collector.collect(edit self, written: [u8]) fails Refusal {
   claim if fails { identical(self, old self) }
+  claim if not envelope.is_intact(written) { fails :damaged }
+  claim every receipt: Receipt {
+    if spells(written, receipt) {
+      if (old self).objection(receipt, written) is some(reason) {
+        fails Refusal(given) and given == reason
+      } else {
+        succeeds
+      }
+    }
+  }
+
+  // A copy changes nothing, and any other receipt counts for its own worker alone.
+  claim every receipt: Receipt {
+    if spells(written, receipt) and succeeds {
+      if (old self).has(receipt.worker) {
+        identical(self, old self)
+      } else {
+        @has_added(old self, receipt.worker, written, seen_in(receipt))
+      }
+    }
+  }
+
+  claim every worker: Int {
+    if @has(worker) and not (old self).has(worker) { Receipt.read(written).worker == worker }
+  }
 
   receipt = Receipt.read(written)
   theirs = Summary.from_receipt(receipt) else fail :damaged
@@ -53,22 +82,24 @@ pub fn Collector.collect(edit self, written: [u8]) fails Refusal {
     return
   }
 
-  @add(receipt.worker, written, theirs)
-}
-
-fn Collector.add(edit self, worker: Int, written: [u8], theirs: Summary) {
-  require 0 <= worker < @workers, not @receipts.has(worker)
-  require 0 <= theirs.entered <= max_count(@workers), 0 <= theirs.left <= max_count(@workers)
-
-  @receipts[worker] = written
-  proof pigeonhole_in_range(@receipts.keys(), each => each, 0, @workers)
+  @receipts[receipt.worker] = written
+  proof pigeonhole_in_range(@receipts.keys(), worker => worker, 0, @workers)
   proof has_room(@receipts.size, @workers)
   @summary.absorb(theirs) catch _ { panic("the stage and the plan were just compared") }
-  while @lowest_missing < @workers and @receipts.has(@lowest_missing) {
-    decreases @workers - @lowest_missing
+  @lowest_missing = next_missing(@receipts, @lowest_missing, @workers)
+}
 
-    @lowest_missing += 1
+fn next_missing(receipts: Map<Int, List<u8>>, start: Size, workers: WorkerCount) -> Size {
+  require start <= workers
+
+  claim start <= result <= workers and (result == workers or not receipts.has(result))
+  claim every worker in start..result { receipts.has(worker) }
+
+  for worker in start..workers {
+    if not receipts.has(worker) { return worker }
   }
+
+  workers
 }
 
 // The workers that have no receipt here yet, lowest first.
@@ -94,13 +125,8 @@ pub fn Collector.report(self) -> Report {
       and every worker in 0..lowest { @has(worker) }
   }
 
+  claim (result is :passed) == ((every worker in 0..@workers { @has(worker) }) and @seen().passes())
+
   if @lowest_missing < @workers { return :incomplete(@summary.ledger.stage, @lowest_missing) }
   @summary.report()
-}
-
-proof fn has_room(receipts: Int, workers: WorkerCount) {
-  require 1 <= receipts <= workers
-
-  most = max_count(workers)
-  claim (receipts - 1) * most + most == receipts * most and receipts * most <= i128.max_value()
 }

@@ -20,6 +20,11 @@ pub spec data Seen {
 
 pub spec fn cells_of(plan: Plan) -> Int { 16 * plan.configuration.layers }
 
+pub spec fn nothing(kind: Kind, stage: [u8], plan: Plan) -> Seen {
+  zeros = range_list(0, cells_of(plan)).map(_ => 0)
+  Seen { kind, stage, plan, entered: 0, left: 0, sums_in: zeros, sums_out: zeros, places: [] }
+}
+
 // Whether none of a plan's checks can tell two lists of sums apart.
 pub spec fn agree(plan: Plan, a: [Int], b: [Int]) -> Bool {
   a.size == cells_of(plan) and b.size == a.size and every cell in 0..a.size {

@@ -23,6 +23,7 @@ pub data Summary {
 
 pub fn Summary.new(kind: Kind, stage: Str, plan: Plan) -> Summary {
   claim result.is_sound() and result.has_counts_within(0)
+  claim result.seen() == seen.nothing(kind, stage, plan)
 
   Summary { kind, ledger: Ledger.new(stage, plan), output: Order.new(kind is not :grouping) }
 }
