@@ -1,6 +1,7 @@
 // Laws about several calls. This file is only here for its proofs.
 import ./batchcheck { Grouping, Merge, Mismatch, Plan, Record, Report, Sort, Total }
 import ./core/layer { Layer }
+import ./core/laws
 import ./core/records { keys_of }
 import ./core/sequence { is_in_order, keys_rise, placed }
 

@@ -2,6 +2,7 @@ part proofs/grouping
 
 import ./adder { Adder }
 import ./cell { Cell, share }
+import ./envelope
 import ./feeder { block_size }
 import ./hashing { Hasher }
 import ./ledger { Ledger, Mismatch }
@@ -9,9 +10,10 @@ import ./order { Order }
 import ./plan { Plan }
 import ./records { Record, Total, keys_of }
 import ./report { Report }
+import ./seen { Seen, cells_of }
 import ./sequence { is_in_order, placed }
 import ./spans { Span }
-import ./summary { Summary }
+import ./summary { Summary, is_receipt_of }
 import ./tally { Tally }
 import ./workers { WorkerError }
 
@@ -60,6 +62,20 @@ internal spec fn Grouping.places(self) -> [Span] { @output.seen }
 internal spec fn Grouping.stage(self) -> [u8] { @ledger.stage }
 
 internal spec fn Grouping.plan(self) -> Plan { @ledger.plan }
+
+internal spec fn Grouping.seen(self) -> Seen {
+  Seen {
+    kind: :grouping,
+    stage: @stage(),
+    plan: @plan(),
+    entered: 0,
+    left: 0,
+    sums_in: range_list(0, cells_of(@plan())).map(cell => @ledger.hasher.added(@records_in, cell)),
+    sums_out: range_list(0, cells_of(@plan()))
+      .map(cell => totaled(@totals_out, @ledger.hasher, cell)),
+    places: @places(),
+  }
+}
 
 // Whether none of the plan's checks can tell what entered from what left.
 internal spec fn Grouping.checks_agree(self) -> Bool {
@@ -168,10 +184,16 @@ pub fn Grouping.report(self) -> Report {
 // Returns bytes that stand for all that it has seen or absorbed, for a Collector in any process.
 // `worker` says which of the stage's `workers` this is, counting from 0.
 pub fn Grouping.receipt(self, worker: Int, workers: Int) -> List<u8> fails WorkerError {
-  @summary().receipt(worker, workers).write()
+  claim succeeds == (0 <= worker < workers <= 1_000_000)
+  claim if succeeds { envelope.is_intact(result) }
+  claim if succeeds and @seen().is_countable() { is_receipt_of(result, @seen(), worker, workers) }
+
+  @summary().write(worker, workers)
 }
 
 internal fn Grouping.summary(self) -> Summary {
+  claim result.is_sound() and result.fits_its_kind() and result.seen() == @seen()
+
   var ledger = copy @ledger
   @settle(edit ledger)
   Summary { kind: :grouping, ledger, output: @output }

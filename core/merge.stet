@@ -1,12 +1,14 @@
+import ./envelope
 import ./ledger { Mismatch }
 import ./plan { Plan }
 import ./records { Record, keys_of }
 import ./report { Report }
 import ./runs { Runs }
+import ./seen { Seen }
 import ./sequence { is_in_order, placed }
 import ./sort { Sort }
 import ./spans { Span }
-import ./summary { Summary }
+import ./summary { Summary, is_receipt_of }
 import ./workers { WorkerError }
 
 // Watches a stage that merges sorted runs. It has to do all that a sort does, unless one of its
@@ -16,6 +18,8 @@ pub type Merge { internal readonly as_sort: Sort, runs: Runs }
 
 // The position and the key of each record that it saw enter in one run.
 internal spec fn Merge.places_in(self, run: Int) -> [Span] { @runs.places_in(run) }
+
+internal spec fn Merge.seen(self) -> Seen { Seen { ..@as_sort.seen(), kind: :merge } }
 
 pub fn Merge.new(stage: Str, plan: Plan) -> Merge {
   spec sort = Sort.new(stage, plan)
@@ -97,9 +101,15 @@ pub fn Merge.report(self) -> Report {
 // Returns bytes that stand for all that it has seen or absorbed, for a Collector in any process.
 // `worker` says which of the stage's `workers` this is, counting from 0.
 pub fn Merge.receipt(self, worker: Int, workers: Int) -> List<u8> fails WorkerError {
-  @summary().receipt(worker, workers).write()
+  claim succeeds == (0 <= worker < workers <= 1_000_000)
+  claim if succeeds { envelope.is_intact(result) }
+  claim if succeeds and @seen().is_countable() { is_receipt_of(result, @seen(), worker, workers) }
+
+  @summary().write(worker, workers)
 }
 
 internal fn Merge.summary(self) -> Summary {
+  claim result.is_sound() and result.fits_its_kind() and result.seen() == @seen()
+
   Summary { ..@as_sort.summary(), kind: :merge, runs: @runs }
 }

@@ -38,6 +38,9 @@ pub spec fn Seen.passes(self) -> Bool {
     and is_in_order(@places, @kind is not :grouping)
 }
 
+// Whether a million such counts would fit in an i128.
+pub spec fn Seen.is_countable(self) -> Bool { @entered < 1 << 107 and @left < 1 << 107 }
+
 pub spec fn Seen.has_stage_of(self, other: Seen) -> Bool {
   @kind == other.kind and @stage == other.stage and @plan == other.plan
 }
@@ -71,6 +74,12 @@ pub spec fn Seen.stands_for(self, other: Seen) -> Bool {
     and agree(@plan, @sums_in, other.sums_in)
     and agree(@plan, @sums_out, other.sums_out)
     and stand_for(true, @places, other.places, @kind is not :grouping)
+}
+
+pub proof fn nothing_stands_for_itself(kind: Kind, stage: [u8], plan: Plan) {
+  claim nothing(kind, stage, plan).stands_for(nothing(kind, stage, plan))
+
+  sequence.arrival_is_ignored([], [], kind is not :grouping)
 }
 
 pub proof fn stand_ins_pass_alike(stand_in: Seen, seen: Seen) {

@@ -1,13 +1,15 @@
 import ./counter { Counter }
+import ./envelope
 import ./hashing { Hasher }
 import ./ledger { Ledger, Mismatch }
 import ./order { Order, is_sorted }
 import ./plan { Plan }
 import ./records { Record, is_rising, keys_of }
 import ./report { Fault, Report }
+import ./seen { Seen, cells_of }
 import ./sequence { is_in_order, placed }
 import ./spans { Span }
-import ./summary { Summary }
+import ./summary { Summary, is_receipt_of }
 import ./tally { Tally }
 import ./workers { WorkerError }
 
@@ -42,6 +44,21 @@ internal spec fn Sort.places(self) -> [Span] { @output.seen }
 internal spec fn Sort.stage(self) -> [u8] { @ledger.stage }
 
 internal spec fn Sort.plan(self) -> Plan { @ledger.plan }
+
+internal spec fn Sort.seen(self) -> Seen {
+  Seen {
+    kind: :sort,
+    stage: @stage(),
+    plan: @plan(),
+    entered: @records_in.size,
+    left: @records_out.size,
+    sums_in: range_list(0, cells_of(@plan()))
+      .map(cell => @ledger.hasher.counted(@records_in, cell)),
+    sums_out: range_list(0, cells_of(@plan()))
+      .map(cell => @ledger.hasher.counted(@records_out, cell)),
+    places: @places(),
+  }
+}
 
 // Whether none of the plan's checks can tell what entered from what left.
 internal spec fn Sort.checks_agree(self) -> Bool {
@@ -152,10 +169,16 @@ pub fn Sort.report(self) -> Report {
 // Returns bytes that stand for all that it has seen or absorbed, for a Collector in any process.
 // `worker` says which of the stage's `workers` this is, counting from 0.
 pub fn Sort.receipt(self, worker: Int, workers: Int) -> List<u8> fails WorkerError {
-  @summary().receipt(worker, workers).write()
+  claim succeeds == (0 <= worker < workers <= 1_000_000)
+  claim if succeeds { envelope.is_intact(result) }
+  claim if succeeds and @seen().is_countable() { is_receipt_of(result, @seen(), worker, workers) }
+
+  @summary().write(worker, workers)
 }
 
 internal fn Sort.summary(self) -> Summary {
+  claim result.is_sound() and result.fits_its_kind() and result.seen() == @seen()
+
   var ledger = copy @ledger
   @settle(edit ledger)
   Summary { kind: :sort, ledger, entered: @entered, left: @left, output: @output }

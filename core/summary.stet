@@ -1,10 +1,11 @@
 // All that a watcher of any kind has seen, without its working space. It's what a receipt carries.
 part proofs/summary
 
+import ./envelope
 import ./ledger { Ledger, Mismatch, empty_tally, modulus_of }
 import ./order { Order }
 import ./plan { Plan }
-import ./receipt { Kind, Receipt, Side }
+import ./receipt { Kind, Receipt, Side, spells }
 import ./report { Fault, Report }
 import ./runs { Runs }
 import ./seen { Seen, agree, cells_of }
@@ -28,7 +29,19 @@ pub fn Summary.new(kind: Kind, stage: Str, plan: Plan) -> Summary {
   Summary { kind, ledger: Ledger.new(stage, plan), output: Order.new(kind is not :grouping) }
 }
 
-pub fn Summary.receipt(self, worker: Int, workers: Int) -> Receipt fails WorkerError {
+pub fn Summary.write(self, worker: Int, workers: Int) -> List<u8> fails WorkerError {
+  claim succeeds == (0 <= worker < workers <= 1_000_000)
+  claim if succeeds { envelope.is_intact(result) }
+  claim if succeeds and @is_sound() and @fits_its_kind() and @has_counts_within((1 << 107) - 1) {
+    is_receipt_of(result, @seen(), worker, workers)
+  }
+
+  receipt = @receipt(worker, workers)
+  prove max_count(receipt.workers) >= (1 << 107) - 1
+  receipt.write()
+}
+
+fn Summary.receipt(self, worker: Int, workers: Int) -> Receipt fails WorkerError {
   claim succeeds == (0 <= worker < workers <= 1_000_000)
   claim if succeeds { result.worker == worker and result.workers == workers }
   claim if succeeds and @is_sound() { seen_in(result).stands_for(@seen()) }

@@ -55,6 +55,19 @@ pub spec fn makes_sense(receipt: Receipt) -> Bool {
     and runs.make_sense(receipt.runs)
 }
 
+// Whether some bytes are a worker's receipt for all that it has seen.
+pub spec fn is_receipt_of(written: [u8], seen: Seen, worker: Int, workers: Int) -> Bool {
+  opaque
+
+  any receipt: Receipt {
+    spells(written, receipt)
+      and makes_sense(receipt)
+      and receipt.worker == worker
+      and receipt.workers == workers
+      and seen_in(receipt).stands_for(seen)
+  }
+}
+
 proof fn buckets_agree(ledger: Ledger, side: Tally, buckets: [[u64; 4]]) {
   require ledger.has_all_checks(), side.is_like(ledger.entered), side.has_buckets(buckets)
 
