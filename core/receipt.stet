@@ -53,6 +53,7 @@ pub fn Receipt.write(self) -> List<u8> {
 
 // No list is given room for the size that it's said to have, since that may be forged.
 pub fn Receipt.read(written: [u8]) -> Receipt fails Refusal {
+  claim never panics
   claim if not envelope.is_intact(written) { fails :damaged }
   claim every receipt: Receipt {
     if spells(written, receipt) { succeeds and result == receipt }
