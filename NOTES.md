@@ -41,21 +41,11 @@ These hold for a collector's reports as they do for a watcher's.
 - A refused `absorb` changes nothing.
 
 ### Receipts
-- A stage has 1 to 1,000,000 workers, numbered from 0. Anything else is refused, by a watcher and by
-  a new collector. If both numbers are wrong, the refusal is for the number of workers.
-- Writing a receipt leaves the watcher as it was. It may have seen only one side, or nothing.
-- At a miss probability of 1e-9, a receipt takes at most 512 bytes plus the stage's name, 100 for
-  each run and 40 for each gap in positions.
-- A worker that sees the same records at the same positions again writes the same bytes, however
-  they were batched, ordered or split among its threads, unless it used a position twice. An empty
-  batch leaves no trace, even if it's all that a run had.
-- A receipt that the collector already has is accepted, and counts once. Otherwise it's refused for
-  the first of these that applies: it's damaged or isn't a receipt; it's for another version, kind
-  of stage, stage name, plan or number of workers; that worker has handed in a different one.
+README.md gives the rules for writing, collecting and reporting. Besides those:
+- A new collector refuses a wrong number of workers, as `receipt` does. If a worker's own number is
+  wrong too, the refusal is for the number of workers.
+- An empty batch leaves no trace in a receipt, even if it's all that a run had.
 - A receipt counts as damaged if its count of records, times its number of workers, reaches 2^127,
   since the stage's count could then overflow. It takes forgery to get there, or absorbing one
   watcher over and over.
 - Any change to a receipt's bytes, or to the sums in it, needs a new version, and a test notices it.
-- While any worker is missing, the report is `incomplete` and names the lowest, whatever else looks
-  wrong. That isn't a pass, so it can be a job's first failure. The collector can then go on.
-- The package touches no files or network.

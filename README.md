@@ -49,6 +49,7 @@ stage "total by caller" failed: what left doesn't match what entered
 - **Threads.** Give each thread a new watcher with the same name and plan. When they've finished,
   `absorb` each into one, once, and ask that one for its `report()`. They may be combined in pairs
   first. An `absorb` copies the other watcher's gaps and runs, so give the smaller to the larger.
+- **Processes.** Workers that aren't in one process hand in receipts, as the next section shows.
 - **Other records.** A key and a value are each an Int. For a sort or a merge of wider records, make
   the value a hash of the other fields. For a falling order, use `~key`.
 - **What it can't see.** A grouping may drop or invent a key whose total is 0, and with plain `leave`
@@ -61,6 +62,79 @@ its workers goes wrong by a cent.
     stet build demo/main.stet -o tmp/demo
     tmp/demo
     tmp/demo merge
+
+## Workers in separate processes
+
+Each worker writes a receipt: bytes that stand for all that its watcher has seen or absorbed. A
+collector takes them, and never passes a stage until it has every worker's. Carrying the bytes is up
+to you, since the package touches no files or network. All the processes need the same plan, so draw
+the seed once for the job and hand it out.
+
+```stet
+import local/batchcheck { Collector, Plan, Record, Sort }
+
+fn main() {
+  plan = Plan.new(1e-9, Random.bytes(8).load_le64(0))
+  var calls = [Record { key: 7, value: 120 }, Record { key: 3, value: 45 }]
+
+  // The process that sends the calls to be sorted is worker 0 of the sort's 2.
+  var sender = Sort.new("sort", plan)
+  sender.enter(calls)
+  first_receipt = sender.receipt(0, 2)
+
+  // The one that sorts them is worker 1. It doesn't show them entering again.
+  var sorter = Sort.new("sort", plan)
+  calls.sort_by(call => call.key)
+  sorter.leave(0, calls)
+  second_receipt = sorter.receipt(1, 2)
+
+  // A third collects the receipts.
+  var collector = Collector.new(:sort, "sort", plan, 2)
+  collector.collect(first_receipt)
+  Console.print("{collector.report()}")
+  collector.collect(second_receipt)
+  Console.print("{collector.report()}")
+}
+```
+```text
+stage "sort" is incomplete: no receipt from worker 1
+passed
+```
+
+- **Writing.** Every kind of watcher has `receipt(worker, workers)`, which leaves it as it was. A
+  stage has 1 to 1,000,000 workers, numbered from 0, and anything else fails with a `WorkerError`.
+  A worker that saw nothing still hands one in. At a miss probability of 1e-9, a receipt takes at
+  most 512 bytes plus the stage's name, 100 for each run and 40 for each gap in positions.
+- **Retries.** A worker that sees the same records at the same positions again writes the same bytes,
+  however they were batched, ordered or split among its threads, unless it used a position twice.
+  Start each try with a new watcher. A receipt that the collector already has counts once.
+- **Reports.** Ask for `missing()`, which lists workers lowest first, or for `report()` at any time.
+  While a worker is missing the report is `:incomplete`, whatever else looks wrong. That accuses
+  nobody, but it isn't a pass. After that, it's what absorbing the watchers would have given.
+- **Between two stages.** Each stage is judged by itself, so a batch that's lost on its way to the
+  next would go unseen. To cover that, have the sender show each batch entering the next stage, as
+  one of that stage's workers, as worker 0 does above. It keeps a watcher for each of the two stages,
+  and writes a receipt for each. The receivers then show only what leaves, and the next stage's
+  number of workers counts both senders and receivers.
+- **Memory.** A collector keeps each worker's receipt, to tell a copy from a different one. A million
+  receipts without gaps or runs take about 550 MB, and two or three seconds to write and collect.
+- **Receipts guard against accidents, and not against a worker that cheats.** They aren't signed, and
+  anyone can write one that says what they like, in any worker's name.
+
+`collect` fails with the first `Refusal` that applies, and then changes nothing:
+
+| Refusal | The receipt |
+|-|-|
+| `:damaged` | is damaged, or isn't a receipt |
+| `:other_version` | is from a version of this package whose receipts or sums differ |
+| `:other_kind` | is for another kind of stage, of `:grouping`, `:sort` and `:merge` |
+| `:other_stage` | is for a stage with another name |
+| `:other_plan` | is for another configuration or seed |
+| `:other_worker_count` | is for another number of workers |
+| `:conflicting(worker)` | differs from the one that this worker handed in first, which stands |
+
+demo/processes.stet has real processes, which test/processes.sh runs, and bench/receipts.stet times
+a stage of many workers. core/envelope.stet and core/receipt.stet give the format.
 
 ## How it works
 
@@ -125,6 +199,15 @@ Proved:
 - A failure names its own stage. `Report.first_failure` returns the first of its reports that isn't
   a pass, and passes only if all do.
 - `absorb` refuses just the watchers that have another name or plan, and then changes nothing.
+- **Once every receipt is in, a stage passes exactly if absorbing its watchers once each would pass,**
+  in whatever order and however often the receipts arrive, and none of them is refused. This is for
+  watchers of any kind that have counted fewer than 2^107 records on each side.
+- **A stage never passes while a worker's receipt is missing.** The report is `:incomplete` just then,
+  and names the lowest. `missing()` lists just those workers, lowest first.
+- **A receipt that's cut short, lengthened or changed in one byte is refused as damaged.** No refusal
+  changes the collector, and nor does a second copy. An intact receipt of this version is refused
+  only for the reasons above, and for the first that applies.
+- Reading a receipt's bytes never panics, and no receipts overflow a collector's counts.
 
 Only tested:
 - The miss probabilities. The proofs stop at "all the checks agree", and don't say how seldom that
@@ -136,12 +219,19 @@ Only tested:
   typical fault, and not as a limit for every one. The hash isn't cryptographic, and a worker that
   knows the seed can cheat on purpose.
 - Which of a stage's faults is reported, at which position, and which of several unsorted runs.
-- How much memory a watcher holds.
+- That a collector's report of a failure is the very one that absorbing would give, and so which run
+  it blames.
+- That a retried worker writes the same bytes, and how many it writes.
+- That a receipt of another version is refused as such. tests/version.tests fails if receipts or
+  their sums change while the version doesn't.
+- That the rest of collecting and reporting survives a forged receipt.
+- How much memory a watcher or a collector holds.
 
 Checked at run time: a count of records that would reach 2^127 panics. So do a few tests and lookups
 that only a bug in this package could make fail.
 
-To read the claims, start with proved.stet, and then each watcher's `report`. core/cell.stet and
-core/sequence.stet define their words, and core/proofs/ has most of the lemmas. A project that imports
-the package doesn't have to prove any of this again, as long as the package has no `proved require`.
-test/importer.sh checks that.
+To read the claims, start with proved.stet, and then each watcher's `report`. For receipts, start with
+core/laws.stet and core/collector.stet. core/cell.stet, core/sequence.stet and core/seen.stet define
+their words, and core/proofs/ has most of the lemmas. A project that imports the package doesn't have
+to prove any of this again, as long as the package has no `proved require`. test/importer.sh checks
+that.

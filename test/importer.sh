@@ -1,6 +1,6 @@
 #!/bin/sh
-# The README's example runs in a project of its own, whose proof isn't handed any of this package's.
-# One `proved require` here would have every importer prove nearly all of them again.
+# The README's examples run in a project of their own, whose proof isn't handed any of this
+# package's. One `proved require` here would have every importer prove nearly all of them again.
 set -e
 package=$PWD
 project=$(mktemp -d)
@@ -8,9 +8,20 @@ trap 'rm -rf "$project"' EXIT
 cd "$project"
 stet new . tool empty > /dev/null
 rm -f src/main.tests
-sed -n '/^```stet$/,/^```$/p' "$package/README.md" | grep -v '^```' > src/main.stet
 stet add "$package" local/batchcheck
-test "$(stet run src/main.stet)" = "$(sed -n '/^```text$/{n;p;}' "$package/README.md")"
-stet prove > proof.txt
-cat proof.txt
-test "$(grep -c '^Proved' proof.txt)" = 0
+
+# Prints one of the README's blocks, given its language and its number among those.
+block() {
+  awk -v start="\`\`\`$1" -v wanted=$2 '
+    $0 == "```" { inside = 0 }
+    inside { print }
+    $0 == start { inside = ++count == wanted }' "$package/README.md"
+}
+
+for example in 1 2; do
+  block stet $example > src/main.stet
+  test "$(stet run src/main.stet)" = "$(block text $example)"
+  stet prove > proof.txt
+  cat proof.txt
+  test "$(grep -c '^Proved' proof.txt)" = 0
+done
