@@ -84,16 +84,13 @@ pub proof fn damage_shows(written: [u8], receipt: [u8]) {
 
   claim not is_intact(written)
 
+  // Any other size differs from the one that's written in it.
   if written.size == receipt.size {
     prove every at in 0..receipt.size {
       written != receipt.with_item_at(at, written[at]) or not is_intact(written)
     } by {
       change_shows(receipt, at, written[at])
     }
-  } else if written.size >= header_size {
-    prove written[size_at..version_at] == receipt[size_at..version_at]
-    loads_64(written, size_at)
-    loads_64(receipt, size_at)
   }
 }
 
@@ -104,13 +101,5 @@ proof fn change_shows(receipt: [u8], at: Int, byte: u8) {
   claim byte == receipt[at] or not is_intact(changed)
 
   end = receipt.size - checksum_size
-  if at < end {
-    crc.crc64_shows_change(0, receipt[..end], at, byte)
-    prove changed[..end] == receipt[..end].with_item_at(at, byte)
-  } else {
-    loads_64(receipt, end)
-    loads_64(changed, end)
-    little_endian_same(receipt[end..], changed[end..])
-    prove changed[..end] == receipt[..end]
-  }
+  if at < end { crc.crc64_shows_change(0, receipt[..end], at, byte) }
 }

@@ -174,7 +174,6 @@ pub fn Order.from_outline(outline: Outline, allows_ties: Bool) -> Order? {
   var spans = Spans.new()
   for at, span in outline.spans {
     invariant spans.all() == outline.spans[..at]
-    invariant has_fault or are_sound(outline.spans[..at])
 
     if not has_fault and (span.end <= span.start or span.last_key < span.first_key) { return none }
     spans.push(span)

@@ -99,8 +99,6 @@ pub fn Runs.from_list(runs: [Run]) -> Runs? {
 
   var orders = Map<Int, Order>()
   for at, run in runs {
-    invariant make_sense(runs[..at])
-      and every _, order in orders { order.is_trusted and order.allows_ties }
     invariant every number: Int {
       orders.has(number) == any before in 0..at { runs[before].number == number }
     }

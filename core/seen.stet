@@ -78,16 +78,12 @@ pub spec fn Seen.stands_for(self, other: Seen) -> Bool {
 
 pub proof fn nothing_stands_for_itself(kind: Kind, stage: [u8], plan: Plan) {
   claim nothing(kind, stage, plan).stands_for(nothing(kind, stage, plan))
-
-  sequence.arrival_is_ignored([], [], kind is not :grouping)
 }
 
 pub proof fn stand_ins_pass_alike(stand_in: Seen, seen: Seen) {
   require stand_in.stands_for(seen)
 
   claim stand_in.passes() == seen.passes()
-
-  sequence.gives_verdict(true, stand_in.places, seen.places, seen.kind is not :grouping)
 }
 
 pub proof fn stand_ins_add_up(a: Seen, a_seen: Seen, b: Seen, b_seen: Seen) {

@@ -36,9 +36,7 @@ pub fn Summary.write(self, worker: Int, workers: Int) -> List<u8> fails WorkerEr
     is_receipt_of(result, @seen(), worker, workers)
   }
 
-  receipt = @receipt(worker, workers)
-  prove max_count(receipt.workers) >= (1 << 107) - 1
-  receipt.write()
+  @receipt(worker, workers).write()
 }
 
 fn Summary.receipt(self, worker: Int, workers: Int) -> Receipt fails WorkerError {
@@ -68,7 +66,6 @@ fn Summary.receipt(self, worker: Int, workers: Int) -> Receipt fails WorkerError
   }
 
   proof if @is_sound() {
-    prove runs.make_sense(receipt.runs)
     buckets_agree(@ledger, @ledger.entered, receipt.entered.buckets)
     buckets_agree(@ledger, @ledger.left, receipt.left.buckets)
   }

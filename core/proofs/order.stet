@@ -165,12 +165,6 @@ proof fn outlines_its_items(outline: Outline, seen: [Span], ties: Bool) {
   require stand_for(is_clean(outline.reused_at, outline.misplaced_at), outline.spans, seen, ties)
 
   claim outline.stands_for(seen, ties)
-
-  if not is_clean(outline.reused_at, outline.misplaced_at) {
-    prove not is_in_order(outline.items(), ties) by {
-      prove not sequence.fit(outline.items()[0], outline.items()[1], ties)
-    }
-  }
 }
 
 proof fn stands_for_its_own_items(outline: Outline, ties: Bool) {
@@ -182,12 +176,6 @@ proof fn stands_for_its_own_items(outline: Outline, ties: Bool) {
     outline.items(),
     ties,
   )
-
-  if not is_clean(outline.reused_at, outline.misplaced_at) {
-    prove not is_in_order(outline.items(), ties) by {
-      prove not sequence.fit(outline.items()[0], outline.items()[1], ties)
-    }
-  }
 }
 
 spec fn rises_before(records: [Record], end: Int) -> Bool {

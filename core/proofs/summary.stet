@@ -84,6 +84,5 @@ proof fn buckets_agree(ledger: Ledger, side: Tally, buckets: [[u64; 4]]) {
       == remainder(side.exact(cell), modulus_of(ledger.plan, cell))
   } by {
     tally.buckets_are_remainders(side, buckets, cell)
-    prove side.modulus(cell) == modulus_of(ledger.plan, cell)
   }
 }

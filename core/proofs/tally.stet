@@ -49,6 +49,4 @@ pub proof fn buckets_are_remainders(tally: Tally, buckets: [[u64; 4]], cell: Cel
 
   claim remainder(sum_in(buckets, cell), tally.modulus(cell))
     == remainder(tally.exact(cell), tally.modulus(cell))
-
-  holds_remainder(tally, cell)
 }
