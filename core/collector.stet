@@ -126,6 +126,7 @@ pub fn Collector.report(self) -> Report {
   }
 
   claim (result is :passed) == ((every worker in 0..@workers { @has(worker) }) and @seen().passes())
+  claim if result is :failed(stage, _) | :bad_input(stage, _, _) { stage == @seen().stage }
 
   if @lowest_missing < @workers { return :incomplete(@summary.ledger.stage, @lowest_missing) }
   @summary.report()
