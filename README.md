@@ -233,5 +233,5 @@ that only a bug in this package could make fail.
 To read the claims, start with proved.stet, and then each watcher's `report`. For receipts, start with
 core/laws.stet and core/collector.stet. core/cell.stet, core/sequence.stet and core/seen.stet define
 their words, and core/proofs/ has most of the lemmas. A project that imports the package doesn't have
-to prove any of this again, as long as the package has no `proved require`. test/importer.sh checks
-that.
+to prove any of this again, as long as the package has no `proved require`. slow/importer.sh checks
+that. It takes over a minute, so run it by hand from this folder, as `stet test --scripts` doesn't.
