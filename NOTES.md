@@ -1,11 +1,21 @@
 # Notes
 
 ## Open questions
-None.
+1. **Should a worker whose own two sides differ always be a suspect?** The ticket lists every worker
+   that lost or added a record, at any time. But a receipt can't tell that from a record that rightly
+   entered at one worker and left at another, so doing so would accuse correct stages, against rule 1.
+   For now it's a suspect only once every receipt is in, and the stage's count or sums are wrong.
+2. **Is a long list acceptable when records move between workers?** If such a stage has a wrong count
+   or wrong sums, every worker whose own sides differ is listed, though most may be innocent. Rule 11
+   needs somebody, and the receipts don't say who. To narrow it, they'd have to say who sent what to
+   whom, which would change their bytes.
+3. **Should a merge's worker be a suspect for disorder while a receipt is missing?** For now it isn't,
+   since the missing one may show the unsorted run that excuses it, and its machine would already be
+   out of service.
 
 ## Rules that always hold
 1. A correct stage is never accused, whatever order its records arrive in, and however they're
-   split among threads or workers.
+   split among threads or workers. So it has no suspects, even while receipts are missing.
 2. A spoiled answer gets through no more often than the miss probability that I asked for. For the
    largest plan, that's the rate for a typical fault, and not a limit for every one.
 3. No value or total, however large, overflows the checker.
@@ -19,6 +29,9 @@ None.
    the collector.
 10. No bytes, even ones forged with care, crash the collector or make it take memory out of
     proportion to their size.
+11. When a collector reports a wrong count or wrong sums, it has at least one suspect.
+12. The suspects are the same in whatever order and however often the receipts arrive, and asking for
+    them changes nothing.
 
 ## Other rules
 ### Judging a stage
@@ -49,3 +62,16 @@ README.md gives the rules for writing, collecting and reporting. Besides those:
   since the stage's count could then overflow. It takes forgery to get there, or absorbing one
   watcher over and over.
 - Any change to a receipt's bytes, or to the sums in it, needs a new version, and a test notices it.
+
+### Suspects
+- A collector lists its suspects at any time, lowest first, each once, whichever fault it reports.
+- A worker is a suspect as soon as its receipt shows that it used one of its output's positions twice,
+  or that its own output is out of order, even across a gap. A key that a grouping's worker repeats
+  in `leave_sorted` counts as disorder.
+- In a merge, disorder counts only once every receipt is in, and only if no run was unsorted, whoever
+  saw that run. An unsorted run excuses nothing else.
+- Once every receipt is in, and the stage's count or sums are wrong, each worker whose own count or
+  sums differ is a suspect too.
+- A fault in order or positions that lies only between two workers' outputs names neither.
+- A missing worker isn't a suspect, and a refused receipt counts for nothing.
+- No later receipt takes a worker off the list.
