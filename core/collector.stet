@@ -18,6 +18,10 @@ pub type Collector {
   receipts: Map<Int, List<u8>> = Map(),
   // This is `workers` once none is missing. It saves a search each time that a report is asked for.
   lowest_missing: Size = 0,
+  // The workers whose own output is at fault, whatever the other receipts say.
+  disordered: List<Int> = [],
+  // A merge's workers whose own output is only out of order, which an unsorted run would excuse.
+  excusable: List<Int> = [],
 }
   claim every worker, _ in @receipts { 0 <= worker < @workers }
   claim @lowest_missing <= @workers and not @receipts.has(@lowest_missing)
@@ -85,6 +89,12 @@ pub fn Collector.collect(edit self, written: [u8]) fails Refusal {
   @receipts[receipt.worker] = written
   proof pigeonhole_in_range(@receipts.keys(), worker => worker, 0, @workers)
   proof has_room(@receipts.size, @workers)
+  match theirs.output.fault() {
+    some(:out_of_order(_)) if theirs.kind is :merge => @excusable.push(receipt.worker)
+    some(_) => @disordered.push(receipt.worker)
+    none => {}
+  }
+
   @summary.absorb(theirs) catch _ { panic("the stage and the plan were just compared") }
   @lowest_missing = next_missing(@receipts, @lowest_missing, @workers)
 }
@@ -130,4 +140,18 @@ pub fn Collector.report(self) -> Report {
 
   if @lowest_missing < @workers { return :incomplete(@summary.ledger.stage, @lowest_missing) }
   @summary.report()
+}
+
+// The workers that the receipts show to have spoiled the stage, lowest first. It may be asked at
+// any time, and later receipts only add to the list.
+pub fn Collector.suspects(self) -> List<Int> {
+  var suspects = copy @disordered
+
+  // A receipt that's missing could yet clear any of the others.
+  if @lowest_missing == @workers {
+    if @summary.runs.are_sorted() { suspects.extend(@excusable) }
+  }
+
+  suspects.sort()
+  suspects
 }

@@ -110,6 +110,9 @@ pub fn Runs.from_list(runs: [Run]) -> Runs? {
   Runs { orders }
 }
 
+// A run that uses a position twice counts as unsorted.
+pub fn Runs.are_sorted(self) -> Bool { @orders.all((_, order) => order.fault() is none) }
+
 // Turns a sort's report into a merge's. An unsorted run explains an unsorted output, but not a
 // record that was lost or changed.
 pub fn Runs.explain(self, take report: Report) -> Report {

@@ -1,0 +1,89 @@
+import batchcheck { Collector, Grouping, Kind, Merge, Plan, Sort, Total }
+import ./helpers { records_of }
+
+fn plan() -> Plan { Plan.new(1e-9, 1) }
+
+// A worker of a sort sees some keys enter, and some batches of keys leave at their positions.
+fn sorter(entering: [Int], leaving: [(Size, List<Int>)]) -> Sort {
+  var sort = Sort.new("sort", plan())
+  sort.enter(records_of(entering.map(key => (key, 1))))
+  for (position, keys) in leaving { sort.leave(position, records_of(keys.map(key => (key, 1)))) }
+  sort
+}
+
+// A worker of a merge sees one batch of a run enter, and one batch leave.
+fn merger(run: Int, from: Size, entering: [(Int, Int)], to: Size, leaving: [(Int, Int)]) -> Merge {
+  var merge = Merge.new("merge", plan())
+  merge.enter(run, from, records_of(entering))
+  merge.leave(to, records_of(leaving))
+  merge
+}
+
+fn collected(kind: Kind, stage: Str, workers: Int, receipts: [List<u8>]) -> Collector {
+  var collector = Collector.new(kind, stage, plan(), workers)
+  for receipt in receipts { collector.collect(receipt) }
+  collector
+}
+
+fn sorted_by(workers: [Sort]) -> Collector {
+  receipts = List.filled_by(workers.size, at => workers[at].receipt(at, workers.size))
+  collected(:sort, "sort", workers.size, receipts)
+}
+
+fn merged_by(workers: [Merge]) -> Collector {
+  receipts = List.filled_by(workers.size, at => workers[at].receipt(at, workers.size))
+  collected(:merge, "merge", workers.size, receipts)
+}
+
+test "a fault between two workers' outputs names neither" {
+  (position, fault) =
+    each((1, "the record at position 1 is out of order"), (0, "position 0 was used twice"))
+  collector = sorted_by([sorter([5], [(0, [5])]), sorter([4], [(position, [4])])])
+  expect "{collector.report()}" == "stage \"sort\" failed: {fault}"
+  expect collector.suspects() == []
+}
+
+test "a worker that uses a position twice is a suspect" {
+  collector = sorted_by([sorter([5], [(0, [5])]), sorter([6, 7], [(1, [6]), (1, [7])])])
+  expect "{collector.report()}" == `stage "sort" failed: position 1 was used twice`
+  expect collector.suspects() == [1]
+}
+
+test "so is one whose keys fall across a gap, even if another worker fills it" {
+  collector = sorted_by([sorter([5], [(1, [5])]), sorter([6, 4], [(0, [6]), (2, [4])])])
+  expect collector.suspects() == [1]
+}
+
+test "equal keys are disorder in a grouping, and not in a sort" {
+  var grouping = Grouping.new("total", plan())
+  grouping.enter(records_of([(7, 100), (7, 20)]))
+  grouping.leave_sorted(0, [Total { key: 7, sum: 100 }, Total { key: 7, sum: 20 }])
+  expect collected(:grouping, "total", 2, [grouping.receipt(1, 2)]).suspects() == [1]
+  expect sorted_by([sorter([7, 7], [(0, [7, 7])])]).suspects() == []
+}
+
+test "an unsorted run excuses disorder in a merge" {
+  falling = [(9, 1), (2, 1)]
+  collector = merged_by([merger(6, 0, falling, 0, falling), merger(7, 0, [(10, 1)], 2, [(10, 1)])])
+  expect "{collector.report()}"
+    == `stage "merge" got bad input: in run 6, the record at position 1 is out of order`
+  expect collector.suspects() == []
+}
+
+test "disorder in a merge waits for the last receipt, which may show an unsorted run" {
+  last_key = each(1, 10)
+  first = merger(6, 0, [(2, 1), (9, 1)], 0, [(9, 1), (2, 1)])
+  var collector = collected(:merge, "merge", 2, [first.receipt(0, 2)])
+  expect collector.suspects() == []
+
+  collector.collect(merger(6, 2, [(last_key, 1)], 2, [(last_key, 1)]).receipt(1, 2))
+  expect collector.suspects().has(0) == (last_key == 10)
+  expect (collector.report() is :bad_input(_, 6, _)) == (last_key == 1)
+}
+
+test "an unsorted run doesn't excuse a position that's used twice" {
+  var merge = merger(6, 0, [(9, 1), (2, 1), (3, 1)], 0, [(9, 1), (2, 1)])
+  merge.leave(1, records_of([(3, 1)]))
+  expect merged_by([merge]).suspects() == [0]
+  expect collected(:merge, "merge", 2, [merge.receipt(1, 2)]).suspects() == [1]
+}
