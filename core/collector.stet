@@ -22,6 +22,8 @@ pub type Collector {
   disordered: List<Int> = [],
   // A merge's workers whose own output is only out of order, which an unsorted run would excuse.
   excusable: List<Int> = [],
+  // Those whose own two sides differ. That's no fault if their records just moved between workers.
+  unbalanced: List<Int> = [],
 }
   claim every worker, _ in @receipts { 0 <= worker < @workers }
   claim @lowest_missing <= @workers and not @receipts.has(@lowest_missing)
@@ -89,6 +91,7 @@ pub fn Collector.collect(edit self, written: [u8]) fails Refusal {
   @receipts[receipt.worker] = written
   proof pigeonhole_in_range(@receipts.keys(), worker => worker, 0, @workers)
   proof has_room(@receipts.size, @workers)
+  if theirs.imbalance() is not none { @unbalanced.push(receipt.worker) }
   match theirs.output.fault() {
     some(:out_of_order(_)) if theirs.kind is :merge => @excusable.push(receipt.worker)
     some(_) => @disordered.push(receipt.worker)
@@ -150,8 +153,10 @@ pub fn Collector.suspects(self) -> List<Int> {
   // A receipt that's missing could yet clear any of the others.
   if @lowest_missing == @workers {
     if @summary.runs.are_sorted() { suspects.extend(@excusable) }
+    if @summary.imbalance() is not none { suspects.extend(@unbalanced) }
   }
 
   suspects.sort()
+  suspects.dedup()
   suspects
 }

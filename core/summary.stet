@@ -133,10 +133,11 @@ pub fn Summary.report(self) -> Report {
   claim result is :passed
     or (result is :failed(stage, _) | :bad_input(stage, _, _) and stage == @ledger.stage)
 
-  @runs.explain(@ledger.report_of(@fault()))
+  @runs.explain(@ledger.report_of(@imbalance() else @output.fault()))
 }
 
-fn Summary.fault(self) -> Fault? {
+// How what left differs from what entered, if it does.
+pub fn Summary.imbalance(self) -> Fault? {
   if @entered != @left { return :counts_differ(@entered, @left) }
-  @ledger.fault() else @output.fault()
+  @ledger.fault()
 }
