@@ -31,11 +31,12 @@ fn offer(forged: [u8]) {
 
   // A change to the worker's number can make it a true copy of the other's.
   if is_refused or forged == sample(1, 2) {
-    expect collector.missing() == [0]
+    expect collector.missing() == [0] and collector.suspects() == [1]
     collector.collect(sample(0, 2))
     expect collector.report() == :failed("merge", :position_reused(0))
   } else {
     expect collector.missing() == [] and collector.report() is not :incomplete(_, _)
+    expect collector.suspects() is [1] | [0, 1]
   }
 }
 
@@ -91,6 +92,7 @@ test "nor do the spans of many workers, which get joined" (outputs: List<Outline
 
   expect collector.report() is :failed("merge", :out_of_order(_) | :position_reused(_))
     | :bad_input("merge", _, _)
+  expect collector.suspects().all(worker => 0 <= worker < 100)
 }
 
 test "the largest counts that are accepted add up" {
@@ -103,6 +105,7 @@ test "the largest counts that are accepted add up" {
   }
 
   expect collector.report() == :failed("merge", :counts_differ(6 * workers, most * workers))
+  expect collector.suspects() == List.filled_by(workers, worker => worker)
 }
 
 test "nonsense is called damage before the receipt's stage is looked at" {

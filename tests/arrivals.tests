@@ -1,7 +1,8 @@
-// However its receipts arrive, a collector has to say just what absorbing the watchers would.
+// However its receipts arrive, a collector has to say just what absorbing the watchers would, and
+// to suspect just the workers that a look at all their records would.
 import batchcheck { Collector, Grouping, Kind, Merge, Plan, Record, Report, Sort, Total }
 import random
-import ./helpers { sorted_by_key }
+import ./helpers { sorted_by_key, strict_plan }
 
 // Stream 0 is the output, and the rest are runs.
 data Batch { stream: Int, position: Size, records: List<Record> }
@@ -124,4 +125,113 @@ test "and so it does for every kind of fault" {
   }
 
   expect seen.size == 7
+}
+
+// The plain version of the suspects keeps every record.
+type Verdict = sorted | unsorted | reused
+
+fn verdict_on(batches: [Batch], stream: Int, allows_ties: Bool) -> Verdict {
+  var places = List<(Int, Int)>()
+  for batch in batches.filter(batch => batch.stream == stream) {
+    for at, record in batch.records { places.push((batch.position + at, record.key)) }
+  }
+
+  places.sort()
+  var verdict = Verdict.sorted
+  for at in 1..places.size {
+    ((last_position, last_key), (position, key)) = (places[at - 1], places[at])
+    if position == last_position { return :reused }
+    if key < last_key or (key == last_key and not allows_ties) { verdict = :unsorted }
+  }
+
+  verdict
+}
+
+// No key enters twice, so a grouping's totals should be just its records too.
+fn sides_match(batches: [Batch]) -> Bool {
+  var entered = List<(Int, Int)>(), left = List<(Int, Int)>()
+  for batch in batches {
+    edit side = if batch.stream == 0 { left } else { entered }
+    for record in batch.records { side.push((record.key, record.value)) }
+  }
+
+  entered.sorted() == left.sorted()
+}
+
+fn plain_suspects(kind: Kind, shares: [List<Batch>], arrived: Set<Int>) -> List<Int> {
+  all = shares.flatten()
+  is_complete = arrived.size == shares.size
+  may_be_excused = kind is :merge
+    and (not is_complete or [1, 2, 3].any(run => verdict_on(all, run, true) is not :sorted))
+  arrived.keys().sorted().filter(worker => {
+    verdict = verdict_on(shares[worker], 0, kind is not :grouping)
+    verdict is :reused
+      or (verdict is :unsorted and not may_be_excused)
+      or (is_complete and not sides_match(all) and not sides_match(shares[worker]))
+  })
+}
+
+// Deals out a correct stage. Unless a record strays, it enters at the worker where it leaves.
+fn dealt(workers: Size, stray_chance: F64, edit rng: random.Rng) -> List<List<Batch>> {
+  var shares = List.filled(workers, List<Batch>()), owners = Map<Int, Int>()
+  for batch in correct_batches(edit rng) {
+    if batch.stream == 0 {
+      worker = rng.below(workers)
+      for record in batch.records { owners[record.key] = worker }
+      shares[worker].push(batch)
+      continue
+    }
+
+    for at, record in batch.records {
+      worker = if rng.chance(stray_chance) { rng.below(workers) } else { owners[record.key] }
+      shares[worker].push(Batch { ..batch, position: batch.position + at, records: [record] })
+    }
+  }
+
+  shares
+}
+
+// Delivers the receipts at random, and asks for the suspects after each. Returns the last of those.
+fn try_suspects(kind: Kind, faults: Size, edit rng: random.Rng) -> List<Int> {
+  plan = strict_plan(rng.next())
+  var shares = dealt(rng.between(1, 6), [0.0, 0.05, 1.0][rng.below(3)], edit rng)
+  for _ in 0..faults { spoil(edit shares[rng.below(shares.size)], edit rng) }
+  (receipts, absorbed) = watch(kind, plan, shares)
+
+  var collector = Collector.new(kind, "a", plan, shares.size)
+  var arrived = Set<Int>(), suspects = List<Int>(), late_copies = 2
+  while late_copies > 0 {
+    worker = rng.below(shares.size)
+    if rng.chance(0.2) {
+      expect collector.collect(receipts[worker][1..]) fails :damaged
+    } else {
+      collector.collect(receipts[worker])
+      arrived.add(worker)
+    }
+
+    expect suspects.all(earlier => collector.suspects().has(earlier))
+    suspects = collector.suspects()
+    expect suspects == plain_suspects(kind, shares, arrived)
+    if arrived.size == shares.size { late_copies -= 1 }
+  }
+
+  expect collector.report() == absorbed
+  if absorbed is :passed { expect suspects == [] }
+  if absorbed is :failed(_, :counts_differ(_, _) | :sums_differ) { expect suspects != [] }
+  suspects
+}
+
+test "the suspects are the plain version's, in any order of arrival" (kind: Kind, seed: u64) {
+  var rng = random.new(seed)
+  expect try_suspects(kind, 0, edit rng) == []
+  _ = try_suspects(kind, rng.between(1, 5), edit rng)
+}
+
+test "and so they are for spoiled stages with none, one or several" {
+  var rng = random.new(1), sizes = Set<Int>()
+  for round in 0..600 {
+    sizes.add(try_suspects(Kind.all[round % 3], rng.between(1, 4), edit rng).size)
+  }
+
+  expect sizes.has_all(Set.of([0, 1, 2, 3]))
 }
