@@ -92,10 +92,12 @@ pub fn Collector.collect(edit self, written: [u8]) fails Refusal {
   proof pigeonhole_in_range(@receipts.keys(), worker => worker, 0, @workers)
   proof has_room(@receipts.size, @workers)
   if theirs.imbalance() is not none { @unbalanced.push(receipt.worker) }
-  match theirs.output.fault() {
-    some(:out_of_order(_)) if theirs.kind is :merge => @excusable.push(receipt.worker)
-    some(_) => @disordered.push(receipt.worker)
-    none => {}
+  if not receipt.output.is_plainly_in_order(theirs.output.allows_ties) {
+    match theirs.output.fault() {
+      some(:out_of_order(_)) if theirs.kind is :merge => @excusable.push(receipt.worker)
+      some(_) => @disordered.push(receipt.worker)
+      none => {}
+    }
   }
 
   @summary.absorb(theirs) catch _ { panic("the stage and the plan were just compared") }

@@ -163,6 +163,20 @@ pub fn Order.outline(self) -> Outline {
   outline
 }
 
+// Whether it has no fault, and lists its spans lowest first, as `outline` does. That's much quicker
+// to tell than what `fault` would say, since nothing needs sorting.
+pub fn Outline.is_plainly_in_order(self, allows_ties: Bool) -> Bool {
+  if @reused_at is not none or @misplaced_at is not none { return false }
+  for at in 1..@spans.size {
+    (before, span) = (@spans[at - 1], @spans[at])
+    if span.start < before.end or not may_follow(before.last_key, span.first_key, allows_ties) {
+      return false
+    }
+  }
+
+  true
+}
+
 // Returns none if an outline that has found no fault has a span that's empty, or whose keys fall.
 pub fn Order.from_outline(outline: Outline, allows_ties: Bool) -> Order? {
   claim (result is not none) == outline.makes_sense()

@@ -218,3 +218,17 @@ test "an outline can't hide a span that's empty or whose keys fall" {
   spans = [Span { start: 5, end, first_key: 1, last_key }]
   expect Order.from_outline(Outline { spans, reused_at: none, misplaced_at: none }, true) is none
 }
+
+test "a real outline is plainly in order just if it has no fault" (allows_ties: Bool, seed: u64) {
+  var rng = random.new(seed)
+  var batches = rising_batches(10, edit rng)
+  for edit batch in batches {
+    if rng.chance(0.1) { batch.position = rng.below(40) }
+    if rng.chance(0.1) {
+      for edit key in batch.keys { key -= 1 }
+    }
+  }
+
+  expect order_of(batches, allows_ties, edit rng).outline().is_plainly_in_order(allows_ties)
+    == (plain_fault(batches, allows_ties) is none)
+}
