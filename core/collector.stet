@@ -31,6 +31,9 @@ pub type Collector {
   // So no receipts can overflow the counts.
   claim @summary.has_counts_within(@receipts.size * max_count(@workers))
   claim @summary.is_sound()
+  claim every worker in @disordered + @excusable + @unbalanced { @receipts.has(worker) }
+  claim if @summary.seen().is_ordered() { @disordered.is_empty() and @excusable.is_empty() }
+  claim if @unbalanced.is_empty() { @summary.seen().balances() }
 
 pub fn Collector.new(kind: Kind, stage: Str, plan: Plan, workers: Int) -> Collector
     fails WorkerError {
@@ -100,6 +103,7 @@ pub fn Collector.collect(edit self, written: [u8]) fails Refusal {
     }
   }
 
+  proof seen.parts_decide(@summary.seen(), theirs.seen())
   @summary.absorb(theirs) catch _ { panic("the stage and the plan were just compared") }
   @lowest_missing = next_missing(@receipts, @lowest_missing, @workers)
 }
@@ -142,6 +146,8 @@ pub fn Collector.report(self) -> Report {
 
   claim (result is :passed) == ((every worker in 0..@workers { @has(worker) }) and @seen().passes())
   claim if result is :failed(stage, _) | :bad_input(stage, _, _) { stage == @seen().stage }
+  claim (result is :failed(_, :counts_differ(_, _) | :sums_differ))
+    == (@is_complete() and not @seen().balances())
 
   if @lowest_missing < @workers { return :incomplete(@summary.ledger.stage, @lowest_missing) }
   @summary.report()
@@ -150,6 +156,15 @@ pub fn Collector.report(self) -> Report {
 // The workers that the receipts show to have spoiled the stage, lowest first. It may be asked at
 // any time, and later receipts only add to the list.
 pub fn Collector.suspects(self) -> List<Int> {
+  claim every at in 1..result.size { result[at - 1] < result[at] }
+  claim every worker in result { @has(worker) }
+
+  // A stage that passes has none, and a wrong count or wrong sums always have one.
+  claim if @report() returns report { report is not :passed or result.is_empty() }
+  claim if @report() returns report {
+    report is not :failed(_, :counts_differ(_, _) | :sums_differ) or not result.is_empty()
+  }
+
   var suspects = copy @disordered
 
   // A receipt that's missing could yet clear any of the others.

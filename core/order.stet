@@ -166,6 +166,8 @@ pub fn Order.outline(self) -> Outline {
 // Whether it has no fault, and lists its spans lowest first, as `outline` does. That's much quicker
 // to tell than what `fault` would say, since nothing needs sorting.
 pub fn Outline.is_plainly_in_order(self, allows_ties: Bool) -> Bool {
+  claim if result and @makes_sense() { is_in_order(@items(), allows_ties) }
+
   if @reused_at is not none or @misplaced_at is not none { return false }
   for at in 1..@spans.size {
     (before, span) = (@spans[at - 1], @spans[at])
@@ -174,6 +176,7 @@ pub fn Outline.is_plainly_in_order(self, allows_ties: Bool) -> Bool {
     }
   }
 
+  proof if @makes_sense() { sequence.neighbors_decide(@spans, allows_ties) }
   true
 }
 

@@ -32,11 +32,11 @@ pub spec fn agree(plan: Plan, a: [Int], b: [Int]) -> Bool {
   }
 }
 
-pub spec fn Seen.passes(self) -> Bool {
-  @entered == @left
-    and agree(@plan, @sums_in, @sums_out)
-    and is_in_order(@places, @kind is not :grouping)
-}
+pub spec fn Seen.balances(self) -> Bool { @entered == @left and agree(@plan, @sums_in, @sums_out) }
+
+pub spec fn Seen.is_ordered(self) -> Bool { is_in_order(@places, @kind is not :grouping) }
+
+pub spec fn Seen.passes(self) -> Bool { @balances() and @is_ordered() }
 
 // Whether a million such counts would fit in an i128.
 pub spec fn Seen.is_countable(self) -> Bool { @entered < 1 << 107 and @left < 1 << 107 }
@@ -102,6 +102,20 @@ pub proof fn stand_ins_add_up(a: Seen, a_seen: Seen, b: Seen, b_seen: Seen) {
     b_seen.places,
     a.kind is not :grouping,
   )
+}
+
+// A fault in a whole stage's sums is in some part's, and disorder in a part is in the whole.
+pub proof fn parts_decide(a: Seen, b: Seen) {
+  require a.has_stage_of(b)
+
+  claim if a.balances() and b.balances() { a.plus(b).balances() }
+  claim if a.plus(b).is_ordered() { a.is_ordered() and b.is_ordered() }
+
+  if a.balances() and b.balances() {
+    agreement_adds_up(a.plan, a.sums_in, a.sums_out, b.sums_in, b.sums_out)
+  }
+
+  sequence.order_of_both(a.places, b.places, a.kind is not :grouping)
 }
 
 proof fn agreement_adds_up(plan: Plan, a: [Int], like_a: [Int], b: [Int], like_b: [Int]) {

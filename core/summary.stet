@@ -130,6 +130,10 @@ pub fn Summary.absorb(edit self, other: Summary) fails Mismatch {
 // What the watcher that it stands for would report.
 pub fn Summary.report(self) -> Report {
   claim if @is_sound() { (result is :passed) == @seen().passes() }
+  claim if @is_sound() {
+    (result is :failed(_, :counts_differ(_, _) | :sums_differ)) == not @seen().balances()
+  }
+
   claim result is :passed
     or (result is :failed(stage, _) | :bad_input(stage, _, _) and stage == @ledger.stage)
 
@@ -138,6 +142,9 @@ pub fn Summary.report(self) -> Report {
 
 // How what left differs from what entered, if it does.
 pub fn Summary.imbalance(self) -> Fault? {
+  claim if @is_sound() { (result is none) == @seen().balances() }
+  claim result is none | some(:counts_differ(_, _) | :sums_differ)
+
   if @entered != @left { return :counts_differ(@entered, @left) }
   @ledger.fault()
 }

@@ -4,6 +4,10 @@ part of collector
 // Whether this worker's receipt is in.
 internal spec fn Collector.has(self, worker: Int) -> Bool { @receipts.has(worker) }
 
+internal spec fn Collector.is_complete(self) -> Bool {
+  every worker in 0..@workers { @has(worker) }
+}
+
 internal spec fn Collector.receipt_of(self, worker: Int) -> [u8] {
   if @receipts.get(worker) is some(written) { written } else { [] }
 }
