@@ -33,6 +33,7 @@ pub type Collector {
   claim @summary.is_sound()
   claim every worker in @disordered + @excusable + @unbalanced { @receipts.has(worker) }
   claim if @summary.seen().is_ordered() { @disordered.is_empty() and @excusable.is_empty() }
+  claim @summary.kind is :merge or @excusable.is_empty()
   claim if @unbalanced.is_empty() { @summary.seen().balances() }
 
 pub fn Collector.new(kind: Kind, stage: Str, plan: Plan, workers: Int) -> Collector
@@ -158,6 +159,16 @@ pub fn Collector.report(self) -> Report {
 pub fn Collector.suspects(self) -> List<Int> {
   claim every at in 1..result.size { result[at - 1] < result[at] }
   claim every worker in result { @has(worker) }
+
+  // It leaves open which of a merge's workers are excused.
+  claim every worker: Int {
+    is_to_blame = @is_complete() and not @seen().balances() and @is_unbalanced(worker)
+    if is_to_blame or not @is_unordered(worker) {
+      result.has(worker) == is_to_blame
+    } else {
+      result.has(worker) or @seen().kind is :merge
+    }
+  }
 
   // A stage that passes has none, and a wrong count or wrong sums always have one.
   claim if @report() returns report { report is not :passed or result.is_empty() }

@@ -33,6 +33,63 @@ pub fn receipts_pass_if_their_watchers_would(
 
   claim if is_one_stage and not is_complete { succeeds and result.0 is :incomplete(_, _) }
 
+  (collector, whole) = deliver(kind, stage, plan, watchers, arrivals)
+  proof if is_one_stage { seen.stand_ins_pass_alike(collector.seen(), whole.seen()) }
+  (collector.report(), whole.report())
+}
+
+// Returns the report and the suspects of a collector that has had those arrivals.
+pub fn the_right_workers_are_suspected(
+  kind: Kind,
+  stage: Str,
+  plan: Plan,
+  watchers: [Watcher],
+  arrivals: [Size],
+) -> (Report, List<Int>) fails WorkerError | Refusal | Mismatch {
+  require 1 <= watchers.size <= 1_000_000, every worker in arrivals { worker < watchers.size }
+
+  spec is_one_stage = every watcher in watchers { belongs(watcher.seen(), kind, stage, plan) }
+  claim if is_one_stage {
+    succeeds and every worker, watcher in watchers {
+      is_unordered = arrivals.has(worker) and not watcher.seen().is_ordered()
+      is_to_blame = result.0 is :failed(_, :counts_differ(_, _) | :sums_differ)
+        and not watcher.seen().balances()
+
+      // So moving records between workers never makes a suspect, unless the stage's sums are wrong.
+      if is_to_blame or not is_unordered {
+        result.1.has(worker) == is_to_blame
+      } else {
+        result.1.has(worker) or kind is :merge
+      }
+    }
+  }
+
+  (collector, _) = deliver(kind, stage, plan, watchers, arrivals)
+  (collector.report(), collector.suspects())
+}
+
+// Returns the collector, and a watcher that absorbed each worker that arrived once.
+fn deliver(
+  kind: Kind,
+  stage: Str,
+  plan: Plan,
+  watchers: [Watcher],
+  arrivals: [Size],
+) -> (Collector, Watcher) fails WorkerError | Refusal | Mismatch {
+  require 1 <= watchers.size <= 1_000_000, every worker in arrivals { worker < watchers.size }
+
+  spec is_one_stage = every watcher in watchers { belongs(watcher.seen(), kind, stage, plan) }
+  claim if is_one_stage {
+    succeeds
+      and result.0.workers == watchers.size
+      and result.0.seen().kind == kind
+      and result.0.seen().stands_for(result.1.seen())
+      and every worker, watcher in watchers {
+        result.0.has(worker) == arrivals.has(worker)
+          and (not arrivals.has(worker) or result.0.has_noted(worker, watcher.seen()))
+      }
+  }
+
   var receipts = List<List<u8>>()
   for worker, watcher in watchers {
     invariant receipts.size == worker
@@ -59,6 +116,7 @@ pub fn receipts_pass_if_their_watchers_would(
       every each in 0..watchers.size {
         collector.has(each) == arrivals[..at].has(each)
           and (not collector.has(each) or collector.receipt_of(each) == receipts[each])
+          and (not collector.has(each) or collector.has_noted(each, watchers[each].seen()))
       }
     }
 
@@ -72,8 +130,7 @@ pub fn receipts_pass_if_their_watchers_would(
     )
   }
 
-  proof if is_one_stage { seen.stand_ins_pass_alike(collector.seen(), whole.seen()) }
-  (collector.report(), whole.report())
+  (collector, whole)
 }
 
 // Whether a watcher is for this stage, and has seen fewer than 2^107 records on each side.
@@ -100,10 +157,13 @@ fn hand_in(
       and whole.seen().has_stage_of((old whole).seen())
       and collector.has(worker)
       and collector.receipt_of(worker) == written
+      and (if is_copy {
+        collector.has_left_alone(old collector, worker)
+      } else {
+        collector.has_noted(worker, watcher.seen())
+      })
       and every other: Int {
-        other == worker
-          or (collector.has(other) == (old collector).has(other)
-            and collector.receipt_of(other) == (old collector).receipt_of(other))
+        other == worker or collector.has_left_alone(old collector, other)
       }
   }
 
@@ -116,6 +176,15 @@ fn hand_in(
     if ours.stands_for(theirs) and part.stands_for(watcher.seen()) and ours.has_stage_of(part) {
       seen.stand_ins_add_up(ours, theirs, part, watcher.seen())
     }
+  }
+
+  prove every part: Seen {
+    if part.stands_for(watcher.seen()) {
+      part.balances() == watcher.seen().balances()
+        and part.is_ordered() == watcher.seen().is_ordered()
+    }
+  } by {
+    if part.stands_for(watcher.seen()) { seen.stand_ins_pass_alike(part, watcher.seen()) }
   }
 
   collector.collect(written)

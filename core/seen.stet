@@ -84,6 +84,7 @@ pub proof fn stand_ins_pass_alike(stand_in: Seen, seen: Seen) {
   require stand_in.stands_for(seen)
 
   claim stand_in.passes() == seen.passes()
+  claim stand_in.balances() == seen.balances() and stand_in.is_ordered() == seen.is_ordered()
 }
 
 pub proof fn stand_ins_add_up(a: Seen, a_seen: Seen, b: Seen, b_seen: Seen) {

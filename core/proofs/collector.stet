@@ -14,6 +14,26 @@ internal spec fn Collector.receipt_of(self, worker: Int) -> [u8] {
 
 internal spec fn Collector.seen(self) -> Seen { @summary.seen() }
 
+// What it has noted about one worker's receipt.
+internal spec fn Collector.is_unordered(self, worker: Int) -> Bool {
+  @disordered.has(worker) or @excusable.has(worker)
+}
+
+internal spec fn Collector.is_unbalanced(self, worker: Int) -> Bool { @unbalanced.has(worker) }
+
+// Whether those notes are true of what the worker saw.
+internal spec fn Collector.has_noted(self, worker: Int, seen: Seen) -> Bool {
+  @is_unordered(worker) != seen.is_ordered() and @is_unbalanced(worker) != seen.balances()
+}
+
+// Whether it knows just what it did before about a worker.
+internal spec fn Collector.has_left_alone(self, before: Collector, worker: Int) -> Bool {
+  @has(worker) == before.has(worker)
+    and @receipt_of(worker) == before.receipt_of(worker)
+    and @is_unordered(worker) == before.is_unordered(worker)
+    and @is_unbalanced(worker) == before.is_unbalanced(worker)
+}
+
 // Why it should refuse the bytes of an intact receipt of this version, if at all.
 internal spec fn Collector.objection(self, receipt: Receipt, written: [u8]) -> Refusal? {
   (ours, theirs, worker) = (@seen(), seen_in(receipt), receipt.worker)
@@ -37,10 +57,8 @@ internal spec fn Collector.has_added(
   @workers == before.workers
     and @has(worker)
     and @receipt_of(worker) == written
-    and (every other: Int {
-      other == worker
-        or (@has(other) == before.has(other) and @receipt_of(other) == before.receipt_of(other))
-    })
+    and @has_noted(worker, seen)
+    and (every other: Int { other == worker or @has_left_alone(before, other) })
     and @seen() == before.seen().plus(seen)
 }
 
