@@ -136,6 +136,58 @@ passed
 demo/processes.stet has real processes, which test/processes.sh runs, and bench/receipts.stet times
 a stage of many workers. core/envelope.stet and core/receipt.stet give the format.
 
+## Which workers to run again
+
+Ask a collector for its `suspects()`: a list of workers, lowest first, each once.
+
+```stet
+import local/batchcheck { Collector, Grouping, Plan, Record, Total }
+
+fn main() {
+  plan = Plan.new(1e-9, Random.bytes(8).load_le64(0))
+  var collector = Collector.new(:grouping, "total", plan, 3)
+  for worker, sum in [120, 121, 120] {  // Worker 1 is a cent out.
+    var grouping = Grouping.new("total", plan)
+    grouping.enter([Record { key: worker, value: 100 }, Record { key: worker, value: 20 }])
+    grouping.leave_sorted(worker, [Total { key: worker, sum }])
+    collector.collect(grouping.receipt(worker, 3))
+  }
+
+  Console.print("{collector.report()}")
+  Console.print("run again: {collector.suspects()}")
+}
+```
+```text
+stage "total" failed: what left doesn't match what entered
+run again: [1]
+```
+
+| A worker is a suspect if | From when |
+|-|-|
+| it used one of its output's positions twice | Its receipt is in. |
+| its own output is out of order, in a grouping or a sort | Its receipt is in. |
+| its own output is out of order, in a merge whose runs were all sorted | Every receipt is in. |
+| what left it doesn't match what entered it, and the stage's count or sums are wrong | Every receipt is in. |
+
+Every such worker is listed, whichever fault the report gives. You can ask at any time and go on
+collecting, and later receipts only add to the list. A worker's first receipt stands, so after running
+the suspects' shares again, give a new collector their new receipts and the others' old ones.
+
+What the list can't tell you:
+- **Who's to blame, if records move between workers.** A receipt can't tell a record that was lost
+  from one that rightly left at another worker. So when the stage's count or sums are wrong, every
+  worker whose own two sides differ is listed, innocent or not. That includes senders that only show
+  what enters, and receivers that only show what leaves, so it may be all of them. **Only take a
+  machine out of service on this list's word if each record leaves the worker that saw it enter.**
+- **That the stage is right.** Only the report says that. A fault in order or positions that lies only
+  between two workers' outputs names neither, and the report gives its position. Nobody is listed for
+  an unsorted run, or for disorder in a merge that had one, whichever worker saw it.
+- **Everything, while a receipt is missing.** That worker isn't a suspect, and the table's last two
+  rows wait for it, since its receipt could clear the others.
+- **What the sums miss.** Faults that cancel out look like a record that moved, as when one worker
+  loses a record and another adds the same one. And each faulty worker's own sums may agree by chance,
+  as often as the miss probability, so check the stage again after running its suspects.
+
 ## How it works
 
 A check has four buckets and a 15-bit prime modulus, which the seed picks. A seeded hash sends each
@@ -207,6 +259,13 @@ Proved:
 - **A receipt that's cut short, lengthened or changed in one byte is refused as damaged.** No refusal
   changes the collector, and nor does a second copy. An intact receipt of this version is refused
   only for the reasons above, and for the first that applies.
+- **A wrong count or wrong sums always have a suspect, and a stage that passes has none.** Suspects
+  are listed lowest first, each once, and a missing worker is never one.
+- **A grouping's or a sort's suspects are just those in the table of suspects,** after any arrivals.
+  Its last row takes the report's word that the stage's count or sums are wrong, and lists a worker if
+  its counts differ, or one of the plan's checks sees a difference. A merge lists all those in that
+  row, and no others whose own output is in order and uses each position once. This too is for fewer
+  than 2^107 records on each side.
 - Reading a receipt's bytes never panics, and no receipts overflow a collector's counts.
 
 Only tested:
@@ -221,17 +280,21 @@ Only tested:
 - Which of a stage's faults is reported, at which position, and which of several unsorted runs.
 - That a collector's report of a failure is the very one that absorbing would give, and so which run
   it blames.
+- Which of a merge's workers are suspects for their output's order or positions, and which are excused.
+- That the list of suspects is the very same in any order of arrival, and that it only grows.
 - That a retried worker writes the same bytes, and how many it writes.
 - That a receipt of another version is refused as such. tests/version.tests fails if receipts or
   their sums change while the version doesn't.
-- That the rest of collecting and reporting survives a forged receipt.
+- That the rest of collecting, reporting and listing suspects survives a forged receipt.
 - How much memory a watcher or a collector holds.
 
 Checked at run time: a count of records that would reach 2^127 panics. So do a few tests and lookups
 that only a bug in this package could make fail.
 
-To read the claims, start with proved.stet, and then each watcher's `report`. For receipts, start with
-core/laws.stet and core/collector.stet. core/cell.stet, core/sequence.stet and core/seen.stet define
-their words, and core/proofs/ has most of the lemmas. A project that imports the package doesn't have
-to prove any of this again, as long as the package has no `proved require`. slow/importer.sh checks
-that. It takes over a minute, so run it by hand from this folder, as `stet test --scripts` doesn't.
+To read the claims, start with proved.stet, and then each watcher's `report`. For receipts and
+suspects, start with core/laws.stet and core/collector.stet. core/cell.stet, core/sequence.stet and
+core/seen.stet define their words, and core/proofs/ has most of the lemmas.
+
+A project that imports the package doesn't have to prove any of this again, as long as the package has
+no `proved require`. slow/importer.sh checks that. It takes over a minute, so run it by hand from this
+folder, as `stet test --scripts` doesn't.

@@ -4,7 +4,7 @@
 // Make a Plan, and a watcher for each stage. Show the watcher each batch of records that enters or
 // leaves, and ask for its report at the end. Give each thread a new watcher of its own, and combine
 // them with `absorb`. If the workers are separate processes, have each write a `receipt`, and give
-// those to a Collector.
+// those to a Collector, which can also say which workers to run again.
 
 pub module
 

@@ -18,7 +18,7 @@ block() {
     $0 == start { inside = ++count == wanted }' "$package/README.md"
 }
 
-for example in 1 2; do
+for example in 1 2 3; do
   block stet $example > src/main.stet
   test "$(stet run src/main.stet)" = "$(block text $example)"
   stet prove > proof.txt
