@@ -21,7 +21,12 @@ block() {
 for example in 1 2 3; do
   block stet $example > src/main.stet
   test "$(stet run src/main.stet)" = "$(block text $example)"
-  stet prove > proof.txt
+  stet prove -v > proof.txt 2>&1 || { cat proof.txt; exit 1; }
   cat proof.txt
-  test "$(grep -c '^Proved' proof.txt)" = 0
+
+  # `Proved` only counts a project's own claims. The package's show by what their proofs assume of
+  # std, and by the long searches that get saved.
+  grep -q '^Checked' proof.txt
+  test "$(grep -c '^Proved\|^Assumed' proof.txt)" = 0
+  test ! -e proofs
 done
