@@ -296,5 +296,6 @@ suspects, start with core/laws.stet and core/collector.stet. core/cell.stet, cor
 core/seen.stet define their words, and core/proofs/ has most of the lemmas.
 
 A project that imports the package doesn't have to prove any of this again, as long as the package has
-no `proved require`. slow/importer.sh checks that. It takes over a minute, so run it by hand from this
-folder, as `stet test --scripts` doesn't.
+no `proved require`. test/importer.sh checks that in seconds, on a copy without the package's `must`
+line, which is what makes `stet add` slow. slow/importer.sh checks the package as it is. That can take
+over a minute, so run it by hand from this folder, as `stet test --scripts` doesn't.
