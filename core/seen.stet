@@ -115,8 +115,6 @@ pub proof fn parts_decide(a: Seen, b: Seen) {
   if a.balances() and b.balances() {
     agreement_adds_up(a.plan, a.sums_in, a.sums_out, b.sums_in, b.sums_out)
   }
-
-  sequence.order_of_both(a.places, b.places, a.kind is not :grouping)
 }
 
 proof fn agreement_adds_up(plan: Plan, a: [Int], like_a: [Int], b: [Int], like_b: [Int]) {

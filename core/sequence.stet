@@ -96,7 +96,7 @@ proof fn fit_either_way(a: [Span], b: [Span], allows_ties: Bool) {
   }
 }
 
-pub proof fn order_of_both(a: [Span], b: [Span], allows_ties: Bool) {
+proof fn order_of_both(a: [Span], b: [Span], allows_ties: Bool) {
   claim is_in_order(a + b, allows_ties)
     == (is_in_order(a, allows_ties) and is_in_order(b, allows_ties) and all_fit(a, b, allows_ties))
 }
