@@ -155,7 +155,8 @@ pub fn Collector.report(self) -> Report {
 }
 
 // The workers that the receipts show to have spoiled the stage, lowest first. It may be asked at
-// any time, and later receipts only add to the list.
+// any time, and later receipts only add to the list. If the stage's count or sums are wrong, it has
+// every worker whose own two sides differ, even one that only passed records on to another.
 pub fn Collector.suspects(self) -> List<Int> {
   claim every at in 1..result.size { result[at - 1] < result[at] }
   claim every worker in result { @has(worker) }
