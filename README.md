@@ -229,44 +229,48 @@ bench/main.stet times that case, on records that are in the cache:
 
 ## What's proved, and what's tested
 
-The watchers' proofs cover any batches, in any order, on any number of watchers that are absorbed
-into one. They go all the way through the fast paths, and are about calls that return.
+The proofs cover any batches, in any order, on any number of threads, and receipts that arrive in any
+order and any number of times. They're about the fast code that really runs. They say nothing of a
+call that panics (see "Checked at run time" below), and they take each worker to have seen fewer than
+2^107 records on each side.
 
-Proved:
+Proved of plans and watchers:
 - **A correct stage is never accused.** A sort or a merge passes if the records that left are the
   ones that entered, no position was used twice, and no key is less than one at an earlier position.
   A grouping passes if each key's totals add up to its values, and those shown to `leave_sorted`
   have positions of their own and keys that rise.
 - **An output that's out of order, or uses a position twice, never passes.** Nor does a sort or a
   merge with more or fewer records than entered. This leaves nothing to chance.
-- **Every check of the plan is heard.** A stage passes only if all four checks of each of its plan's
-  layers agree, just as if each record had been hashed by itself and added to its buckets once.
+- **No check or record is skipped.** A stage passes only if its two sides agree in every check of its
+  plan, with each record added once. How seldom they agree on a wrong answer is only tested.
 - **No value or total overflows the checker.** Each bucket is the remainder of its exact sum, however
-  large that is, and a sort's bit counters are emptied before they fill.
-- A merge is failed for an output that's out of order only if all its runs were sorted. A run that
-  it blames really was out of order, or used a position twice. It blames none if the counts or the
-  checks disagree.
+  large that is.
+- A `Merge` watcher is failed for disorder only if all its runs were sorted. A run that it blames
+  really was out of order, or used a position twice. It blames no run if the counts or the checks
+  disagree. Whether a collector puts disorder down to a run or to the merge is only tested.
 - Every miss probability from 1.17e-19 to 1 gets a plan, and nothing else does. The plan has the
   fewest layers of any configuration whose listed miss probability meets it.
 - A failure names its own stage. `Report.first_failure` returns the first of its reports that isn't
   a pass, and passes only if all do.
 - `absorb` refuses just the watchers that have another name or plan, and then changes nothing.
-- **Once every receipt is in, a stage passes exactly if absorbing its watchers once each would pass,**
-  in whatever order and however often the receipts arrive, and none of them is refused. This is for
-  watchers of any kind that have counted fewer than 2^107 records on each side.
+
+Proved of collectors:
+- **Once every receipt is in, a stage passes exactly if absorbing its watchers once each would pass.**
+  None of those watchers' receipts is refused.
 - **A stage never passes while a worker's receipt is missing.** The report is `:incomplete` just then,
   and names the lowest. `missing()` lists just those workers, lowest first.
-- **A receipt that's cut short, lengthened or changed in one byte is refused as damaged.** No refusal
-  changes the collector, and nor does a second copy. An intact receipt of this version is refused
-  only for the reasons above, and for the first that applies.
-- **A wrong count or wrong sums always have a suspect, and a stage that passes has none.** Suspects
-  are listed lowest first, each once, and a missing worker is never one.
-- **A grouping's or a sort's suspects are just those in the table of suspects,** after any arrivals.
-  Its last row takes the report's word that the stage's count or sums are wrong, and lists a worker if
-  its counts differ, or one of the plan's checks sees a difference. A merge lists all those in that
-  row, and no others whose own output is in order and uses each position once. This too is for fewer
-  than 2^107 records on each side.
-- Reading a receipt's bytes never panics, and no receipts overflow a collector's counts.
+- **A receipt that's cut short, lengthened or changed in one byte is refused as damaged.** An intact
+  receipt of this version is refused only for a reason in the table of refusals, and for the first
+  that applies. No refusal changes the collector, and nor does a second copy.
+- **A report of a wrong count or wrong sums always comes with a suspect, and a pass with none.** That
+  doesn't make the suspect guilty: if records move between workers, the list may name only innocent
+  ones, and leave the faulty one out.
+- Suspects are listed lowest first, each once, and a missing worker is never one.
+- **A grouping's or a sort's suspects are exactly those in the table of suspects.** In its last row,
+  a worker's sides "don't match" if their counts differ, or a check sees a difference.
+- For a merge, the workers in that last row are all listed, and any other suspect really did put its
+  own output out of order or use a position twice.
+- No bytes make the collector panic while it decodes them, and no receipts overflow its counts.
 
 Only tested:
 - The miss probabilities. The proofs stop at "all the checks agree", and don't say how seldom that
@@ -278,14 +282,14 @@ Only tested:
   typical fault, and not as a limit for every one. The hash isn't cryptographic, and a worker that
   knows the seed can cheat on purpose.
 - Which of a stage's faults is reported, at which position, and which of several unsorted runs.
-- That a collector's report of a failure is the very one that absorbing would give, and so which run
-  it blames.
-- Which of a merge's workers are suspects for their output's order or positions, and which are excused.
+- That a collector's report of a failure is the very one that absorbing would give.
+- That a merge's worker is listed for its own disorder or for using a position twice, and that an
+  unsorted run excuses just the disorder.
 - That the list of suspects is the very same in any order of arrival, and that it only grows.
 - That a retried worker writes the same bytes, and how many it writes.
 - That a receipt of another version is refused as such. tests/version.tests fails if receipts or
   their sums change while the version doesn't.
-- That the rest of collecting, reporting and listing suspects survives a forged receipt.
+- That a forged receipt, once it's decoded, can't crash collecting, reporting or listing suspects.
 - How much memory a watcher or a collector holds.
 
 Checked at run time: a count of records that would reach 2^127 panics. So do a few tests and lookups
