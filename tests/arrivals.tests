@@ -166,6 +166,7 @@ fn plain_suspects(kind: Kind, shares: [List<Batch>], arrived: Set<Int>) -> List<
   arrived.keys().sorted().filter(worker => {
     verdict = verdict_on(shares[worker], 0, kind is not :grouping)
     verdict is :reused
+      or (kind is :merge and [1, 2, 3].any(run => verdict_on(shares[worker], run, true) is :reused))
       or (verdict is :unsorted and not may_be_excused)
       or (is_complete and not sides_match(all) and not sides_match(shares[worker]))
   })

@@ -1,5 +1,6 @@
 // A merge that reads a position of a run twice.
 import batchcheck { Collector, Merge, Plan, Record }
+import random
 
 fn plan() -> Plan { Plan.new(1e-9, 1) }
 
@@ -74,4 +75,44 @@ test "nobody is a suspect for disorder in a merge that has a repeat" {
     == (`stage "merge" failed: in run 0, position 1 entered twice`, [])
   expect judged([swapper, merger([(-1, 9, [3]), (-1, 9, [3])], [(2, [3, 3])])])
     == (`stage "merge" failed: in run -1, position 9 entered twice`, [1])
+}
+
+// Deals out any stretches of three runs, of which the last is unsorted. All that entered leaves,
+// usually in order, so the counts and sums are right. Returns the workers, and each run and
+// position that each of them read.
+fn any_merge(edit rng: random.Rng) -> (List<Merge>, List<List<(Int, Int)>>) {
+  var workers = List.filled(rng.between(1, 4), Merge.new("merge", plan()))
+  var reads = List.filled(workers.size, List<(Int, Int)>()), output = List<Int>()
+  (batches, spread) = [(4, 6), (20, 200), (200, 20_000)][rng.below(3)]
+  first = [0, (1 << 56) - spread][rng.below(2)]
+  for _ in 0..rng.between(1, batches) {
+    (worker, run, start) = (rng.below(workers.size), rng.between(-1, 1), first + rng.below(spread))
+    positions = List.filled_by(rng.below(5), at => start + at)
+    keys = positions.map(position => if run == 1 { -position } else { position / 2 })
+    workers[worker].enter(run, start, with_keys(keys))
+    reads[worker].extend(positions.map(position => (run, position)))
+    output.extend(keys)
+  }
+
+  if rng.chance(0.7) { output.sort() }
+  workers[0].leave(0, with_keys(output))
+  (workers, reads)
+}
+
+fn lowest_repeat(reads: [(Int, Int)]) -> (Int, Int)? {
+  reads.filter(place => reads.count(other => other == place) > 1).min()
+}
+
+test "a merge is failed for a repeat just if it has one, and its lowest is named" (seed: u64) {
+  var rng = random.new(seed)
+  (workers, reads) = any_merge(edit rng)
+  (report, suspects) = judged(workers)
+  if lowest_repeat(reads.flatten()) is some((run, position)) {
+    expect report == "stage \"merge\" failed: in run {run}, position {position} entered twice"
+    for worker, own in reads {
+      expect suspects.has(worker) == (lowest_repeat(own) is not none)
+    }
+  } else {
+    expect not report.contains("twice")
+  }
 }
