@@ -32,6 +32,7 @@
 11. When a collector reports a wrong count or wrong sums, it has at least one suspect.
 12. The suspects are the same in whatever order and however often the receipts arrive, and asking for
     them changes nothing.
+13. A merge in which a run's position entered twice never passes.
 
 ## Other rules
 ### Judging a stage
@@ -45,10 +46,13 @@ These hold for a collector's reports as they do for a watcher's.
 - A stage that has seen no records passes.
 - The largest plan is offered, with its warning in README.md.
 - A stage with several faults reports one: a wrong count, or else wrong sums, or else the lowest
-  position that was used twice, or else the lowest that's out of order.
+  output position that was used twice, or else a run's position that entered twice, or else the
+  lowest position that's out of order.
+- A merge fails if a position of a run enters twice, at one worker or at two, even with different
+  records. It names the lowest such run, and that run's lowest such position.
 - A merge whose output is right passes even if a run was unsorted. An unsorted run never excuses a
-  lost or changed record, or an output position that's used twice. A run that uses a position twice
-  counts as unsorted. Of several unsorted runs, the one with the lowest number is named.
+  lost or changed record, or a position that's used or enters twice. Of several unsorted runs, the
+  one with the lowest number is named.
 - Each stage is judged by itself. To cover the way between two stages, show the second's `enter` the
   same batch as the first's `leave`.
 - A refused `absorb` changes nothing.
@@ -68,8 +72,10 @@ README.md gives the rules for writing, collecting and reporting. Besides those:
 - A worker is a suspect as soon as its receipt shows that it used one of its output's positions twice,
   or that its own output is out of order, even across a gap. A key that a grouping's worker repeats
   in `leave_sorted` counts as disorder.
-- In a merge, disorder counts only once every receipt is in, and only if no run was unsorted, whoever
-  saw that run. An unsorted run excuses nothing else.
+- A merge's worker is also a suspect as soon as its own receipt shows that a position of a run entered
+  twice. An overlap between two workers' shares names neither.
+- In a merge, disorder counts only once every receipt is in, and only if no run was unsorted or had a
+  position enter twice, whoever saw that run. Such a run excuses nothing else.
 - Once every receipt is in, and the stage's count or sums are wrong, each worker whose own count or
   sums differ is a suspect too.
 - A fault in order or positions that lies only between two workers' outputs names neither.

@@ -20,7 +20,9 @@ pub type Collector {
   lowest_missing: Size = 0,
   // The workers whose own output is at fault, whatever the other receipts say.
   disordered: List<Int> = [],
-  // A merge's workers whose own output is only out of order, which an unsorted run would excuse.
+  // A merge's workers that saw a position of a run enter twice.
+  repeating: List<Int> = [],
+  // A merge's workers whose own output is only out of order, which a fault in a run would excuse.
   excusable: List<Int> = [],
   // Those whose own two sides differ. That's no fault if their records just moved between workers.
   unbalanced: List<Int> = [],
@@ -104,6 +106,11 @@ pub fn Collector.collect(edit self, written: [u8]) fails Refusal {
     }
   }
 
+  if not receipt.runs.all(run => run.outline.is_plainly_in_order(true))
+      and theirs.runs.first_repeat() is not none {
+    @repeating.push(receipt.worker)
+  }
+
   proof seen.parts_decide(@summary.seen(), theirs.seen())
   @summary.absorb(theirs) catch _ { panic("the stage and the plan were just compared") }
   @lowest_missing = next_missing(@receipts, @lowest_missing, @workers)
@@ -177,11 +184,11 @@ pub fn Collector.suspects(self) -> List<Int> {
     report is not :failed(_, :counts_differ(_, _) | :sums_differ) or not result.is_empty()
   }
 
-  var suspects = copy @disordered
+  var suspects = @disordered + @repeating
 
   // A receipt that's missing could yet clear any of the others.
   if @lowest_missing == @workers {
-    if @summary.runs.are_sorted() { suspects.extend(@excusable) }
+    if @summary.runs.are_in_order() { suspects.extend(@excusable) }
     if @summary.imbalance() is not none { suspects.extend(@unbalanced) }
   }
 

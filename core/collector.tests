@@ -90,8 +90,7 @@ test "nor do the spans of many workers, which get joined" (outputs: List<Outline
     collector.collect(Receipt { ..real, worker, output }.write())
   }
 
-  expect collector.report() is :failed("merge", :out_of_order(_) | :position_reused(_))
-    | :bad_input("merge", _, _)
+  expect collector.report() is :failed("merge", :position_reused(_) | :entered_twice(0, 0))
   expect collector.suspects().all(worker => 0 <= worker < 100)
 }
 

@@ -12,7 +12,7 @@ import ./summary { Summary, is_receipt_of }
 import ./workers { WorkerError }
 
 // Watches a stage that merges sorted runs. It has to do all that a sort does, unless one of its
-// runs wasn't sorted.
+// runs wasn't sorted, and no position of a run may enter twice.
 pub type Merge { internal readonly as_sort: Sort, runs: Runs }
   claim @runs.are_trusted()
 
@@ -95,7 +95,7 @@ pub fn Merge.report(self) -> Report {
       and sort.checks_agree()
   }
 
-  @runs.explain(@as_sort.report())
+  @runs.explain(@as_sort.ledger.stage, @as_sort.report())
 }
 
 // Returns bytes that stand for all that it has seen or absorbed, for a Collector in any process.

@@ -6,6 +6,7 @@ pub type Fault =
   | out_of_order(position: Int)
   | key_not_rising(position: Int)
   | position_reused(position: Int)
+  | entered_twice(run: Int, position: Int)
 
 pub type Report =
   | passed
@@ -25,6 +26,7 @@ Fault is Shown {
       :out_of_order(position) => "the record at position {position} is out of order"
       :key_not_rising(position) => "the key at position {position} is repeated or out of order"
       :position_reused(position) => "position {position} was used twice"
+      :entered_twice(run, position) => "in run {run}, position {position} entered twice"
     }
   }
 }

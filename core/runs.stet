@@ -1,7 +1,7 @@
 // The order of each of the runs that enter a merge.
 import ./order { Order, Outline }
 import ./records { Record, is_rising, keys_of }
-import ./report { Report }
+import ./report { Fault, Report }
 import ./sequence { is_in_order, placed }
 import ./spans { Span }
 
@@ -110,14 +110,27 @@ pub fn Runs.from_list(runs: [Run]) -> Runs? {
   Runs { orders }
 }
 
-// A run that uses a position twice counts as unsorted.
-pub fn Runs.are_sorted(self) -> Bool { @orders.all((_, order) => order.fault() is none) }
+// Whether every run is sorted, and has no position that entered twice.
+pub fn Runs.are_in_order(self) -> Bool { @orders.all((_, order) => order.fault() is none) }
 
-// Turns a sort's report into a merge's. An unsorted run explains an unsorted output, but not a
-// record that was lost or changed.
-pub fn Runs.explain(self, take report: Report) -> Report {
+// The lowest position that entered twice, in the lowest run that has one.
+pub fn Runs.first_repeat(self) -> Fault? {
+  var lowest: (Int, Int)? = none
+  for run, order in @orders {
+    if lowest is some((found, _)) and found < run { continue }
+    if order.fault() is some(:position_reused(position)) { lowest = (run, position) }
+  }
+
+  (run, position) = try lowest
+  :entered_twice(run, position)
+}
+
+// Turns a sort's report into a merge's. A position that entered twice fails it, whatever the order
+// of its output. An unsorted run explains an unsorted output, but not a record that was lost or
+// changed.
+pub fn Runs.explain(self, stage: Str, take report: Report) -> Report {
   claim result == report
-    or (report is :failed(stage, :out_of_order(_))
+    or (report is :failed(_, :out_of_order(_))
       and result is :bad_input(named, run, _)
       and named == stage
       and (not @are_trusted() or not is_in_order(@places_in(run), true)))
@@ -125,7 +138,11 @@ pub fn Runs.explain(self, take report: Report) -> Report {
     every run: Int { is_in_order(@places_in(run), true) }
   }
 
-  if report is :failed(stage, :out_of_order(_)) {
+  if report is :passed | :failed(_, :out_of_order(_)) and @first_repeat() is some(fault) {
+    return :failed(stage, fault)
+  }
+
+  if report is :failed(_, :out_of_order(_)) {
     for run in @orders.keys().sorted() {
       if @orders[run].fault() is some(fault) { return :bad_input(stage, run, fault) }
     }

@@ -16,7 +16,7 @@ import ./workers { WorkerError }
 // Watches a stage that sorts records by rising key. The buckets count whole records, so the two
 // sides agree if the records that left are the ones that entered.
 pub type Sort {
-  ledger: Ledger,
+  internal readonly ledger: Ledger,
   entering: Counter,
   leaving: Counter,
   output: Order,

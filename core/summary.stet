@@ -137,7 +137,7 @@ pub fn Summary.report(self) -> Report {
   claim result is :passed
     or (result is :failed(stage, _) | :bad_input(stage, _, _) and stage == @ledger.stage)
 
-  @runs.explain(@ledger.report_of(@imbalance() else @output.fault()))
+  @runs.explain(@ledger.stage, @ledger.report_of(@imbalance() else @output.fault()))
 }
 
 // How what left differs from what entered, if it does.

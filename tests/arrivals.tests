@@ -118,7 +118,7 @@ test "and so it does for every kind of fault" {
       :failed(_, :out_of_order(_)) => "order"
       :failed(_, :key_not_rising(_)) => "keys"
       :failed(_, :position_reused(_)) => "reuse"
-      :bad_input(_, _, :position_reused(_)) => "reuse in a run"
+      :failed(_, :entered_twice(_, _)) => "reuse in a run"
       :bad_input(_, _, _) => "order in a run"
       :passed | :incomplete(_, _) => continue
     })

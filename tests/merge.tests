@@ -42,12 +42,12 @@ test "an unsorted run doesn't excuse a position that's used twice" {
   expect merge.report() == :failed("merge", :position_reused(0))
 }
 
-test "a run that uses a position twice is blamed like an unsorted one" {
+test "a run that uses a position twice fails the merge, even if the records differ" {
   var merge = Merge.new("merge", strict_plan())
   merge.enter(0, 0, with_keys([1, 2]))
   merge.enter(0, 0, with_keys([3]))
   merge.leave(0, with_keys([3, 1, 2]))
-  expect merge.report() == :bad_input("merge", 0, :position_reused(0))
+  expect merge.report() == :failed("merge", :entered_twice(0, 0))
 }
 
 test "a right answer passes even if a run was unsorted" {
