@@ -2,8 +2,9 @@
 //
 // Each batch is checked by itself, and then only its two ends are kept. Batches that touch are
 // joined, so memory grows with the gaps between them, and not with the records.
-part proofs/order
+part proofs/order, proofs/reuse
 
+import ./positions { count_alike, covering, covers, is_known, none_is_empty, times_used }
 import ./records { Keyed, Record, keys_of, keys_at, keys_before, is_rising }
 import ./report { Fault }
 import ./sequence {
@@ -28,9 +29,23 @@ pub type Order {
   claim if @is_trusted {
     stand_for(is_clean(@reused_at, @misplaced_at), @spans.all(), @seen, @allows_ties)
   }
+  claim none_is_empty(@spans.all())
+
+// How often it has seen a position used, if it knows: 0, 1 or more.
+pub spec fn Order.times_used(self, position: Int) -> Int {
+  times_used(@reused_at, @spans.all(), position)
+}
+
+pub spec fn Order.knows(self, position: Int) -> Bool { is_known(@reused_at, position) }
 
 // All that matters about an order, as plain data for a receipt.
 pub data Outline { spans: List<Span>, reused_at: Int?, misplaced_at: Int? }
+
+pub spec fn Outline.times_used(self, position: Int) -> Int {
+  times_used(@reused_at, @spans, position)
+}
+
+pub spec fn Outline.knows(self, position: Int) -> Bool { is_known(@reused_at, position) }
 
 pub spec fn Outline.makes_sense(self) -> Bool {
   not is_clean(@reused_at, @misplaced_at) or are_sound(@spans)
@@ -71,6 +86,13 @@ pub fn Order.add<T: Keyed>(edit self, position: Size, items: [T], is_known_in_or
   }
 
   claim @allows_ties == old @allows_ties and @seen == old @seen + placed(position, keys)
+  claim every at: Int {
+    is_in_batch = position <= at < position + items.size
+    if @knows(at) {
+      (old self).knows(at)
+        and count_alike(@times_used(at), (old self).times_used(at) + Int(is_in_batch))
+    }
+  }
 
   if items.is_empty() { return }
   if not is_known_in_order and first_misplaced(items, @allows_ties) is some(at) {
@@ -96,6 +118,13 @@ pub fn Order.add<T: Keyed>(edit self, position: Size, items: [T], is_known_in_or
 pub fn Order.absorb(edit self, other: Order) {
   claim @is_trusted == (old @is_trusted and other.is_trusted and @allows_ties == other.allows_ties)
   claim @allows_ties == old @allows_ties and @seen == old @seen + other.seen
+  claim every at: Int {
+    if @knows(at) {
+      (old self).knows(at)
+        and other.knows(at)
+        and count_alike(@times_used(at), (old self).times_used(at) + other.times_used(at))
+    }
+  }
 
   @is_trusted = proof_only(@is_trusted and other.is_trusted and @allows_ties == other.allows_ties)
   proof if @is_trusted { adds_another(old self, other) }
@@ -115,6 +144,15 @@ pub fn Order.fault(self) -> Fault? {
   claim if @is_trusted { (result is none) == is_in_order(@seen, @allows_ties) }
   claim result is none | some(:position_reused(_) | :out_of_order(_) | :key_not_rising(_))
 
+  // If any position was used twice, it names the lowest.
+  claim if result is some(:position_reused(reused)) {
+    every at: Int {
+      at > reused or (@knows(at) and (@times_used(at) > 1) == (at == reused))
+    }
+  } else {
+    every at: Int { @knows(at) and @times_used(at) <= 1 }
+  }
+
   var reused_at = @reused_at, misplaced_at = @misplaced_at, end = 0, last_key: Int? = none
   var visited: ProofOnly<List<Span>> = proof_only([])
   @spans.by_start(edit visited, span => {
@@ -129,6 +167,10 @@ pub fn Order.fault(self) -> Fault? {
       end == 0 and last_key is none
     }
 
+    invariant has_swept(@reused_at, reused_at, end, visited)
+
+    proof sweeps_next(@reused_at, reused_at, end, visited, span)
+
     // Positions may be skipped, so the keys on either side of a gap are neighbors too.
     if span.start < end {
       reused_at = lowest(reused_at, span.start)
@@ -140,6 +182,7 @@ pub fn Order.fault(self) -> Fault? {
   })
 
   proof if @is_trusted { chain_gives_verdict(self, visited) }
+  proof arrival_keeps_uses(visited, @spans.all())
   if reused_at is some(position) { return :position_reused(position) }
   position = try misplaced_at
   if @allows_ties { :out_of_order(position) } else { :key_not_rising(position) }
@@ -150,6 +193,11 @@ pub fn Order.fault(self) -> Fault? {
 // yet fill.
 pub fn Order.outline(self) -> Outline {
   claim if @is_trusted { result.stands_for(@seen, @allows_ties) }
+  claim every at: Int {
+    if result.knows(at) {
+      @knows(at) and count_alike(result.times_used(at), @times_used(at))
+    }
+  }
 
   var joined = copy self
   joined.join()
@@ -187,13 +235,25 @@ pub fn Order.from_outline(outline: Outline, allows_ties: Bool) -> Order? {
     order.is_trusted and order.allows_ties == allows_ties and order.seen == outline.items()
   }
 
+  claim if result is some(order) {
+    every at: Int {
+      order.knows(at) == outline.knows(at) and order.times_used(at) == outline.times_used(at)
+    }
+  }
+
   has_fault = outline.reused_at is not none or outline.misplaced_at is not none
   var spans = Spans.new()
   for at, span in outline.spans {
-    invariant spans.all() == outline.spans[..at]
+    invariant has_fault or spans.all() == outline.spans[..at]
+    invariant none_is_empty(spans.all())
+    invariant every position: Int {
+      covering(spans.all(), position) == covering(outline.spans[..at], position)
+    }
 
     if not has_fault and (span.end <= span.start or span.last_key < span.first_key) { return none }
-    spans.push(span)
+
+    // Only a forged span is empty. If it were kept, it could be taken for a reuse of its start.
+    if span.start < span.end { spans.push(span) }
   }
 
   proof stands_for_its_own_items(outline, allows_ties)
@@ -210,6 +270,7 @@ pub fn Order.from_outline(outline: Outline, allows_ties: Bool) -> Order? {
 // Sorts the spans, and joins those that touch or overlap.
 fn Order.join(edit self) {
   claim @allows_ties == old @allows_ties and @seen == old @seen and @is_trusted == old @is_trusted
+  claim keeps_uses(old @reused_at, (old @spans).all(), @reused_at, @spans.all())
 
   spec was_clean = is_clean(@reused_at, @misplaced_at)
   unjoined = replace(edit @spans, Spans.new())
@@ -225,6 +286,9 @@ fn Order.join(edit self) {
       @allows_ties,
     )
 
+    invariant has_kept_uses(old @reused_at, @reused_at, @spans.all(), open, visited)
+
+    proof keeps_next(old @reused_at, @reused_at, @spans.all(), open, visited, span)
     proof takes_next(
       was_clean,
       is_clean(@reused_at, @misplaced_at),
@@ -254,6 +318,7 @@ fn Order.join(edit self) {
     has_joined_all(old self, is_clean(@reused_at, @misplaced_at), @spans.all(), open, visited)
   }
 
+  proof arrival_keeps_uses(visited, unjoined.all())
   if open is some(closed) { @spans.push(closed) }
   @spans_after_join = @spans.size
 }

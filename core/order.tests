@@ -232,3 +232,15 @@ test "a real outline is plainly in order just if it has no fault" (allows_ties: 
   expect order_of(batches, allows_ties, edit rng).outline().is_plainly_in_order(allows_ties)
     == (plain_fault(batches, allows_ties) is none)
 }
+
+test "a forged span that's empty isn't taken for a reused position" {
+  whole = Span { start: 0, end: 9, first_key: 1, last_key: 1 }
+  empty = Span { ..whole, start: each(0, 5), end: 0 }
+  outline = Outline {
+    spans: each([whole, empty], [empty, whole]),
+    reused_at: none,
+    misplaced_at: 7,
+  }
+
+  expect Order.from_outline(outline, true)?.fault() == :out_of_order(7)
+}
