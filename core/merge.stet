@@ -6,6 +6,7 @@ import ./report { Report }
 import ./runs { Runs }
 import ./seen { Seen }
 import ./sequence { is_in_order, placed }
+import ./shares { has_repeat, is_first_repeat, times_entered }
 import ./sort { Sort }
 import ./spans { Span }
 import ./summary { Summary, is_receipt_of }
@@ -19,12 +20,18 @@ pub type Merge { internal readonly as_sort: Sort, runs: Runs }
 // The position and the key of each record that it saw enter in one run.
 internal spec fn Merge.places_in(self, run: Int) -> [Span] { @runs.places_in(run) }
 
+// How often it saw a position of a run enter.
+internal spec fn Merge.times_entered(self, run: Int, position: Int) -> Int {
+  times_entered(@runs.shares, run, position)
+}
+
 internal spec fn Merge.seen(self) -> Seen { Seen { ..@as_sort.seen(), kind: :merge } }
 
 pub fn Merge.new(stage: Str, plan: Plan) -> Merge {
   spec sort = Sort.new(stage, plan)
   claim result.as_sort.has_also_seen(sort, [], [], [])
   claim every run: Int { result.places_in(run).size == 0 }
+  claim result.runs.shares.size == 0
 
   Merge { as_sort: Sort.new(stage, plan), runs: Runs.new() }
 }
@@ -36,6 +43,13 @@ pub fn Merge.enter(edit self, run: Int, position: Size, records: [Record]) {
   claim @places_in(run) == (old self).places_in(run) + placed(position, keys_of(records))
   claim every other: Int {
     other == run or @places_in(other) == (old self).places_in(other)
+  }
+
+  claim every each: Int {
+    every at: Int {
+      is_in_batch = each == run and position <= at < position + records.size
+      @times_entered(each, at) == (old self).times_entered(each, at) + Int(is_in_batch)
+    }
   }
 
   is_sorted_batch = @as_sort.enter_sorted(records)
@@ -66,6 +80,8 @@ pub fn Merge.absorb(edit self, other: Merge) fails Mismatch {
     }
   }
 
+  claim if succeeds { @runs.shares == old @runs.shares + other.runs.shares }
+
   @as_sort.absorb(other.as_sort)
   @runs.absorb(other.runs)
 }
@@ -74,15 +90,30 @@ pub fn Merge.absorb(edit self, other: Merge) fails Mismatch {
 pub fn Merge.report(self) -> Report {
   spec sort = @as_sort
   spec is_ordered = is_in_order(sort.places(), true)
+  spec repeats = has_repeat(@runs.shares)
 
   // A correct merge is never accused.
-  claim if is_permutation(sort.records_in, sort.records_out) and is_ordered { result is :passed }
+  claim if is_permutation(sort.records_in, sort.records_out) and is_ordered and not repeats {
+    result is :passed
+  }
 
   // Disorder is always caught, and so is any fault that even one of the plan's checks can see.
   claim (result is :passed)
-    == (sort.records_in.size == sort.records_out.size and sort.checks_agree() and is_ordered)
+    == (sort.records_in.size == sort.records_out.size
+      and sort.checks_agree()
+      and is_ordered
+      and not repeats)
   claim if result is :failed(stage, _) | :bad_input(stage, _, _) { stage == sort.stage() }
   claim result is not :incomplete(_, _)
+
+  // A merge that read a position twice never passes, and no other is accused of that.
+  claim if result is :passed | :failed(_, :out_of_order(_)) | :bad_input(_, _, _) {
+    every run: Int {
+      every at: Int { @times_entered(run, at) <= 1 }
+    }
+  }
+
+  claim if result is :failed(_, :entered_twice(run, at)) { is_first_repeat(@runs.shares, run, at) }
 
   // Disorder is put down to a run exactly if one was unsorted, and that excuses nothing else.
   claim if result is :failed(_, :out_of_order(_)) {

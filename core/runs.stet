@@ -1,11 +1,27 @@
 // The order of each of the runs that enter a merge.
 import ./order { Order, Outline }
+import ./positions { count_alike }
 import ./records { Record, is_rising, keys_of }
 import ./report { Fault, Report }
 import ./sequence { is_in_order, placed }
+import ./shares { has_repeat, is_first_repeat, times_entered }
 import ./spans { Span }
 
-pub type Runs { orders: Map<Int, Order> }
+pub type Runs {
+  orders: Map<Int, Order>,
+  // For proofs: each batch that it has been shown, and each run of a receipt.
+  pub readonly shares: ProofOnly<List<Run>>,
+}
+  claim every run: Int {
+    every at: Int {
+      has_counted(@orders, run, at, times_entered(@shares, run, at))
+    }
+  }
+
+spec fn has_counted(orders: Map<Int, Order>, run: Int, position: Int, times: Int) -> Bool {
+  order = orders.get(run) else return times == 0
+  not order.knows(position) or count_alike(order.times_used(position), times)
+}
 
 // One of them, as plain data for a receipt.
 pub data Run { number: Int, outline: Outline }
@@ -29,10 +45,10 @@ pub spec fn make_sense(runs: [Run]) -> Bool {
 }
 
 pub fn Runs.new() -> Runs {
-  claim result.is_empty()
+  claim result.is_empty() and result.shares.size == 0
   claim result.are_trusted() and every run: Int { result.places_in(run).size == 0 }
 
-  Runs { orders: Map() }
+  Runs { orders: Map(), shares: proof_only([]) }
 }
 
 // Sees a batch of one run, as `Order.add` does.
@@ -52,8 +68,17 @@ pub inline fn Runs.add(
     other == run or @places_in(other) == (old self).places_in(other)
   }
 
+  claim every each: Int {
+    every at: Int {
+      is_in_batch = each == run and position <= at < position + records.size
+      times_entered(@shares, each, at) == times_entered(old @shares, each, at) + Int(is_in_batch)
+    }
+  }
+
   edit order = @orders.get_or_insert_by(run, () => Order.with_ties())
   order.add(position, records, is_known_in_order)
+  proof shares.add_up(@shares, [shares.batch(run, position, records.size)])
+  @shares = proof_only(@shares + [shares.batch(run, position, records.size)])
 }
 
 pub fn Runs.absorb(edit self, other: Runs) {
@@ -63,7 +88,16 @@ pub fn Runs.absorb(edit self, other: Runs) {
     @places_in(run) == (old self).places_in(run) + other.places_in(run)
   }
 
+  claim @shares == old @shares + other.shares
+
   for run, order in other.orders {
+    invariant every each: Int {
+      every at: Int {
+        theirs = if _rest.has(each) { 0 } else { times_entered(other.shares, each, at) }
+        has_counted(@orders, each, at, times_entered(@shares, each, at) + theirs)
+      }
+    }
+
     invariant if are_both_trusted { @are_trusted() }
     invariant every each: Int {
       @places_in(each)
@@ -72,6 +106,9 @@ pub fn Runs.absorb(edit self, other: Runs) {
 
     @orders.get_or_insert(run, Order.with_ties()).absorb(order)
   }
+
+  proof shares.add_up(@shares, other.shares)
+  @shares = proof_only(@shares + other.shares)
 }
 
 // These are the same however the runs arrived: lowest first, and none for a run of empty batches.
@@ -95,7 +132,7 @@ pub fn Runs.list(self) -> List<Run> {
 // Returns none if a run is listed twice, or has no order.
 pub fn Runs.from_list(runs: [Run]) -> Runs? {
   claim (result is not none) == make_sense(runs)
-  claim if result is some(made) { made.are_trusted() }
+  claim if result is some(made) { made.are_trusted() and made.shares == runs }
 
   var orders = Map<Int, Order>()
   for at, run in runs {
@@ -103,11 +140,17 @@ pub fn Runs.from_list(runs: [Run]) -> Runs? {
       orders.has(number) == any before in 0..at { runs[before].number == number }
     }
 
+    invariant every number: Int {
+      every position: Int {
+        has_counted(orders, number, position, times_entered(runs[..at], number, position))
+      }
+    }
+
     if orders.has(run.number) { return none }
     orders[run.number] = try Order.from_outline(run.outline, true)
   }
 
-  Runs { orders }
+  Runs { orders, shares: proof_only(runs) }
 }
 
 // Whether every run is sorted, and has no position that entered twice.
@@ -115,8 +158,21 @@ pub fn Runs.are_in_order(self) -> Bool { @orders.all((_, order) => order.fault()
 
 // The lowest position that entered twice, in the lowest run that has one.
 pub fn Runs.first_repeat(self) -> Fault? {
+  claim (result is none) == not has_repeat(@shares)
+  claim result is none
+    or (result is some(:entered_twice(run, position)) and is_first_repeat(@shares, run, position))
+
   var lowest: (Int, Int)? = none
   for run, order in @orders {
+    invariant if lowest is some((found, at)) { times_entered(@shares, found, at) > 1 }
+    invariant every each: Int {
+      every at: Int {
+        if not _rest.has(each) and times_entered(@shares, each, at) > 1 {
+          lowest is some(found) and found <= (each, at)
+        }
+      }
+    }
+
     if lowest is some((found, _)) and found < run { continue }
     if order.fault() is some(:position_reused(position)) { lowest = (run, position) }
   }
@@ -129,7 +185,16 @@ pub fn Runs.first_repeat(self) -> Fault? {
 // of its output. An unsorted run explains an unsorted output, but not a record that was lost or
 // changed.
 pub fn Runs.explain(self, stage: Str, take report: Report) -> Report {
-  claim result == report
+  spec is_repeat_due =
+    (old report) is :passed | :failed(_, :out_of_order(_)) and has_repeat(@shares)
+  claim if is_repeat_due {
+    result is :failed(named, :entered_twice(run, position))
+      and named == stage
+      and is_first_repeat(@shares, run, position)
+  }
+
+  claim is_repeat_due
+    or result == report
     or (report is :failed(_, :out_of_order(_))
       and result is :bad_input(named, run, _)
       and named == stage

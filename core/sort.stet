@@ -157,6 +157,7 @@ pub fn Sort.report(self) -> Report {
   claim (result is :passed)
     == (@records_in.size == @records_out.size and @checks_agree() and is_ordered)
   claim result is :passed or (result is :failed(stage, _) and stage == @stage())
+  claim result is not :failed(_, :entered_twice(_, _))
   claim if result is :failed(_, :out_of_order(_)) {
     @records_in.size == @records_out.size and @checks_agree()
   }

@@ -1,0 +1,69 @@
+// What it means for a position of a run to enter a merge twice. A share is some of one run's
+// positions, such as a batch's or a whole worker's. Nothing here runs.
+import ./order { Outline }
+import ./positions { count_alike }
+import ./runs { Run }
+import ./spans { Span }
+
+pub spec fn times_entered(shares: [Run], run: Int, position: Int) -> Int {
+  claim result >= 0
+
+  shares.sum(share => if share.number == run { share.outline.times_used(position) } else { 0 })
+}
+
+pub spec fn batch(run: Int, start: Size, size: Size) -> Run {
+  claim every each: Int {
+    every at: Int {
+      times_entered([result], each, at) == Int(each == run and start <= at < start + size)
+    }
+  }
+
+  span = Span { start, end: start + size, first_key: 0, last_key: 0 }
+  Run { number: run, outline: Outline { spans: [span], reused_at: none, misplaced_at: none } }
+}
+
+pub spec fn has_repeat(shares: [Run]) -> Bool {
+  any run: Int {
+    any position: Int { times_entered(shares, run, position) > 1 }
+  }
+}
+
+pub spec fn is_first_repeat(shares: [Run], run: Int, position: Int) -> Bool {
+  times_entered(shares, run, position) > 1 and every other: Int {
+    every at: Int {
+      times_entered(shares, other, at) <= 1 or (run, position) <= (other, at)
+    }
+  }
+}
+
+// Whether either would have a repeat just if the other did, whatever was added to both.
+pub spec fn repeat_alike(a: [Run], b: [Run]) -> Bool {
+  opaque
+
+  claim if result { has_repeat(a) == has_repeat(b) }
+
+  (has_repeat(a) and has_repeat(b)) or every run: Int {
+    every at: Int {
+      count_alike(times_entered(a, run, at), times_entered(b, run, at))
+    }
+  }
+}
+
+pub proof fn add_up(a: [Run], b: [Run]) {
+  claim every run: Int {
+    every at: Int {
+      times_entered(a + b, run, at) == times_entered(a, run, at) + times_entered(b, run, at)
+    }
+  }
+
+  claim if has_repeat(a) or has_repeat(b) { has_repeat(a + b) }
+}
+
+pub proof fn combine(a: [Run], like_a: [Run], b: [Run], like_b: [Run]) {
+  require repeat_alike(a, like_a), repeat_alike(b, like_b)
+
+  claim repeat_alike(a + b, like_a + like_b)
+
+  add_up(a, b)
+  add_up(like_a, like_b)
+}
