@@ -5,6 +5,7 @@ import ./plan { Plan }
 import ./receipt { Kind, Receipt, spells }
 import ./refusal { Refusal }
 import ./report { Report }
+import ./runs
 import ./seen { Seen }
 import ./summary { Summary, makes_sense, max_count, seen_in }
 import ./workers { WorkerCount, WorkerError }
@@ -33,8 +34,11 @@ pub type Collector {
   // So no receipts can overflow the counts.
   claim @summary.has_counts_within(@receipts.size * max_count(@workers))
   claim @summary.is_sound()
-  claim every worker in @disordered + @excusable + @unbalanced { @receipts.has(worker) }
+  claim every worker in @disordered + @repeating + @excusable + @unbalanced {
+    @receipts.has(worker)
+  }
   claim if @summary.seen().is_ordered() { @disordered.is_empty() and @excusable.is_empty() }
+  claim @summary.seen().repeats() or @repeating.is_empty()
   claim @summary.kind is :merge or @excusable.is_empty()
   claim if @unbalanced.is_empty() { @summary.seen().balances() }
 
@@ -106,8 +110,7 @@ pub fn Collector.collect(edit self, written: [u8]) fails Refusal {
     }
   }
 
-  if not receipt.runs.all(run => run.outline.is_plainly_in_order(true))
-      and theirs.runs.first_repeat() is not none {
+  if not runs.are_plainly_in_order(receipt.runs) and theirs.runs.first_repeat() is not none {
     @repeating.push(receipt.worker)
   }
 
@@ -170,7 +173,8 @@ pub fn Collector.suspects(self) -> List<Int> {
 
   // It leaves open which of a merge's workers are excused.
   claim every worker: Int {
-    is_to_blame = @is_complete() and not @seen().balances() and @is_unbalanced(worker)
+    is_to_blame = @is_repeating(worker)
+      or (@is_complete() and not @seen().balances() and @is_unbalanced(worker))
     if is_to_blame or not @is_unordered(worker) {
       result.has(worker) == is_to_blame
     } else {

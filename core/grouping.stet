@@ -74,6 +74,7 @@ internal spec fn Grouping.seen(self) -> Seen {
     sums_out: range_list(0, cells_of(@plan()))
       .map(cell => totaled(@totals_out, @ledger.hasher, cell)),
     places: @places(),
+    shares: [],
   }
 }
 

@@ -53,8 +53,9 @@ pub fn the_right_workers_are_suspected(
   claim if is_one_stage {
     succeeds and every worker, watcher in watchers {
       is_unordered = arrivals.has(worker) and not watcher.seen().is_ordered()
-      is_to_blame = result.0 is :failed(_, :counts_differ(_, _) | :sums_differ)
-        and not watcher.seen().balances()
+      is_to_blame = (arrivals.has(worker) and watcher.seen().repeats())
+        or (result.0 is :failed(_, :counts_differ(_, _) | :sums_differ)
+          and not watcher.seen().balances())
 
       // So moving records between workers never makes a suspect, unless the stage's sums are wrong.
       if is_to_blame or not is_unordered {
@@ -183,6 +184,7 @@ fn hand_in(
     if part.stands_for(watcher.seen()) {
       part.balances() == watcher.seen().balances()
         and part.is_ordered() == watcher.seen().is_ordered()
+        and part.repeats() == watcher.seen().repeats()
     }
   } by {
     if part.stands_for(watcher.seen()) { seen.stand_ins_pass_alike(part, watcher.seen()) }

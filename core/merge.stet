@@ -25,7 +25,9 @@ internal spec fn Merge.times_entered(self, run: Int, position: Int) -> Int {
   times_entered(@runs.shares, run, position)
 }
 
-internal spec fn Merge.seen(self) -> Seen { Seen { ..@as_sort.seen(), kind: :merge } }
+internal spec fn Merge.seen(self) -> Seen {
+  Seen { ..@as_sort.seen(), kind: :merge, shares: @runs.shares }
+}
 
 pub fn Merge.new(stage: Str, plan: Plan) -> Merge {
   spec sort = Sort.new(stage, plan)

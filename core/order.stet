@@ -215,6 +215,9 @@ pub fn Order.outline(self) -> Outline {
 // to tell than what `fault` would say, since nothing needs sorting.
 pub fn Outline.is_plainly_in_order(self, allows_ties: Bool) -> Bool {
   claim if result and @makes_sense() { is_in_order(@items(), allows_ties) }
+  claim if result and @makes_sense() {
+    every position: Int { @times_used(position) <= 1 }
+  }
 
   if @reused_at is not none or @misplaced_at is not none { return false }
   for at in 1..@spans.size {
@@ -225,6 +228,7 @@ pub fn Outline.is_plainly_in_order(self, allows_ties: Bool) -> Bool {
   }
 
   proof if @makes_sense() { sequence.neighbors_decide(@spans, allows_ties) }
+  proof if @makes_sense() { chain_has_no_reuse(@spans, allows_ties) }
   true
 }
 

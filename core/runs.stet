@@ -4,7 +4,7 @@ import ./positions { count_alike }
 import ./records { Record, is_rising, keys_of }
 import ./report { Fault, Report }
 import ./sequence { is_in_order, placed }
-import ./shares { has_repeat, is_first_repeat, times_entered }
+import ./shares { has_repeat, is_first_repeat, repeat_alike, times_entered }
 import ./spans { Span }
 
 pub type Runs {
@@ -115,15 +115,43 @@ pub fn Runs.absorb(edit self, other: Runs) {
 pub fn Runs.list(self) -> List<Run> {
   claim if @are_trusted() { make_sense(result) }
   claim if @is_empty() { result.size == 0 }
+  claim repeat_alike(result, @shares)
 
   var runs = List<Run>()
   numbers = @orders.keys().sorted()
   for at, number in numbers {
     invariant runs.size <= at and every run in runs { numbers[..at].has(run.number) }
     invariant if @are_trusted() { make_sense(runs) }
+    invariant (has_repeat(runs) and has_repeat(@shares)) or every run: Int {
+      every position: Int {
+        count_alike(
+          times_entered(runs, run, position),
+          if numbers[..at].has(run) { times_entered(@shares, run, position) } else { 0 },
+        )
+      }
+    }
 
     outline = @orders[number].outline()
-    if not outline.spans.is_empty() { runs.push(Run { number, outline }) }
+    spec (before, added) = (runs, outline)
+    if not outline.spans.is_empty() or outline.reused_at is not none {
+      runs.push(Run { number, outline })
+    }
+
+    prove not numbers[..at].has(number)
+    prove every run: Int {
+      every position: Int {
+        times_entered(runs, run, position)
+          == times_entered(before, run, position)
+            + if run == number { added.times_used(position) } else { 0 }
+      }
+    }
+
+    prove if added.reused_at is some(reused) {
+      times_entered(runs, number, reused) > 1 and times_entered(@shares, number, reused) > 1
+    }
+
+    prove if added.reused_at is not none { has_repeat(runs) and has_repeat(@shares) }
+    prove if has_repeat(before) { has_repeat(runs) }
   }
 
   runs
@@ -151,6 +179,26 @@ pub fn Runs.from_list(runs: [Run]) -> Runs? {
   }
 
   Runs { orders, shares: proof_only(runs) }
+}
+
+// Whether a receipt's runs are sure to have no fault, as `Outline.is_plainly_in_order` tells.
+pub fn are_plainly_in_order(runs: [Run]) -> Bool {
+  claim if result and make_sense(runs) { not has_repeat(runs) }
+
+  for at, run in runs {
+    invariant if make_sense(runs) {
+      every number: Int {
+        is_listed = any before in 0..at { runs[before].number == number }
+        every position: Int {
+          times_entered(runs[..at], number, position) <= Int(is_listed)
+        }
+      }
+    }
+
+    if not run.outline.is_plainly_in_order(true) { return false }
+  }
+
+  true
 }
 
 // Whether every run is sorted, and has no position that entered twice.

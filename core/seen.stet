@@ -2,7 +2,9 @@
 import ./ledger { modulus_of }
 import ./plan { Plan }
 import ./receipt { Kind }
+import ./runs { Run }
 import ./sequence { is_in_order, stand_for }
+import ./shares { has_repeat, repeat_alike }
 import ./spans { Span }
 import ./tally { remainder }
 
@@ -16,13 +18,24 @@ pub spec data Seen {
   sums_in: List<Int>,
   sums_out: List<Int>,
   places: List<Span>,
+  shares: List<Run>,
 }
 
 pub spec fn cells_of(plan: Plan) -> Int { 16 * plan.configuration.layers }
 
 pub spec fn nothing(kind: Kind, stage: [u8], plan: Plan) -> Seen {
   zeros = range_list(0, cells_of(plan)).map(_ => 0)
-  Seen { kind, stage, plan, entered: 0, left: 0, sums_in: zeros, sums_out: zeros, places: [] }
+  Seen {
+    kind,
+    stage,
+    plan,
+    entered: 0,
+    left: 0,
+    sums_in: zeros,
+    sums_out: zeros,
+    places: [],
+    shares: [],
+  }
 }
 
 // Whether none of a plan's checks can tell two lists of sums apart.
@@ -36,7 +49,9 @@ pub spec fn Seen.balances(self) -> Bool { @entered == @left and agree(@plan, @su
 
 pub spec fn Seen.is_ordered(self) -> Bool { is_in_order(@places, @kind is not :grouping) }
 
-pub spec fn Seen.passes(self) -> Bool { @balances() and @is_ordered() }
+pub spec fn Seen.repeats(self) -> Bool { has_repeat(@shares) }
+
+pub spec fn Seen.passes(self) -> Bool { @balances() and @is_ordered() and not @repeats() }
 
 // Whether a million such counts would fit in an i128.
 pub spec fn Seen.is_countable(self) -> Bool { @entered < 1 << 107 and @left < 1 << 107 }
@@ -53,6 +68,7 @@ pub spec fn Seen.plus(self, other: Seen) -> Seen {
     sums_in: added(@sums_in, other.sums_in),
     sums_out: added(@sums_out, other.sums_out),
     places: @places + other.places,
+    shares: @shares + other.shares,
   }
 }
 
@@ -74,6 +90,7 @@ pub spec fn Seen.stands_for(self, other: Seen) -> Bool {
     and agree(@plan, @sums_in, other.sums_in)
     and agree(@plan, @sums_out, other.sums_out)
     and stand_for(true, @places, other.places, @kind is not :grouping)
+    and repeat_alike(@shares, other.shares)
 }
 
 pub proof fn nothing_stands_for_itself(kind: Kind, stage: [u8], plan: Plan) {
@@ -85,6 +102,7 @@ pub proof fn stand_ins_pass_alike(stand_in: Seen, seen: Seen) {
 
   claim stand_in.passes() == seen.passes()
   claim stand_in.balances() == seen.balances() and stand_in.is_ordered() == seen.is_ordered()
+  claim stand_in.repeats() == seen.repeats()
 }
 
 pub proof fn stand_ins_add_up(a: Seen, a_seen: Seen, b: Seen, b_seen: Seen) {
@@ -94,6 +112,7 @@ pub proof fn stand_ins_add_up(a: Seen, a_seen: Seen, b: Seen, b_seen: Seen) {
 
   agreement_adds_up(a.plan, a.sums_in, a_seen.sums_in, b.sums_in, b_seen.sums_in)
   agreement_adds_up(a.plan, a.sums_out, a_seen.sums_out, b.sums_out, b_seen.sums_out)
+  shares.combine(a.shares, a_seen.shares, b.shares, b_seen.shares)
   sequence.combine(
     true,
     a.places,
@@ -105,13 +124,15 @@ pub proof fn stand_ins_add_up(a: Seen, a_seen: Seen, b: Seen, b_seen: Seen) {
   )
 }
 
-// A fault in a whole stage's sums is in some part's, and disorder in a part is in the whole.
+// A fault in a whole stage's sums is in some part's, and any other in a part is in the whole.
 pub proof fn parts_decide(a: Seen, b: Seen) {
   require a.has_stage_of(b)
 
   claim if a.balances() and b.balances() { a.plus(b).balances() }
   claim if a.plus(b).is_ordered() { a.is_ordered() and b.is_ordered() }
+  claim if a.repeats() or b.repeats() { a.plus(b).repeats() }
 
+  shares.add_up(a.shares, b.shares)
   if a.balances() and b.balances() {
     agreement_adds_up(a.plan, a.sums_in, a.sums_out, b.sums_in, b.sums_out)
   }

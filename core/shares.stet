@@ -23,6 +23,10 @@ pub spec fn batch(run: Int, start: Size, size: Size) -> Run {
 }
 
 pub spec fn has_repeat(shares: [Run]) -> Bool {
+  opaque
+
+  claim if shares.size == 0 { not result }
+
   any run: Int {
     any position: Int { times_entered(shares, run, position) > 1 }
   }

@@ -57,6 +57,7 @@ internal spec fn Sort.seen(self) -> Seen {
     sums_out: range_list(0, cells_of(@plan()))
       .map(cell => @ledger.hasher.counted(@records_out, cell)),
     places: @places(),
+    shares: [],
   }
 }
 

@@ -105,3 +105,13 @@ proof fn arrival_keeps_uses(visited: [Span], spans: [Span]) {
   claim none_is_empty(visited) == none_is_empty(spans)
   claim every at: Int { covering(visited, at) == covering(spans, at) }
 }
+
+proof fn chain_has_no_reuse(spans: [Span], ties: Bool) {
+  require are_sound(spans), is_chain(spans, ties)
+
+  claim every at: Int {
+    covering(spans, at) <= Int(spans.last() is some(last) and at < last.end)
+  }
+
+  if spans.size > 0 { chain_has_no_reuse(spans[..spans.size - 1], ties) }
+}

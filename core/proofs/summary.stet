@@ -11,6 +11,7 @@ pub spec fn Summary.seen(self) -> Seen {
     sums_in: range_list(0, cells_of(@ledger.plan)).map(cell => @ledger.entered.exact(cell)),
     sums_out: range_list(0, cells_of(@ledger.plan)).map(cell => @ledger.left.exact(cell)),
     places: @output.seen,
+    shares: @runs.shares,
   }
 }
 
@@ -25,6 +26,7 @@ pub spec fn seen_in(receipt: Receipt) -> Seen {
     sums_in: range_list(0, cells_of(plan)).map(cell => sum_in(receipt.entered.buckets, cell)),
     sums_out: range_list(0, cells_of(plan)).map(cell => sum_in(receipt.left.buckets, cell)),
     places: receipt.output.items(),
+    shares: receipt.runs,
   }
 }
 
