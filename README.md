@@ -111,6 +111,10 @@ passed
 - **Reports.** Ask for `missing()`, which lists workers lowest first, or for `report()` at any time.
   While a worker is missing the report is `:incomplete`, whatever else looks wrong. That accuses
   nobody, but it isn't a pass. After that, it's what absorbing the watchers would have given.
+- **Waiting.** The quick way to wait is to ask for `report()` after each receipt, until it isn't
+  `:incomplete`. A collector judges the stage once, as the last receipt comes in, so asking again for
+  its report or for a short list of suspects costs next to nothing. `missing()` may look at every
+  worker, so asking for it after each of 100,000 receipts takes over a minute.
 - **Between two stages.** Each stage is judged by itself, so a batch that's lost on its way to the
   next would go unseen. To cover that, have the sender show each batch entering the next stage, as
   one of that stage's workers, as worker 0 does above. It keeps a watcher for each of the two stages,

@@ -27,6 +27,8 @@ pub type Collector {
   excusable: List<Int> = [],
   // Those whose own two sides differ. That's no fault if their records just moved between workers.
   unbalanced: List<Int> = [],
+  // Judging sorts every worker's spans, so it's done once, when the last receipt comes in.
+  verdict: Verdict? = none,
 }
   claim every worker, _ in @receipts { 0 <= worker < @workers }
   claim @lowest_missing <= @workers and not @receipts.has(@lowest_missing)
@@ -41,6 +43,11 @@ pub type Collector {
   claim @summary.seen().repeats() or @repeating.is_empty()
   claim @summary.kind is :merge or @excusable.is_empty()
   claim if @unbalanced.is_empty() { @summary.seen().balances() }
+  claim (@verdict is none) == (@lowest_missing < @workers)
+  claim if @verdict is some(verdict) { @summary.seen().deserves(verdict.report) }
+
+// `excuses_disorder` says that a fault in a run clears the excusable workers.
+data Verdict { report: Report, excuses_disorder: Bool }
 
 pub fn Collector.new(kind: Kind, stage: Str, plan: Plan, workers: Int) -> Collector
     fails WorkerError {
@@ -117,6 +124,10 @@ pub fn Collector.collect(edit self, written: [u8]) fails Refusal {
   proof seen.parts_decide(@summary.seen(), theirs.seen())
   @summary.absorb(theirs) catch _ { panic("the stage and the plan were just compared") }
   @lowest_missing = next_missing(@receipts, @lowest_missing, @workers)
+  if @lowest_missing == @workers {
+    excuses_disorder = not @excusable.is_empty() and not @summary.runs.are_in_order()
+    @verdict = Verdict { report: @summary.report(), excuses_disorder }
+  }
 }
 
 fn next_missing(receipts: Map<Int, List<u8>>, start: Size, workers: WorkerCount) -> Size {
@@ -132,7 +143,8 @@ fn next_missing(receipts: Map<Int, List<u8>>, start: Size, workers: WorkerCount)
   workers
 }
 
-// The workers that have no receipt here yet, lowest first.
+// The workers that have no receipt here yet, lowest first. It may look at every worker, so to
+// wait for the last receipt, ask for the report instead.
 pub fn Collector.missing(self) -> List<Int> {
   claim result == range_list(0, @workers).filter(worker => not @has(worker))
 
@@ -160,8 +172,8 @@ pub fn Collector.report(self) -> Report {
   claim (result is :failed(_, :counts_differ(_, _) | :sums_differ))
     == (@is_complete() and not @seen().balances())
 
-  if @lowest_missing < @workers { return :incomplete(@summary.ledger.stage, @lowest_missing) }
-  @summary.report()
+  verdict = @verdict else return :incomplete(@summary.ledger.stage, @lowest_missing)
+  verdict.report
 }
 
 // The workers that the receipts show to have spoiled the stage, lowest first. It may be asked at
@@ -191,8 +203,8 @@ pub fn Collector.suspects(self) -> List<Int> {
   var suspects = @disordered + @repeating
 
   // A receipt that's missing could yet clear any of the others.
-  if @lowest_missing == @workers {
-    if @summary.runs.are_in_order() { suspects.extend(@excusable) }
+  if @verdict is some(verdict) {
+    if not verdict.excuses_disorder { suspects.extend(@excusable) }
     if @summary.imbalance() is not none { suspects.extend(@unbalanced) }
   }
 

@@ -2,6 +2,7 @@
 import ./ledger { modulus_of }
 import ./plan { Plan }
 import ./receipt { Kind }
+import ./report { Report }
 import ./runs { Run }
 import ./sequence { is_in_order, stand_for }
 import ./shares { has_repeat, repeat_alike }
@@ -52,6 +53,14 @@ pub spec fn Seen.is_ordered(self) -> Bool { is_in_order(@places, @kind is not :g
 pub spec fn Seen.repeats(self) -> Bool { has_repeat(@shares) }
 
 pub spec fn Seen.passes(self) -> Bool { @balances() and @is_ordered() and not @repeats() }
+
+// Whether a report is right about passing, and about the counts and sums.
+pub spec fn Seen.deserves(self, report: Report) -> Bool {
+  (report is :passed) == @passes()
+    and (report is :failed(_, :counts_differ(_, _) | :sums_differ)) != @balances()
+    and (report is :passed
+      or (report is :failed(stage, _) | :bad_input(stage, _, _) and stage == @stage))
+}
 
 // Whether a million such counts would fit in an i128.
 pub spec fn Seen.is_countable(self) -> Bool { @entered < 1 << 107 and @left < 1 << 107 }
