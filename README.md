@@ -303,7 +303,13 @@ To read the claims, start with proved.stet, and then each watcher's `report`. Fo
 suspects, start with core/laws.stet and core/collector.stet. core/cell.stet, core/sequence.stet and
 core/seen.stet define their words, and core/proofs/ has most of the lemmas.
 
-A project that imports the package doesn't have to prove any of this again, as long as the package has
-no `proved require`. test/importer.sh checks that in seconds, on a copy without the package's `must`
-line, which is what makes `stet add` slow. slow/importer.sh checks the package as it is. That can take
-over a minute, so run it by hand from this folder, as `stet test --scripts` doesn't.
+A project that imports the package proves none of this again, unless a claim of its own relies on it.
+Then Stet proves the parts that are needed, in that project. That can take a minute or so the first
+time: run `stet prove --thorough`, and commit the proofs/found/ that it writes. demo/claims.stet has
+such claims for each kind of watcher and for a collector, and slow/claims.sh proves and releases them
+in a new project.
+
+slow/importer.sh checks that a project with no claims has nothing to prove, which holds as long as the
+package has no `proved require`. test/importer.sh does that in seconds, on a copy without the package's
+`must` line, which is what makes `stet add` slow. The scripts in slow/ can take over a minute, so
+`stet test --scripts` doesn't run them. Run them from this folder after any change to a proof.

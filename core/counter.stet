@@ -289,6 +289,10 @@ simd fn add_columns(halves: [Half], edit tally: Tally, blocks: Size) {
 inline fn Half.bit_sums(self, used_digits: Size, start: Size) -> BitSums {
   require used_digits <= digits, start <= 24
 
+  // A proof in `add_columns` calls this, and an importer's prover won't just assume that it
+  // returns.
+  claim never panics
+  claim terminates
   claim are_bit_sums(result, self, used_digits, start)
 
   var sums: BitSums = [0; 12]

@@ -12,6 +12,8 @@ pub spec fn times_entered(shares: [Run], run: Int, position: Int) -> Int {
 }
 
 pub spec fn batch(run: Int, start: Size, size: Size) -> Run {
+  require Int.min_value() <= run <= Int.max_value()
+
   claim every each: Int {
     every at: Int {
       times_entered([result], each, at) == Int(each == run and start <= at < start + size)

@@ -1,6 +1,8 @@
 // Why a pass over an order's spans, lowest first, finds the lowest position that was used twice.
 part of order
 
+spec fn lowered(reused_at: Int?, position: Int) -> Int? { min(reused_at else position, position) }
+
 // What `fault` keeps true. It only learns at the end that the spans were sorted.
 spec fn has_swept(was_reused_at: Int?, reused_at: Int?, end: Int, visited: [Span]) -> Bool {
   opaque
@@ -19,7 +21,7 @@ proof fn sweeps_next(was_reused_at: Int?, reused_at: Int?, end: Int, visited: [S
 
   claim has_swept(
     was_reused_at,
-    if span.start < end { lowest(reused_at, span.start) } else { reused_at },
+    if span.start < end { lowered(reused_at, span.start) } else { reused_at },
     max(end, span.end),
     visited + [span],
   )
@@ -81,7 +83,7 @@ proof fn keeps_next(
   claim if open is some(last) and span.start <= last.end {
     has_kept_uses(
       was_reused_at,
-      if span.start < last.end { lowest(reused_at, span.start) } else { reused_at },
+      if span.start < last.end { lowered(reused_at, span.start) } else { reused_at },
       done,
       joined_with(last, span),
       visited + [span],
