@@ -1,6 +1,7 @@
 // Follows README.md's steps for checking a stage again after its suspects have done their work
 // again.
 import batchcheck { Collector, Plan, Sort }
+import random
 import ./helpers { records_of }
 
 // Worker w of a sort sees (w, 1) enter, and (w, values[w]) leave, so any value but 1 spoils it.
@@ -28,4 +29,32 @@ test "a faulty worker that one check leaves off its list is caught by the next" 
   expect "{second.report()}" == `stage "sort" failed: what left doesn't match what entered`
   expect second.suspects() == [0]
   expect checked([1, 1], next_plan(next_plan(plan))).report() == :passed
+}
+
+const jobs = 400
+
+// Each job runs its suspects again until the stage passes. The count of those that end spoiled may
+// exceed the promised mean by four standard deviations.
+fn expect_few_spoiled(faulty: Size, asked: F64, promised: F64, next: fn(Plan) -> Plan) {
+  var spoiled = 0, rng = random.new(1)
+  for _ in 0..jobs {
+    var values = List.filled_by(faulty, _ => rng.between(2, 9)) + List.filled(rng.below(3), 1)
+    var plan = Plan.new(asked, rng.next())
+    loop {
+      collector = checked(values, plan)
+      if collector.report() is :passed { break }
+      for worker in collector.suspects() { values[worker] = 1 }
+      plan = next(plan)
+    }
+
+    spoiled += Int(values.any(value => value != 1))
+  }
+
+  mean = promised * F64(jobs)
+  expect F64(spoiled) <= mean + 4.0 * mean.sqrt()
+}
+
+test "checking again seldom passes a spoiled stage, however many workers were faulty" {
+  set_time_limit(120s)
+  expect_few_spoiled(each(1, 2, 10, 100, 300), 4.3e-3, 4.3e-3, next_plan)
 }
