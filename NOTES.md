@@ -33,6 +33,8 @@
 12. The suspects are the same in whatever order and however often the receipts arrive, and asking for
     them changes nothing.
 13. A merge in which a run's position entered twice never passes.
+14. However many workers were faulty, checking again as README.md says passes a spoiled stage no more
+    often than the miss probability.
 
 ## Other rules
 ### Judging a stage

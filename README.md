@@ -174,8 +174,7 @@ run again: [1]
 | what left it doesn't match what entered it, and the stage's count or sums are wrong | Every receipt is in. |
 
 Every such worker is listed, whichever fault the report gives. You can ask at any time and go on
-collecting, and later receipts only add to the list. A worker's first receipt stands, so after running
-the suspects' shares again, give a new collector their new receipts and the others' old ones.
+collecting, and later receipts only add to the list.
 
 What the list can't tell you:
 - **Who's to blame, if records move between workers.** A receipt can't tell a record that was lost
@@ -190,7 +189,69 @@ What the list can't tell you:
   rows wait for it, since its receipt could clear the others.
 - **What the sums miss.** Faults that cancel out look like a record that moved, as when one worker
   loses a record and another adds the same one. And each faulty worker's own sums may agree by chance,
-  as often as the miss probability, so check the stage again after running its suspects.
+  as often as the miss probability, so check the stage again as the next section says.
+
+## Checking again
+
+**Only the suspects do their work again. But the next check has a fresh seed, and watches every
+worker's input and output again.** The other workers just read back what they were given and what they
+wrote, and show it to new watchers. All the new receipts go to a new collector.
+
+```stet
+import local/batchcheck { Collector, Plan, Record, Sort }
+
+const max_checks = 3
+
+fn check(inputs: [List<Record>], outputs: [List<Record>]) -> Collector {
+  // Each check draws its own seed, and has its share of the job's one chance in a billion.
+  plan = Plan.new(1e-9 / F64(max_checks), Random.bytes(8).load_le64(0))
+  var collector = Collector.new(:sort, "sort", plan, inputs.size)
+  for worker, input in inputs {
+    var sort = Sort.new("sort", plan)
+    sort.enter(input)
+    sort.leave(worker * 1000, outputs[worker])
+    collector.collect(sort.receipt(worker, inputs.size))
+  }
+
+  collector
+}
+
+fn work(input: [Record]) -> List<Record> { input.sorted_by(call => call.key) }
+
+fn main() -> u8 {
+  inputs = List.filled_by(3, worker => List.filled(2, Record { key: worker, value: 120 }))
+  var outputs = inputs.map(input => work(input))
+  outputs[1][0].value += 1  // Worker 1 is a cent out.
+
+  for _ in 0..max_checks {
+    collector = check(inputs, outputs)
+    Console.print("{collector.report()}")
+    if collector.report() is :passed { return 0 }
+
+    Console.print("run again: {collector.suspects()}")
+    for worker in collector.suspects() { outputs[worker] = work(inputs[worker]) }
+  }
+
+  1  // It never passed, so its output mustn't be used.
+}
+```
+```text
+stage "sort" failed: what left doesn't match what entered
+run again: [1]
+passed
+```
+
+However many workers were faulty, such a check passes a spoiled stage no more often than its miss
+probability. A stage that stays spoiled has that chance at each check, so the example limits the
+checks, and divides the job's miss probability among them.
+
+**If you keep the other workers' old receipts, the risk grows with the number of faulty workers.**
+You'd have to keep the seed too, so a fault that was missed once is missed every time. Each faulty
+worker then adds up to one miss probability, and so does each check. With 100 faulty workers and one
+more check, that's up to 102 times the risk, and at 4.3e-3 about a third of such jobs end spoiled and
+`passed`. To make up for it, ask at the start for your miss probability divided by the number of
+workers plus 2. For 1e-9 and 1,000 workers, that's `1e-9 / 1002.0`, or about 1e-12. If you may run
+suspects again several times, divide by that number too.
 
 ## How it works
 

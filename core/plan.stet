@@ -17,8 +17,8 @@ PlanError is Shown {
 }
 
 // Chooses the smallest configuration that lets a faulty stage through with at most this
-// probability. The chance is over the seed, so draw a new one for each job, as in
-// `Random.bytes(8).load_le64(0)`.
+// probability. The chance is over the seed, so draw a new one for each job, and each time that a
+// stage is checked again, as in `Random.bytes(8).load_le64(0)`.
 pub fn Plan.new(miss_probability: F64, seed: u64) -> Plan fails PlanError {
   claim if succeeds { result.seed == seed }
   claim succeeds == (1.17e-19 <= miss_probability <= 1.0)

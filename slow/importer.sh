@@ -18,7 +18,7 @@ block() {
     $0 == start { inside = ++count == wanted }' "$package/README.md"
 }
 
-for example in 1 2 3; do
+for example in 1 2 3 4; do
   block stet $example > src/main.stet
   test "$(stet run src/main.stet)" = "$(block text $example)"
   stet prove -v > proof.txt 2>&1 || { cat proof.txt; exit 1; }

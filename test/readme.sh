@@ -12,7 +12,7 @@ block() {
     $0 == start { inside = ++count == wanted }' README.md
 }
 
-for example in 1 2 3; do
+for example in 1 2 3 4; do
   block stet $example | sed 's|local/batchcheck|batchcheck|' > tmp/readme/main.stet
   said=$(stet run tmp/readme/main.stet)
   echo "$said"

@@ -17,8 +17,12 @@ fn checked(values: [Int], plan: Plan) -> Collector {
   collector
 }
 
-// The next check keeps the other workers' receipts, and so their plan.
-fn next_plan(plan: Plan) -> Plan { plan }
+// The next check has a fresh seed.
+fn next_plan(plan: Plan) -> Plan {
+  Plan.new(plan.configuration.miss_probability, plan.seed +% 20_000) catch _ {
+    panic("a plan's own miss probability was refused")
+  }
+}
 
 test "a faulty worker that one check leaves off its list is caught by the next" {
   plan = Plan.new(4.3e-3, 35)
@@ -57,4 +61,13 @@ fn expect_few_spoiled(faulty: Size, asked: F64, promised: F64, next: fn(Plan) ->
 test "checking again seldom passes a spoiled stage, however many workers were faulty" {
   set_time_limit(120s)
   expect_few_spoiled(each(1, 2, 10, 100, 300), 4.3e-3, 4.3e-3, next_plan)
+}
+
+// Watching the same records under the same plan writes the same receipt.
+test "keeping the old receipts multiplies the risk, and a stricter plan makes up for it" {
+  set_time_limit(120s)
+  faulty = each(2, 100)
+  factor = F64(faulty + 2)
+  expect_few_spoiled(faulty, 4.3e-3, 4.3e-3 * factor, plan => plan)
+  expect_few_spoiled(faulty, 4.3e-3 / factor, 4.3e-3, plan => plan)
 }
