@@ -55,6 +55,10 @@ stage "total by caller" failed: what left doesn't match what entered
 - **What it can't see.** A grouping may drop or invent a key whose total is 0, and with plain `leave`
   it may split a key's total in two, even if one part goes to `leave_sorted`. Equal keys may leave a
   sort or a merge in any order. An output may have holes. A stage that's shown nothing passes.
+  **So does one with a share that nobody shows.** That happens when a worker fails to read its share,
+  when a merge skips part of a run, and when two workers total the same share and nobody totals the
+  other. To catch those, have the sender show the records entering, and the workers show only what
+  leaves, as in "Between two stages" below.
 
 The demo sorts, merges and totals a million call charges on four workers. Name a stage, and one of
 its workers goes wrong by a cent.

@@ -158,3 +158,30 @@ test "a record that's lost between two stages is caught, if its sender is a work
   expect collected(Collector.new(:sort, "sort", plan(), 2), receipts).report()
     == if arrived == sent { :passed } else { :failed("sort", :counts_differ(2, 1)) }
 }
+
+test "a share that nobody shows passes, unless its sender shows it entering" {
+  calls = records_of([(3, 45), (4, 10)])
+  var receiver = Grouping.new("total", plan()), sender = Grouping.new("total", plan())
+  receiver.leave([Total { key: 3, sum: 45 }])
+  sender.enter(calls)
+
+  var worker = copy receiver
+  worker.enter(calls[..1])
+  expect collected(total_collector(), [worker.receipt(0, 2), worker.receipt(1, 2)]).report()
+    == :passed
+
+  receipts = [receiver.receipt(0, 3), receiver.receipt(1, 3), sender.receipt(2, 3)]
+  expect "{collected(Collector.new(:grouping, "total", plan(), 3), receipts).report()}"
+    == `stage "total" failed: what left doesn't match what entered`
+}
+
+test "so does a run that a merge skips some or all of" {
+  run = records_of([(3, 45), (4, 10)])
+  (size, is_shown_by_sender) = (each(0, 1), each(false, true))
+  var merge = Merge.new("merge", plan()), sender = Merge.new("merge", plan())
+  if is_shown_by_sender { sender.enter(0, 0, run) } else { merge.enter(0, 0, run[..size]) }
+  merge.leave(0, run[..size])
+  receipts = [sender.receipt(0, 2), merge.receipt(1, 2)]
+  expect collected(Collector.new(:merge, "merge", plan(), 2), receipts).report()
+    == if is_shown_by_sender { :failed("merge", :counts_differ(2, size)) } else { :passed }
+}
