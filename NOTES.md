@@ -1,17 +1,7 @@
 # Notes
 
 ## Open questions
-1. **Should a worker whose own two sides differ always be a suspect?** The ticket lists every worker
-   that lost or added a record, at any time. But a receipt can't tell that from a record that rightly
-   entered at one worker and left at another, so doing so would accuse correct stages, against rule 1.
-   For now it's a suspect only once every receipt is in, and the stage's count or sums are wrong.
-2. **Is a long list acceptable when records move between workers?** If such a stage has a wrong count
-   or wrong sums, every worker whose own sides differ is listed, though most may be innocent. Rule 11
-   needs somebody, and the receipts don't say who. To narrow it, they'd have to say who sent what to
-   whom, which would change their bytes.
-3. **Should a merge's worker be a suspect for disorder while a receipt is missing?** For now it isn't,
-   since the missing one may show the unsorted run that excuses it, and its machine would already be
-   out of service.
+None.
 
 ## Rules that always hold
 1. A correct stage is never accused, whatever order its records arrive in, and however they're
@@ -79,7 +69,7 @@ README.md gives the rules for writing, collecting and reporting. Besides those:
 - In a merge, disorder counts only once every receipt is in, and only if no run was unsorted or had a
   position enter twice, whoever saw that run. Such a run excuses nothing else.
 - Once every receipt is in, and the stage's count or sums are wrong, each worker whose own count or
-  sums differ is a suspect too.
+  sums differ is a suspect too, even if it only passed records on to another.
 - A fault in order or positions that lies only between two workers' outputs names neither.
 - A missing worker isn't a suspect, and a refused receipt counts for nothing.
 - No later receipt takes a worker off the list.

@@ -40,12 +40,16 @@ stage "total by caller" failed: what left doesn't match what entered
 | `Grouping` | `enter(records)` | `leave(totals)` | Each key's totals add up to its values. |
 | | | `leave_sorted(position, totals)` | Also, the keys rise, so none is repeated. |
 | `Sort` | `enter(records)` | `leave(position, records)` | The same records left, in order of key. |
-| `Merge` | `enter(run, position, records)` | `leave(position, records)` | The same, but disorder is put down to an unsorted run if there was one. |
+| `Merge` | `enter(run, position, records)` | `leave(position, records)` | The same, and no position of a run entered twice. Disorder is put down to an unsorted run if there was one. |
 
 - **Positions.** `position` is where a batch starts in its output or its run, so batches may be shown
   in any order. A batch may start anywhere from 0 to 2^56, and positions may be skipped. The order
   check's memory grows with the gaps between the batches that a watcher has seen, and not with their
   size. A merge also keeps 200 bytes or more for each run.
+- **Repeats.** A merge fails if a position of a run enters twice, at one worker or at two, as in
+  `in run 0, position 2 entered twice`. It names the lowest such run, and its lowest such position. A
+  wrong count, wrong sums and an output position that's used twice are reported before that, and
+  disorder and bad input after.
 - **Threads.** Give each thread a new watcher with the same name and plan. When they've finished,
   `absorb` each into one, once, and ask that one for its `report()`. They may be combined in pairs
   first. An `absorb` copies the other watcher's gaps and runs, so give the smaller to the larger.
@@ -142,7 +146,8 @@ passed
 | `:conflicting(worker)` | differs from the one that this worker handed in first, which stands |
 
 demo/processes.stet has real processes, which test/processes.sh runs, and bench/receipts.stet times
-a stage of many workers. core/envelope.stet and core/receipt.stet give the format.
+a stage of many workers. bench/redelivery.stet times one whose receipts all arrive twice.
+core/envelope.stet and core/receipt.stet give the format.
 
 ## Which workers to run again
 
@@ -173,8 +178,9 @@ run again: [1]
 | A worker is a suspect if | From when |
 |-|-|
 | it used one of its output's positions twice | Its receipt is in. |
+| it saw a position of a run enter twice | Its receipt is in. |
 | its own output is out of order, in a grouping or a sort | Its receipt is in. |
-| its own output is out of order, in a merge whose runs were all sorted | Every receipt is in. |
+| its own output is out of order, in a merge whose runs were all sorted and had no repeat | Every receipt is in. |
 | what left it doesn't match what entered it, and the stage's count or sums are wrong | Every receipt is in. |
 
 Every such worker is listed, whichever fault the report gives. You can ask at any time and go on
@@ -187,8 +193,9 @@ What the list can't tell you:
   what enters, and receivers that only show what leaves, so it may be all of them. **Only take a
   machine out of service on this list's word if each record leaves the worker that saw it enter.**
 - **That the stage is right.** Only the report says that. A fault in order or positions that lies only
-  between two workers' outputs names neither, and the report gives its position. Nobody is listed for
-  an unsorted run, or for disorder in a merge that had one, whichever worker saw it.
+  between two workers' outputs names neither, and the report gives its position. Nor does an overlap
+  between two workers' shares of a run name either. Nobody is listed for an unsorted run, or for
+  disorder in a merge that had an unsorted run or a repeat, whichever worker saw it.
 - **Everything, while a receipt is missing.** That worker isn't a suspect, and the table's last two
   rows wait for it, since its receipt could clear the others.
 - **What the sums miss.** Faults that cancel out look like a record that moved, as when one worker
@@ -305,18 +312,20 @@ call that panics (see "Checked at run time" below), and they take each worker to
 
 Proved of plans and watchers:
 - **A correct stage is never accused.** A sort or a merge passes if the records that left are the
-  ones that entered, no position was used twice, and no key is less than one at an earlier position.
-  A grouping passes if each key's totals add up to its values, and those shown to `leave_sorted`
-  have positions of their own and keys that rise.
+  ones that entered, no position of its output or of a run was used twice, and no key that left is
+  less than one at an earlier position. A grouping passes if each key's totals add up to its values,
+  and those shown to `leave_sorted` have positions of their own and keys that rise.
 - **An output that's out of order, or uses a position twice, never passes.** Nor does a sort or a
   merge with more or fewer records than entered. This leaves nothing to chance.
+- **A merge in which a run's position entered twice never passes,** and is never reported as disorder
+  or bad input. A repeat that a `Merge` watcher names is a real one, and the lowest in the lowest run.
 - **No check or record is skipped.** A stage passes only if its two sides agree in every check of its
   plan, with each record added once. How seldom they agree on a wrong answer is only tested.
 - **No value or total overflows the checker.** Each bucket is the remainder of its exact sum, however
   large that is.
 - A `Merge` watcher is failed for disorder only if all its runs were sorted. A run that it blames
-  really was out of order, or used a position twice. It blames no run if the counts or the checks
-  disagree. Whether a collector puts disorder down to a run or to the merge is only tested.
+  really was out of order. It blames no run if the counts or the checks disagree. Whether a
+  collector puts disorder down to a run or to the merge is only tested.
 - Every miss probability from 1.17e-19 to 1 gets a plan, and nothing else does. The plan has the
   fewest layers of any configuration whose listed miss probability meets it.
 - A failure names its own stage. `Report.first_failure` returns the first of its reports that isn't
@@ -337,8 +346,8 @@ Proved of collectors:
 - Suspects are listed lowest first, each once, and a missing worker is never one.
 - **A grouping's or a sort's suspects are exactly those in the table of suspects.** In its last row,
   a worker's sides "don't match" if their counts differ, or a check sees a difference.
-- For a merge, the workers in that last row are all listed, and any other suspect really did put its
-  own output out of order or use a position twice.
+- For a merge, the workers in that last row are all listed, and so is each that saw a position enter
+  twice. Any other suspect really did put its own output out of order or use a position twice.
 - No bytes make the collector panic while it decodes them, and no receipts overflow its counts.
 
 Only tested:
@@ -350,23 +359,25 @@ Only tested:
   hash weak. The largest plan's 1.17e-19 is just two of the 2^64 seeds, so take it as the rate for a
   typical fault, and not as a limit for every one. The hash isn't cryptographic, and a worker that
   knows the seed can cheat on purpose.
-- Which of a stage's faults is reported, at which position, and which of several unsorted runs.
+- How seldom a spoiled stage passes when it's checked again, with new receipts or with old ones.
+- Which of a stage's faults is reported, at which position, and which of several unsorted runs, apart
+  from what's said of repeats above.
 - That a collector's report of a failure is the very one that absorbing would give.
-- That a merge's worker is listed for its own disorder or for using a position twice, and that an
-  unsorted run excuses just the disorder.
+- That a merge's worker is listed for its own disorder or for reusing an output position, and that an
+  unsorted run or a repeat excuses just the disorder.
 - That the list of suspects is the very same in any order of arrival, and that it only grows.
 - That a retried worker writes the same bytes, and how many it writes.
 - That a receipt of another version is refused as such. tests/version.tests fails if receipts or
   their sums change while the version doesn't.
 - That a forged receipt, once it's decoded, can't crash collecting, reporting or listing suspects.
-- How much memory a watcher or a collector holds.
+- How much memory a watcher or a collector holds, and how quickly it answers.
 
 Checked at run time: a count of records that would reach 2^127 panics. So do a few tests and lookups
 that only a bug in this package could make fail.
 
 To read the claims, start with proved.stet, and then each watcher's `report`. For receipts and
-suspects, start with core/laws.stet and core/collector.stet. core/cell.stet, core/sequence.stet and
-core/seen.stet define their words, and core/proofs/ has most of the lemmas.
+suspects, start with core/laws.stet and core/collector.stet. core/cell.stet, core/sequence.stet,
+core/shares.stet and core/seen.stet define their words, and core/proofs/ has most of the lemmas.
 
 A project that imports the package proves none of this again, unless a claim of its own relies on it.
 Then Stet proves the parts that are needed, in that project. That can take a minute or so the first
