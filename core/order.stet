@@ -167,6 +167,7 @@ pub fn Order.fault(self) -> Fault? {
       end == 0 and last_key is none
     }
 
+    // `reused_at` is the lowest position that the spans so far have used twice.
     invariant has_swept(@reused_at, reused_at, end, visited)
 
     proof sweeps_next(@reused_at, reused_at, end, visited, span)
@@ -207,7 +208,6 @@ pub fn Order.outline(self) -> Outline {
     misplaced_at: joined.misplaced_at,
   }
 
-  proof if @is_trusted { outlines_its_items(outline, @seen, @allows_ties) }
   outline
 }
 
@@ -249,7 +249,6 @@ pub fn Order.from_outline(outline: Outline, allows_ties: Bool) -> Order? {
   var spans = Spans.new()
   for at, span in outline.spans {
     invariant has_fault or spans.all() == outline.spans[..at]
-    invariant none_is_empty(spans.all())
     invariant every position: Int {
       covering(spans.all(), position) == covering(outline.spans[..at], position)
     }
@@ -260,7 +259,6 @@ pub fn Order.from_outline(outline: Outline, allows_ties: Bool) -> Order? {
     if span.start < span.end { spans.push(span) }
   }
 
-  proof stands_for_its_own_items(outline, allows_ties)
   Order {
     allows_ties,
     spans,
@@ -281,6 +279,7 @@ fn Order.join(edit self) {
   var open: Span? = none
   var visited: ProofOnly<List<Span>> = proof_only([])
   unjoined.by_start(edit visited, span => {
+    // The joined spans are in order just if the visited ones are.
     invariant has_joined(
       was_clean,
       is_clean(@reused_at, @misplaced_at),
@@ -290,6 +289,7 @@ fn Order.join(edit self) {
       @allows_ties,
     )
 
+    // And they use the same positions, up to the lowest that's used twice.
     invariant has_kept_uses(old @reused_at, @reused_at, @spans.all(), open, visited)
 
     proof keeps_next(old @reused_at, @reused_at, @spans.all(), open, visited, span)

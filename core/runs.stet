@@ -121,7 +121,6 @@ pub fn Runs.list(self) -> List<Run> {
   numbers = @orders.keys().sorted()
   for at, number in numbers {
     invariant runs.size <= at and every run in runs { numbers[..at].has(run.number) }
-    invariant if @are_trusted() { make_sense(runs) }
     invariant (has_repeat(runs) and has_repeat(@shares)) or every run: Int {
       every position: Int {
         count_alike(
@@ -150,7 +149,6 @@ pub fn Runs.list(self) -> List<Run> {
       times_entered(runs, number, reused) > 1 and times_entered(@shares, number, reused) > 1
     }
 
-    prove if added.reused_at is not none { has_repeat(runs) and has_repeat(@shares) }
     prove if has_repeat(before) { has_repeat(runs) }
   }
 
@@ -168,12 +166,6 @@ pub fn Runs.from_list(runs: [Run]) -> Runs? {
       orders.has(number) == any before in 0..at { runs[before].number == number }
     }
 
-    invariant every number: Int {
-      every position: Int {
-        has_counted(orders, number, position, times_entered(runs[..at], number, position))
-      }
-    }
-
     if orders.has(run.number) { return none }
     orders[run.number] = try Order.from_outline(run.outline, true)
   }
@@ -185,16 +177,7 @@ pub fn Runs.from_list(runs: [Run]) -> Runs? {
 pub fn are_plainly_in_order(runs: [Run]) -> Bool {
   claim if result and make_sense(runs) { not has_repeat(runs) }
 
-  for at, run in runs {
-    invariant if make_sense(runs) {
-      every number: Int {
-        is_listed = any before in 0..at { runs[before].number == number }
-        every position: Int {
-          times_entered(runs[..at], number, position) <= Int(is_listed)
-        }
-      }
-    }
-
+  for run in runs {
     if not run.outline.is_plainly_in_order(true) { return false }
   }
 

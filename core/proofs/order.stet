@@ -161,23 +161,6 @@ proof fn has_joined_all(
   }
 }
 
-proof fn outlines_its_items(outline: Outline, seen: [Span], ties: Bool) {
-  require stand_for(is_clean(outline.reused_at, outline.misplaced_at), outline.spans, seen, ties)
-
-  claim outline.stands_for(seen, ties)
-}
-
-proof fn stands_for_its_own_items(outline: Outline, ties: Bool) {
-  require outline.makes_sense()
-
-  claim stand_for(
-    is_clean(outline.reused_at, outline.misplaced_at),
-    outline.spans,
-    outline.items(),
-    ties,
-  )
-}
-
 spec fn rises_before(records: [Record], end: Int) -> Bool {
   require end <= records.size
 

@@ -25,15 +25,6 @@ proof fn sweeps_next(was_reused_at: Int?, reused_at: Int?, end: Int, visited: [S
     max(end, span.end),
     visited + [span],
   )
-
-  prove every at: Int {
-    covering(visited + [span], at) == covering(visited, at) + Int(covers(span, at))
-  }
-
-  if none_is_empty(visited + [span]) and are_by_start(visited + [span]) {
-    follows_the_rest(visited, span)
-    prove (covering(visited, span.start) > 0) == (span.start < end)
-  }
 }
 
 proof fn follows_the_rest(visited: [Span], span: Span) {
