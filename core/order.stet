@@ -189,6 +189,17 @@ pub fn Order.fault(self) -> Fault? {
   if @allows_ties { :out_of_order(position) } else { :key_not_rising(position) }
 }
 
+// The lowest position that was used twice.
+pub fn Order.first_reuse(self) -> Int? {
+  claim every at: Int {
+    if is_known(result, at) { @knows(at) and (@times_used(at) > 1) == (result == at) }
+  }
+
+  // A merge may have a million runs that each came in one piece, and those need no sorting.
+  if @spans.is_single() { return @reused_at }
+  if @fault() is some(:position_reused(position)) { position } else { none }
+}
+
 // Has one span for each stretch between gaps, lowest first. Unless a position was reused, it's the
 // same however the items were batched. Keys aren't compared across a gap, which another worker may
 // yet fill.

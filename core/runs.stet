@@ -205,7 +205,7 @@ pub fn Runs.first_repeat(self) -> Fault? {
     }
 
     if lowest is some((found, _)) and found < run { continue }
-    if order.fault() is some(:position_reused(position)) { lowest = (run, position) }
+    if order.first_reuse() is some(position) { lowest = (run, position) }
   }
 
   (run, position) = try lowest

@@ -55,6 +55,12 @@ pub fn Spans.extend(edit self, other: Spans) {
   @size = Size.of(@size + other.size) else panic("more spans than memory holds")
 }
 
+pub fn Spans.is_single(self) -> Bool {
+  claim if result { @all().size == 1 }
+
+  @pages.size == 1 and @pages[0].size == 1
+}
+
 pub fn Spans.list(self) -> List<Span> {
   claim result == @all()
 
