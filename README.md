@@ -317,8 +317,9 @@ Proved of plans and watchers:
   and those shown to `leave_sorted` have positions of their own and keys that rise.
 - **An output that's out of order, or uses a position twice, never passes.** Nor does a sort or a
   merge with more or fewer records than entered. This leaves nothing to chance.
-- **A merge in which a run's position entered twice never passes,** and is never reported as disorder
-  or bad input. A repeat that a `Merge` watcher names is a real one, and the lowest in the lowest run.
+- **A merge in which a run's position entered twice never passes,** at a watcher or at a collector. A
+  `Merge` watcher never calls it disorder or bad input, and a repeat that it names is a real one, and
+  the lowest in the lowest run. Which failure a collector gives for it is only tested.
 - **No check or record is skipped.** A stage passes only if its two sides agree in every check of its
   plan, with each record added once. How seldom they agree on a wrong answer is only tested.
 - **No value or total overflows the checker.** Each bucket is the remainder of its exact sum, however
