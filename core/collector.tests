@@ -1,5 +1,6 @@
 // Receipts that were forged with care, so that their sizes and checksums are right.
 import random
+import ../tests/helpers { plan }
 import ./envelope
 import ./merge { Merge }
 import ./order { Outline }
@@ -7,8 +8,6 @@ import ./receipt { Side }
 import ./records { Record }
 import ./runs { Run }
 import ./summary { max_count }
-
-fn plan() -> Plan { Plan.new(1e-9, 1) }
 
 // A receipt that has every part: gaps, runs and both faults.
 fn sample(worker: Int, workers: Int) -> List<u8> {

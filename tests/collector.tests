@@ -1,13 +1,6 @@
 import batchcheck { Collector, Grouping, Merge, Plan, Record, Report, Sort, Total }
 import cores
-import ./helpers { records_of }
-
-fn plan(seed: u64 = 1) -> Plan { Plan.new(1e-9, seed) }
-
-fn collected(take collector: Collector, receipts: [List<u8>]) -> Collector {
-  for receipt in receipts { collector.collect(receipt) }
-  collector
-}
+import ./helpers { collected, plan, records_of, sorter }
 
 // A grouping "total" has these two workers. The second's total should be 150.
 fn first_worker(stage: Str = "total", seed: u64 = 1) -> Grouping {
@@ -24,20 +17,15 @@ fn second_worker(sum: i128) -> Grouping {
   grouping
 }
 
-fn total_collector() -> Collector { Collector.new(:grouping, "total", plan(), 2) }
-
 fn total_report(sum: i128, is_reversed: Bool = false) -> Report {
   var receipts = [first_worker().receipt(0, 2), second_worker(sum).receipt(1, 2)]
   if is_reversed { receipts.reverse() }
-  collected(total_collector(), receipts).report()
+  collected(:grouping, 2, receipts).report()
 }
 
 // A worker of a sort sees one record enter and leave.
 fn sort_receipt(worker: Int, workers: Int, key: Int, position: Size) -> List<u8> {
-  var sort = Sort.new("sort", plan())
-  sort.enter(records_of([(key, 1)]))
-  sort.leave(position, records_of([(key, 1)]))
-  sort.receipt(worker, workers)
+  sorter([key], [(position, [key])]).receipt(worker, workers)
 }
 
 test "a grouping is judged from its receipts, in either order" {
@@ -61,16 +49,14 @@ test "a stage is incomplete until every worker's receipt is in" {
 
 test "a missing worker is reported whatever else looks wrong" {
   receipts = [sort_receipt(0, 3, 5, 0), sort_receipt(1, 3, 4, 0)]
-  expect collected(Collector.new(:sort, "sort", plan(), 3), receipts).report()
-    == :incomplete("sort", 2)
+  expect collected(:sort, 3, receipts).report() == :incomplete("sort", 2)
 }
 
 test "disorder between two workers is caught" {
   (position, fault) =
     each((10, "the record at position 10 is out of order"), (0, "position 0 was used twice"))
   receipts = [sort_receipt(0, 2, 5, 0), sort_receipt(1, 2, 4, position)]
-  expect "{collected(Collector.new(:sort, "sort", plan(), 2), receipts).report()}"
-    == "stage \"sort\" failed: {fault}"
+  expect "{collected(:sort, 2, receipts).report()}" == "stage \"sort\" failed: {fault}"
 }
 
 test "a run that's unsorted between two workers is blamed" {
@@ -99,7 +85,7 @@ test "a retried worker counts once, and a worker's first receipt stands" {
   copies = [first_worker().receipt(0, 2), retried.receipt(0, 2)]
   expect copies[0] == copies[1]
 
-  var collector = collected(total_collector(), copies)
+  var collector = collected(:grouping, 2, copies)
   collector.collect(second_worker(150).receipt(1, 2))
   expect collector.report() == :passed
   expect collector.collect(second_worker(151).receipt(1, 2)) fails :conflicting(1)
@@ -107,7 +93,7 @@ test "a retried worker counts once, and a worker's first receipt stands" {
 }
 
 test "a receipt that's damaged or is for something else is refused, and changes nothing" {
-  var collector = total_collector()
+  var collector = Collector.new(:grouping, "total", plan(), 2)
   real = first_worker().receipt(0, 2)
   expect collector.collect(real + [0]) fails :damaged
   for at in 0..real.size {
@@ -125,11 +111,12 @@ test "a receipt that's damaged or is for something else is refused, and changes 
   expect collector.collect(Grouping.new("total", Plan.new(1e-3, 1)).receipt(0, 2)) fails :other_plan
   expect collector.collect(first_worker().receipt(0, 3)) fails :other_worker_count
   expect collector.missing() == [0, 1]
-  expect collected(collector, [real, second_worker(150).receipt(1, 2)]).report() == :passed
+  for receipt in [real, second_worker(150).receipt(1, 2)] { collector.collect(receipt) }
+  expect collector.report() == :passed
 }
 
 test "of several reasons to refuse, the first is given" {
-  var collector = collected(total_collector(), [first_worker().receipt(0, 2)])
+  var collector = collected(:grouping, 2, [first_worker().receipt(0, 2)])
   expect collector.collect(Sort.new("x", plan(2)).receipt(0, 3)) fails :other_kind
   expect collector.collect(Grouping.new("x", plan(2)).receipt(0, 3)) fails :other_stage
   expect collector.collect(Grouping.new("total", plan(2)).receipt(0, 3)) fails :other_plan
@@ -155,7 +142,7 @@ test "a record that's lost between two stages is caught, if its sender is a work
   sender.enter(sent)
   receiver.leave(0, arrived)
   receipts = [sender.receipt(0, 2), receiver.receipt(1, 2)]
-  expect collected(Collector.new(:sort, "sort", plan(), 2), receipts).report()
+  expect collected(:sort, 2, receipts).report()
     == if arrived == sent { :passed } else { :failed("sort", :counts_differ(2, 1)) }
 }
 
@@ -167,11 +154,10 @@ test "a share that nobody shows passes, unless its sender shows it entering" {
 
   var worker = copy receiver
   worker.enter(calls[..1])
-  expect collected(total_collector(), [worker.receipt(0, 2), worker.receipt(1, 2)]).report()
-    == :passed
+  expect collected(:grouping, 2, [worker.receipt(0, 2), worker.receipt(1, 2)]).report() == :passed
 
   receipts = [receiver.receipt(0, 3), receiver.receipt(1, 3), sender.receipt(2, 3)]
-  expect "{collected(Collector.new(:grouping, "total", plan(), 3), receipts).report()}"
+  expect "{collected(:grouping, 3, receipts).report()}"
     == `stage "total" failed: what left doesn't match what entered`
 }
 
@@ -182,6 +168,6 @@ test "so does a run that a merge skips some or all of" {
   if is_shown_by_sender { sender.enter(0, 0, run) } else { merge.enter(0, 0, run[..size]) }
   merge.leave(0, run[..size])
   receipts = [sender.receipt(0, 2), merge.receipt(1, 2)]
-  expect collected(Collector.new(:merge, "merge", plan(), 2), receipts).report()
+  expect collected(:merge, 2, receipts).report()
     == if is_shown_by_sender { :failed("merge", :counts_differ(2, size)) } else { :passed }
 }

@@ -1,5 +1,5 @@
 import batchcheck { Merge, Record, Report }
-import ./helpers { sorted_by_key, strict_plan }
+import ./helpers { sorted_by_key, strict_plan, with_keys }
 
 fn report_on(runs: [List<Record>], output: [Record], seed: u64 = 1) -> Report {
   var merge = Merge.new("merge", strict_plan(seed))
@@ -8,18 +8,17 @@ fn report_on(runs: [List<Record>], output: [Record], seed: u64 = 1) -> Report {
   merge.report()
 }
 
-fn with_keys(keys: [Int]) -> List<Record> { keys.map(key => Record { key, value: 0 }) }
-
 test "a correct merge passes" (runs: List<List<Record>>, seed: u64) {
   expect report_on(runs.map(run => sorted_by_key(run)), sorted_by_key(runs.flatten()), seed)
     == :passed
 }
 
 test "a faulty merge of sorted runs is caught" {
-  runs = [with_keys([1, 3]), with_keys([2, 4])]
-  expect report_on(runs, with_keys([1, 3, 2, 4])) == :failed("merge", :out_of_order(2))
-  expect report_on(runs, with_keys([1, 2, 3])) == :failed("merge", :counts_differ(4, 3))
-  expect report_on(runs, with_keys([1, 2, 3, 3])) == :failed("merge", :sums_differ)
+  value = each(0, 1)
+  runs = [with_keys([1, 3], value), with_keys([2, 4], value)]
+  expect report_on(runs, with_keys([1, 3, 2, 4], value)) == :failed("merge", :out_of_order(2))
+  expect report_on(runs, with_keys([1, 2, 3], value)) == :failed("merge", :counts_differ(4, 3))
+  expect report_on(runs, with_keys([1, 2, 3, 3], value)) == :failed("merge", :sums_differ)
 }
 
 test "a correct merge isn't accused of the disorder of its runs" {

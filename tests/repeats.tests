@@ -1,18 +1,7 @@
 // A merge that reads a position of a run twice.
-import batchcheck { Collector, Merge, Plan, Record }
+import batchcheck { Collector, Merge }
 import random
-
-fn plan() -> Plan { Plan.new(1e-9, 1) }
-
-fn with_keys(keys: [Int]) -> List<Record> { keys.map(key => Record { key, value: 1 }) }
-
-// A batch that enters is a run, a position and some keys. One that leaves has no run.
-fn merger(entering: [(Int, Size, List<Int>)], leaving: [(Size, List<Int>)]) -> Merge {
-  var merge = Merge.new("merge", plan())
-  for (run, position, keys) in entering { merge.enter(run, position, with_keys(keys)) }
-  for (position, keys) in leaving { merge.leave(position, with_keys(keys)) }
-  merge
-}
+import ./helpers { merger, plan, with_keys }
 
 // Returns a collector's report and suspects. Absorbing the watchers has to give the same report.
 fn judged(workers: [Merge]) -> (Text, List<Int>) {

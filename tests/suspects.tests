@@ -1,38 +1,14 @@
-import batchcheck { Collector, Grouping, Kind, Merge, Plan, Sort, Total }
-import ./helpers { records_of }
-
-fn plan() -> Plan { Plan.new(1e-9, 1) }
-
-// A worker of a sort sees some keys enter, and some batches of keys leave at their positions.
-fn sorter(entering: [Int], leaving: [(Size, List<Int>)]) -> Sort {
-  var sort = Sort.new("sort", plan())
-  sort.enter(records_of(entering.map(key => (key, 1))))
-  for (position, keys) in leaving { sort.leave(position, records_of(keys.map(key => (key, 1)))) }
-  sort
-}
-
-// A worker of a merge sees one batch of a run enter, and one batch leave.
-fn merger(run: Int, from: Size, entering: [(Int, Int)], to: Size, leaving: [(Int, Int)]) -> Merge {
-  var merge = Merge.new("merge", plan())
-  merge.enter(run, from, records_of(entering))
-  merge.leave(to, records_of(leaving))
-  merge
-}
-
-fn collected(kind: Kind, stage: Str, workers: Int, receipts: [List<u8>]) -> Collector {
-  var collector = Collector.new(kind, stage, plan(), workers)
-  for receipt in receipts { collector.collect(receipt) }
-  collector
-}
+import batchcheck { Collector, Grouping, Merge, Sort, Total }
+import ./helpers { collected, merger, plan, records_of, sorter }
 
 fn sorted_by(workers: [Sort]) -> Collector {
   receipts = List.filled_by(workers.size, at => workers[at].receipt(at, workers.size))
-  collected(:sort, "sort", workers.size, receipts)
+  collected(:sort, workers.size, receipts)
 }
 
 fn merged_by(workers: [Merge]) -> Collector {
   receipts = List.filled_by(workers.size, at => workers[at].receipt(at, workers.size))
-  collected(:merge, "merge", workers.size, receipts)
+  collected(:merge, workers.size, receipts)
 }
 
 test "a fault between two workers' outputs names neither" {
@@ -58,13 +34,13 @@ test "equal keys are disorder in a grouping, and not in a sort" {
   var grouping = Grouping.new("total", plan())
   grouping.enter(records_of([(7, 100), (7, 20)]))
   grouping.leave_sorted(0, [Total { key: 7, sum: 100 }, Total { key: 7, sum: 20 }])
-  expect collected(:grouping, "total", 2, [grouping.receipt(1, 2)]).suspects() == [1]
+  expect collected(:grouping, 2, [grouping.receipt(1, 2)]).suspects() == [1]
   expect sorted_by([sorter([7, 7], [(0, [7, 7])])]).suspects() == []
 }
 
 test "an unsorted run excuses disorder in a merge" {
-  falling = [(9, 1), (2, 1)]
-  collector = merged_by([merger(6, 0, falling, 0, falling), merger(7, 0, [(10, 1)], 2, [(10, 1)])])
+  collector =
+    merged_by([merger([(6, 0, [9, 2])], [(0, [9, 2])]), merger([(7, 0, [10])], [(2, [10])])])
   expect "{collector.report()}"
     == `stage "merge" got bad input: in run 6, the record at position 1 is out of order`
   expect collector.suspects() == []
@@ -72,25 +48,25 @@ test "an unsorted run excuses disorder in a merge" {
 
 test "disorder in a merge waits for the last receipt, which may show an unsorted run" {
   last_key = each(1, 10)
-  first = merger(6, 0, [(2, 1), (9, 1)], 0, [(9, 1), (2, 1)])
-  var collector = collected(:merge, "merge", 2, [first.receipt(0, 2)])
+  first = merger([(6, 0, [2, 9])], [(0, [9, 2])])
+  var collector = collected(:merge, 2, [first.receipt(0, 2)])
   expect collector.suspects() == []
 
-  collector.collect(merger(6, 2, [(last_key, 1)], 2, [(last_key, 1)]).receipt(1, 2))
+  collector.collect(merger([(6, 2, [last_key])], [(2, [last_key])]).receipt(1, 2))
   expect collector.suspects().has(0) == (last_key == 10)
   expect (collector.report() is :bad_input(_, 6, _)) == (last_key == 1)
 }
 
 test "an unsorted run doesn't excuse a position that's used twice" {
-  var merge = merger(6, 0, [(9, 1), (2, 1), (3, 1)], 0, [(9, 1), (2, 1)])
-  merge.leave(1, records_of([(3, 1)]))
+  merge = merger([(6, 0, [9, 2, 3])], [(0, [9, 2]), (1, [3])])
   expect merged_by([merge]).suspects() == [0]
-  expect collected(:merge, "merge", 2, [merge.receipt(1, 2)]).suspects() == [1]
+  expect collected(:merge, 2, [merge.receipt(1, 2)]).suspects() == [1]
 }
 
 test "nor does it excuse a changed record" {
-  falling = [(9, 1), (2, 1)]
-  collector = merged_by([merger(6, 0, falling, 0, falling), merger(7, 0, [(10, 1)], 2, [(10, 2)])])
+  var changer = merger([(7, 0, [10])], [])
+  changer.leave(2, records_of([(10, 2)]))
+  collector = merged_by([merger([(6, 0, [9, 2])], [(0, [9, 2])]), changer])
   expect "{collector.report()}" == `stage "merge" failed: what left doesn't match what entered`
   expect collector.suspects() == [1]
 }
@@ -104,11 +80,7 @@ fn total_receipt(worker: Size, sum: i128 = 120) -> List<u8> {
 }
 
 fn totaled(middle_sum: i128) -> Collector {
-  collected(:grouping, "total", 3, [
-    total_receipt(0),
-    total_receipt(1, middle_sum),
-    total_receipt(2),
-  ])
+  collected(:grouping, 3, [total_receipt(0), total_receipt(1, middle_sum), total_receipt(2)])
 }
 
 test "the worker whose total is a cent out is the only suspect" {
@@ -137,7 +109,7 @@ fn spoiled_receipts(arrivals: [Size]) -> List<List<u8>> {
 }
 
 test "every suspect is listed, whichever fault is reported" {
-  collector = collected(:sort, "sort", 4, spoiled_receipts([3, 1, 0, 3, 2]))
+  collector = collected(:sort, 4, spoiled_receipts([3, 1, 0, 3, 2]))
   expect "{collector.report()}" == `stage "sort" failed: 8 records entered, but 7 left`
   expect collector.suspects() == [0, 3]
 }
