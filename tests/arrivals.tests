@@ -1,11 +1,9 @@
 // However its receipts arrive, a collector has to say just what absorbing the watchers would, and
 // to suspect just the workers that a look at all their records would.
-import batchcheck { Collector, Grouping, Kind, Merge, Plan, Record, Report, Sort, Total }
+import batchcheck { Collector, Kind, Plan, Record, Report }
 import random
-import ./helpers { sorted_by_key, strict_plan }
-
-// Stream 0 is the output, and the rest are runs.
-data Batch { stream: Int, position: Size, records: List<Record> }
+import ./batches { Batch, absorbed, receipts_of, watch }
+import ./helpers { sorted_by_key, stage_name, strict_plan }
 
 // The batches of a correct merge, which has a gap after each. Its keys differ, so it's a correct
 // sort and a correct grouping too.
@@ -38,40 +36,9 @@ fn spoil(edit batches: List<Batch>, edit rng: random.Rng) {
 }
 
 // Has each worker watch its share. Returns their receipts, and the report from absorbing them.
-fn watch(kind: Kind, plan: Plan, shares: [List<Batch>]) -> (List<List<u8>>, Report) {
-  var receipts = List<List<u8>>()
-  var groupings = Grouping.new("a", plan)
-  var sorts = Sort.new("a", plan)
-  var merges = Merge.new("a", plan)
-  for worker, share in shares {
-    var grouping = Grouping.new("a", plan), sort = Sort.new("a", plan), merge = Merge.new("a", plan)
-    for batch in share {
-      totals = batch.records.map(record => Total { key: record.key, sum: record.value })
-      match (kind, batch.stream) {
-        (:grouping, 0) => grouping.leave_sorted(batch.position, totals)
-        (:grouping, _) => grouping.enter(batch.records)
-        (:sort, 0) => sort.leave(batch.position, batch.records)
-        (:sort, _) => sort.enter(batch.records)
-        (:merge, 0) => merge.leave(batch.position, batch.records)
-        (:merge, run) => merge.enter(run, batch.position, batch.records)
-      }
-    }
-
-    groupings.absorb(grouping)
-    sorts.absorb(sort)
-    merges.absorb(merge)
-    receipts.push(match kind {
-      :grouping => grouping.receipt(worker, shares.size)
-      :sort => sort.receipt(worker, shares.size)
-      :merge => merge.receipt(worker, shares.size)
-    })
-  }
-
-  match kind {
-    :grouping => (receipts, groupings.report())
-    :sort => (receipts, sorts.report())
-    :merge => (receipts, merges.report())
-  }
+fn watch_shares(kind: Kind, plan: Plan, shares: [List<Batch>]) -> (List<List<u8>>, Report) {
+  workers = shares.map(share => watch(kind, plan, share, record => record.value))
+  (receipts_of(workers), absorbed(kind, plan, workers).report())
 }
 
 // Delivers the receipts at random, some often and some damaged, and looks after each. Returns the
@@ -81,9 +48,9 @@ fn try_a_stage(kind: Kind, faults: Size, edit rng: random.Rng) -> Report {
   var batches = correct_batches(edit rng), shares = List.filled(rng.between(1, 6), List<Batch>())
   for _ in 0..faults { spoil(edit batches, edit rng) }
   for batch in batches { shares[rng.below(shares.size)].push(batch) }
-  (receipts, absorbed) = watch(kind, plan, shares)
+  (receipts, whole) = watch_shares(kind, plan, shares)
 
-  var collector = Collector.new(kind, "a", plan, shares.size)
+  var collector = Collector.new(kind, stage_name(kind), plan, shares.size)
   var missing = List.filled_by(shares.size, worker => worker), late_copies = 2
   while late_copies > 0 {
     worker = rng.below(shares.size)
@@ -96,7 +63,7 @@ fn try_a_stage(kind: Kind, faults: Size, edit rng: random.Rng) -> Report {
 
     expect collector.missing() == missing
     expect collector.report()
-      == if missing.first() is some(lowest) { :incomplete("a", lowest) } else { absorbed }
+      == if missing.first() is some(lowest) { :incomplete(stage_name(kind), lowest) } else { whole }
     if missing.is_empty() { late_copies -= 1 }
   }
 
@@ -197,9 +164,9 @@ fn try_suspects(kind: Kind, faults: Size, edit rng: random.Rng) -> List<Int> {
   plan = strict_plan(rng.next())
   var shares = dealt(rng.between(1, 6), [0.0, 0.05, 1.0][rng.below(3)], edit rng)
   for _ in 0..faults { spoil(edit shares[rng.below(shares.size)], edit rng) }
-  (receipts, absorbed) = watch(kind, plan, shares)
+  (receipts, whole) = watch_shares(kind, plan, shares)
 
-  var collector = Collector.new(kind, "a", plan, shares.size)
+  var collector = Collector.new(kind, stage_name(kind), plan, shares.size)
   var arrived = Set<Int>(), suspects = List<Int>(), late_copies = 2
   while late_copies > 0 {
     worker = rng.below(shares.size)
@@ -216,9 +183,9 @@ fn try_suspects(kind: Kind, faults: Size, edit rng: random.Rng) -> List<Int> {
     if arrived.size == shares.size { late_copies -= 1 }
   }
 
-  expect collector.report() == absorbed
-  if absorbed is :passed { expect suspects == [] }
-  if absorbed is :failed(_, :counts_differ(_, _) | :sums_differ) { expect suspects != [] }
+  expect collector.report() == whole
+  if whole is :passed { expect suspects == [] }
+  if whole is :failed(_, :counts_differ(_, _) | :sums_differ) { expect suspects != [] }
   suspects
 }
 

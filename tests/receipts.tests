@@ -1,7 +1,7 @@
 // What a watcher writes: who may, how much, and that it's always the same.
-import batchcheck { Grouping, Merge, Plan, Record, Sort, Total }
-import cores
+import batchcheck { Grouping, Kind, Merge, Plan, Record, Sort }
 import random
+import ./batches { Batch, watch, watch_on_threads }
 import ./helpers { records_of }
 
 test "a receipt is only for one of 1 to a million workers" {
@@ -35,9 +35,6 @@ test "a watcher goes on as before once it has written a receipt" {
   expect sort.report() == :passed and sort.receipt(0, 1) != early
 }
 
-// Records that are next to each other in one of a stage's streams. Stream 0 is the output.
-data Batch { stream: Int, position: Size, records: List<Record> }
-
 // Stretches of four streams, some with gaps between them, in which a few keys may fall.
 fn any_stretches(edit rng: random.Rng) -> List<Batch> {
   var stretches = List<Batch>(), position = 0
@@ -55,64 +52,17 @@ fn any_stretches(edit rng: random.Rng) -> List<Batch> {
   stretches
 }
 
-// Cuts them at random, and returns each thread's share. Some batches are empty, in any stream.
-fn deal(stretches: [Batch], edit rng: random.Rng) -> List<List<Batch>> {
-  var shares = List.filled(rng.between(1, 4), List<Batch>())
-  shares[0].push(Batch { stream: rng.below(9), position: rng.below(999), records: [] })
-  longest = [1, 20, 400][rng.below(3)]
-  for stretch in stretches {
-    var start = 0
-    while start < stretch.records.size {
-      end = min(start + rng.between(0, longest), stretch.records.size)
-      records = stretch.records[start..end]
-      batch = Batch { stream: stretch.stream, position: stretch.position + start, records }
-      shares[rng.below(shares.size)].push(batch)
-      start = end
-    }
-  }
-
-  for edit share in shares { rng.shuffle(edit share) }
-  shares
-}
-
-data Watchers { grouping: Grouping, sort: Sort, merge: Merge }
-
-fn watch(plan: Plan, batches: [Batch]) -> Watchers {
-  var grouping = Grouping.new("a", plan), sort = Sort.new("a", plan), merge = Merge.new("a", plan)
-  for batch in batches {
-    if batch.stream == 0 {
-      totals = batch.records.map(record => Total { key: record.key, sum: i128(record.value) * 9 })
-      grouping.leave_sorted(batch.position, totals)
-      sort.leave(batch.position, batch.records)
-      merge.leave(batch.position, batch.records)
-    } else {
-      grouping.enter(batch.records)
-      sort.enter(batch.records)
-      merge.enter(batch.stream, batch.position, batch.records)
-    }
-  }
-
-  Watchers { grouping, sort, merge }
-}
-
-fn receipts_of(plan: Plan, shares: [List<Batch>]) -> List<List<u8>> {
-  var all = watch(plan, [])
-  for thread in cores.map(shares, share => watch(plan, share)) {
-    all.grouping.absorb(thread.grouping)
-    all.sort.absorb(thread.sort)
-    all.merge.absorb(thread.merge)
-  }
-
-  [all.grouping.receipt(0, 1), all.sort.receipt(0, 1), all.merge.receipt(0, 1)]
-}
+// Some of these totals need more than 64 bits.
+fn wide_sum(record: Record) -> i128 { i128(record.value) * 9 }
 
 test "a retried worker writes the same bytes, however its records were split" (seed: u64) {
   var rng = random.new(seed)
   plan = Plan.new(F64(0.1).powi(rng.below(19)), seed)
   stretches = any_stretches(edit rng)
-  first = watch(plan, stretches)
-  expect receipts_of(plan, deal(stretches, edit rng))
-    == [first.grouping.receipt(0, 1), first.sort.receipt(0, 1), first.merge.receipt(0, 1)]
+  for kind in Kind.all {
+    expect watch_on_threads(kind, plan, stretches, edit rng, wide_sum).receipt(0, 1)
+      == watch(kind, plan, stretches, wide_sum).receipt(0, 1)
+  }
 }
 
 // Every number here is about as long as it can be, and the output and each run have both faults.

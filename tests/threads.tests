@@ -1,85 +1,24 @@
 // A report mustn't depend on how the records were cut into batches, on the order that those
 // arrived in, or on which thread saw which.
-import batchcheck { Grouping, Merge, Plan, Record, Report, Sort, Total }
-import cores
+import batchcheck { Kind, Plan, Record, Report }
 import random
+import ./batches { Batch, watch_on_threads }
 import ./helpers { sorted_by_key, strict_plan, totals_of }
 
-// A batch of one of a stage's streams. Stream 0 is the output, and the rest are inputs.
-data Batch { stream: Size, start: Size, end: Size }
-
-// Cuts the streams at random, and returns each thread's share of the batches.
-fn deal(sizes: [Int], edit rng: random.Rng) -> List<List<Batch>> {
-  var shares = List.filled(rng.between(1, 5), List<Batch>())
-  longest = [1, 20, 300][rng.below(3)]
-  for stream, size in sizes {
-    var start = 0
-    while start < size {
-      end = min(start + rng.between(0, longest), size)
-      shares[rng.below(shares.size)].push(Batch { stream, start, end })
-      start = end
-    }
-  }
-
-  for edit share in shares { rng.shuffle(edit share) }
-  shares
-}
-
-fn watch_grouping(plan: Plan, input: [Record], output: [Total], edit rng: random.Rng) -> Report {
-  watchers = cores.map(deal([output.size, input.size], edit rng), share => {
-    var watcher = Grouping.new("total", plan)
-    for batch in share {
-      if batch.stream == 0 {
-        watcher.leave_sorted(batch.start, output[batch.start..batch.end])
-      } else {
-        watcher.enter(input[batch.start..batch.end])
-      }
-    }
-
-    watcher
-  })
-
-  var all = Grouping.new("total", plan)
-  for watcher in watchers { all.absorb(watcher) }
-  all.report()
-}
-
-fn watch_sort(plan: Plan, input: [Record], output: [Record], edit rng: random.Rng) -> Report {
-  watchers = cores.map(deal([output.size, input.size], edit rng), share => {
-    var watcher = Sort.new("sort", plan)
-    for batch in share {
-      if batch.stream == 0 {
-        watcher.leave(batch.start, output[batch.start..batch.end])
-      } else {
-        watcher.enter(input[batch.start..batch.end])
-      }
-    }
-
-    watcher
-  })
-
-  var all = Sort.new("sort", plan)
-  for watcher in watchers { all.absorb(watcher) }
-  all.report()
-}
-
-fn watch_merge(plan: Plan, runs: [List<Record>], output: [Record], edit rng: random.Rng) -> Report {
-  watchers = cores.map(deal([output.size] + runs.map(run => run.size), edit rng), share => {
-    var watcher = Merge.new("merge", plan)
-    for batch in share {
-      if batch.stream == 0 {
-        watcher.leave(batch.start, output[batch.start..batch.end])
-      } else {
-        watcher.enter(batch.stream, batch.start, runs[batch.stream - 1][batch.start..batch.end])
-      }
-    }
-
-    watcher
-  })
-
-  var all = Merge.new("merge", plan)
-  for watcher in watchers { all.absorb(watcher) }
-  all.report()
+// A grouping's output is given as the records whose totals leave, sorted by key.
+fn report_on(
+  kind: Kind,
+  plan: Plan,
+  inputs: [List<Record>],
+  take output: List<Record>,
+  edit rng: random.Rng,
+) -> Report {
+  sums = Map.of(totals_of(output), total => (total.key, total.sum))
+  if kind is :grouping { output.dedup_by(record => record.key) }
+  streams = [output] + inputs
+  stretches =
+    List.filled_by(streams.size, stream => Batch { stream, position: 0, records: streams[stream] })
+  watch_on_threads(kind, plan, stretches, edit rng, record => sums[record.key]).report()
 }
 
 // Numbers of every width, so that some keys repeat and some totals pass 64 bits.
@@ -98,9 +37,9 @@ test "a correct stage is never accused, however it's split" (seed: u64) {
   records = any_records(edit rng)
   runs = records.chunks(90).map(chunk => sorted_by_key(chunk))
   sorted = sorted_by_key(records)
-  expect watch_sort(plan, records, sorted, edit rng) == :passed
-  expect watch_merge(plan, runs, sorted, edit rng) == :passed
-  expect watch_grouping(plan, records, totals_of(sorted), edit rng) == :passed
+  expect report_on(:sort, plan, [records], sorted, edit rng) == :passed
+  expect report_on(:merge, plan, runs, sorted, edit rng) == :passed
+  expect report_on(:grouping, plan, [records], sorted, edit rng) == :passed
 }
 
 test "a changed value is caught, whichever thread saw it" (seed: u64) {
@@ -109,10 +48,9 @@ test "a changed value is caught, whichever thread saw it" (seed: u64) {
   sorted = sorted_by_key(any_records(edit rng))
   var spoiled = copy sorted
   spoiled[rng.below(spoiled.size)].value ^= 1 <<% rng.below(64)
-  expect watch_sort(plan, sorted, spoiled, edit rng) == :failed("sort", :sums_differ)
-  expect watch_merge(plan, [sorted], spoiled, edit rng) == :failed("merge", :sums_differ)
-  expect watch_grouping(plan, sorted, totals_of(spoiled), edit rng)
-    == :failed("total", :sums_differ)
+  expect report_on(:sort, plan, [sorted], spoiled, edit rng) == :failed("sort", :sums_differ)
+  expect report_on(:merge, plan, [sorted], spoiled, edit rng) == :failed("merge", :sums_differ)
+  expect report_on(:grouping, plan, [sorted], spoiled, edit rng) == :failed("total", :sums_differ)
 }
 
 test "a record out of order is found, whichever thread saw it" (seed: u64) {
@@ -122,8 +60,8 @@ test "a record out of order is found, whichever thread saw it" (seed: u64) {
   at = rng.between(1, 199)
   var swapped = copy sorted
   swapped.swap(at - 1, at)
-  expect watch_sort(plan, sorted, swapped, edit rng) == :failed("sort", :out_of_order(at))
-  expect watch_merge(plan, [sorted], swapped, edit rng) == :failed("merge", :out_of_order(at))
-  expect watch_merge(plan, [swapped], swapped, edit rng)
+  expect report_on(:sort, plan, [sorted], swapped, edit rng) == :failed("sort", :out_of_order(at))
+  expect report_on(:merge, plan, [sorted], swapped, edit rng) == :failed("merge", :out_of_order(at))
+  expect report_on(:merge, plan, [swapped], swapped, edit rng)
     == :bad_input("merge", 1, :out_of_order(at))
 }
