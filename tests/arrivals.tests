@@ -35,39 +35,47 @@ fn spoil(edit batches: List<Batch>, edit rng: random.Rng) {
   }
 }
 
-// Has each worker watch its share. Returns their receipts, and the report from absorbing them.
-fn watch_shares(kind: Kind, plan: Plan, shares: [List<Batch>]) -> (List<List<u8>>, Report) {
+// Has each worker watch its share, and delivers the receipts at random, some often and some
+// damaged. After each it checks the report, and calls `look` with the workers that have arrived.
+fn deliver(
+  kind: Kind,
+  plan: Plan,
+  shares: [List<Batch>],
+  edit rng: random.Rng,
+  look: fn(Collector, Set<Int>),
+) -> Report {
   workers = shares.map(share => watch(kind, plan, share, record => record.value))
-  (receipts_of(workers), absorbed(kind, plan, workers).report())
+  (receipts, whole) = (receipts_of(workers), absorbed(kind, plan, workers).report())
+
+  var collector = Collector.new(kind, stage_name(kind), plan, workers.size)
+  var arrived = Set<Int>(), late_copies = 2
+  while late_copies > 0 {
+    worker = rng.below(workers.size)
+    if rng.chance(0.2) {
+      expect collector.collect(receipts[worker][1..]) fails :damaged
+    } else {
+      collector.collect(receipts[worker])
+      arrived.add(worker)
+    }
+
+    missing = List.filled_by(workers.size, each => each).filter(each => not arrived.has(each))
+    expect collector.missing() == missing
+    expect collector.report()
+      == if missing.first() is some(lowest) { :incomplete(stage_name(kind), lowest) } else { whole }
+    look(collector, arrived)
+    if missing.is_empty() { late_copies -= 1 }
+  }
+
+  collector.report()
 }
 
-// Delivers the receipts at random, some often and some damaged, and looks after each. Returns the
-// report.
+// Any plan will do here, since absorbing misses just what a collector does.
 fn try_a_stage(kind: Kind, faults: Size, edit rng: random.Rng) -> Report {
   plan = Plan.new(F64(0.1).powi(rng.below(19)), rng.next())
   var batches = correct_batches(edit rng), shares = List.filled(rng.between(1, 6), List<Batch>())
   for _ in 0..faults { spoil(edit batches, edit rng) }
   for batch in batches { shares[rng.below(shares.size)].push(batch) }
-  (receipts, whole) = watch_shares(kind, plan, shares)
-
-  var collector = Collector.new(kind, stage_name(kind), plan, shares.size)
-  var missing = List.filled_by(shares.size, worker => worker), late_copies = 2
-  while late_copies > 0 {
-    worker = rng.below(shares.size)
-    if rng.chance(0.2) {
-      expect collector.collect(receipts[worker][1..]) fails :damaged
-    } else {
-      collector.collect(receipts[worker])
-      missing.retain(other => other != worker)
-    }
-
-    expect collector.missing() == missing
-    expect collector.report()
-      == if missing.first() is some(lowest) { :incomplete(stage_name(kind), lowest) } else { whole }
-    if missing.is_empty() { late_copies -= 1 }
-  }
-
-  collector.report()
+  deliver(kind, plan, shares, edit rng, (_, _) => {})
 }
 
 test "a collector reports what absorbing would, in any order of arrival" (kind: Kind, seed: u64) {
@@ -159,33 +167,21 @@ fn dealt(workers: Size, stray_chance: F64, edit rng: random.Rng) -> List<List<Ba
   shares
 }
 
-// Delivers the receipts at random, and asks for the suspects after each. Returns the last of those.
+// Asks for the suspects after each receipt, and returns the last of those lists.
 fn try_suspects(kind: Kind, faults: Size, edit rng: random.Rng) -> List<Int> {
   plan = strict_plan(rng.next())
   var shares = dealt(rng.between(1, 6), [0.0, 0.05, 1.0][rng.below(3)], edit rng)
   for _ in 0..faults { spoil(edit shares[rng.below(shares.size)], edit rng) }
-  (receipts, whole) = watch_shares(kind, plan, shares)
 
-  var collector = Collector.new(kind, stage_name(kind), plan, shares.size)
-  var arrived = Set<Int>(), suspects = List<Int>(), late_copies = 2
-  while late_copies > 0 {
-    worker = rng.below(shares.size)
-    if rng.chance(0.2) {
-      expect collector.collect(receipts[worker][1..]) fails :damaged
-    } else {
-      collector.collect(receipts[worker])
-      arrived.add(worker)
-    }
-
+  var suspects = List<Int>()
+  report = deliver(kind, plan, shares, edit rng, (collector, arrived) => {
     expect suspects.all(earlier => collector.suspects().has(earlier))
     suspects = collector.suspects()
     expect suspects == plain_suspects(kind, shares, arrived)
-    if arrived.size == shares.size { late_copies -= 1 }
-  }
+  })
 
-  expect collector.report() == whole
-  if whole is :passed { expect suspects == [] }
-  if whole is :failed(_, :counts_differ(_, _) | :sums_differ) { expect suspects != [] }
+  if report is :passed { expect suspects == [] }
+  if report is :failed(_, :counts_differ(_, _) | :sums_differ) { expect suspects != [] }
   suspects
 }
 
