@@ -2,7 +2,7 @@
 import batchcheck { Grouping, Kind, Merge, Plan, Record, Report, Sort, Total }
 import cores
 import random
-import ./helpers { stage_name }
+import ./helpers { collected, stage_name }
 
 // Records that are next to each other in one of a stage's streams. Stream 0 is the output, and the
 // rest are its inputs or runs.
@@ -107,4 +107,15 @@ pub fn Watcher.receipt(self, worker: Int, workers: Int) -> List<u8> {
 
 pub fn receipts_of(workers: [Watcher]) -> List<List<u8>> {
   List.filled_by(workers.size, at => workers[at].receipt(at, workers.size))
+}
+
+// Returns a collector's report and suspects. Absorbing the watchers has to give the same report.
+pub fn judged(kind: Kind, workers: [Watcher]) -> (Text, List<Int>) {
+  collector = collected(kind, workers.size, receipts_of(workers))
+  expect collector.report() == absorbed(kind, helpers.plan(), workers).report()
+  ("{collector.report()}", collector.suspects())
+}
+
+pub fn judged_merge(workers: [Merge]) -> (Text, List<Int>) {
+  judged(:merge, workers.map(merge => Watcher.merge(merge)))
 }

@@ -1,6 +1,6 @@
 import batchcheck { Collector, Grouping, Merge, Plan, Record, Report, Sort, Total }
 import cores
-import ./helpers { collected, plan, records_of, sorter }
+import ./helpers { collected, merger, plan, records_of, sorter }
 
 // A grouping "total" has these two workers. The second's total should be 150.
 fn first_worker(stage: Str = "total", seed: u64 = 1) -> Grouping {
@@ -122,6 +122,32 @@ test "of several reasons to refuse, the first is given" {
   expect collector.collect(Grouping.new("total", plan(2)).receipt(0, 3)) fails :other_plan
   expect collector.collect(Grouping.new("total", plan()).receipt(0, 3)) fails :other_worker_count
   expect collector.collect(Grouping.new("total", plan()).receipt(0, 2)) fails :conflicting(0)
+}
+
+test "two plans are the same if their seeds and configurations are, whatever was asked for" {
+  receipt = sorter([], []).receipt(0, 1)
+  var same = Collector.new(:sort, "sort", Plan.new(3.42e-10, plan().seed), 1)
+  same.collect(receipt)
+  expect same.report() == :passed and same.suspects() == []
+
+  var stricter = Collector.new(:sort, "sort", Plan.new(3.41e-10, plan().seed), 1)
+  expect stricter.collect(receipt) fails :other_plan
+  expect "{stricter.report()}" == `stage "sort" is incomplete: no receipt from worker 0`
+}
+
+test "a job's first failure may be bad input, though a later stage failed" {
+  (sort, merge) = (sorter([9, 2], [(0, [2, 9])]), merger([(3, 0, [9, 2])], [(0, [9, 2])]))
+  var grouping = Grouping.new("total", plan())
+  grouping.enter(records_of([(1, 40)]))
+  reports = [sort.report(), merge.report(), grouping.report()]
+  expect reports[2] == :failed("total", :sums_differ)
+  expect "{Report.first_failure(reports)}"
+    == `stage "merge" got bad input: in run 3, the record at position 1 is out of order`
+  expect reports == [
+    collected(:sort, 1, [sort.receipt(0, 1)]).report(),
+    collected(:merge, 1, [merge.receipt(0, 1)]).report(),
+    collected(:grouping, 1, [grouping.receipt(0, 1)]).report(),
+  ]
 }
 
 test "a sort and a merge are different kinds" {

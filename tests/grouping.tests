@@ -1,5 +1,6 @@
 import batchcheck { Grouping, Mismatch, Plan, Record, Report, Total }
-import ./helpers { records_of, strict_plan, totals_of }
+import ./batches { judged }
+import ./helpers { plan, records_of, strict_plan, totals_of }
 
 fn report_on(records: [Record], totals: [Total], seed: u64 = 1) -> Report {
   var grouping = Grouping.new("total", strict_plan(seed))
@@ -45,13 +46,13 @@ test "a key whose total is 0 is the same as an absent one" {
 }
 
 test "a watcher of another stage or plan is refused, and changes nothing" {
-  (stage, plan, mismatch) = each<(Str, Plan, Mismatch)>(
+  (stage, other_plan, mismatch) = each<(Str, Plan, Mismatch)>(
     ("other", strict_plan(), :other_stage),
     ("total", strict_plan(2), :other_plan),
     ("total", Plan.new(0.5, 1), :other_plan),
   )
 
-  var grouping = Grouping.new("total", strict_plan()), stranger = Grouping.new(stage, plan)
+  var grouping = Grouping.new("total", strict_plan()), stranger = Grouping.new(stage, other_plan)
   stranger.enter(records_of([(1, 1)]))
   expect grouping.absorb(stranger) fails mismatch
   expect grouping.report() == :passed
@@ -70,6 +71,19 @@ test "a key that's split over two totals is caught only in a sorted output" {
   grouping.absorb(other)
   expect "{grouping.report()}"
     == `stage "total" failed: the key at position 1 is repeated or out of order`
+}
+
+test "so a key may be split between `leave_sorted` and `leave`, if the parts add up" {
+  (sum, report, suspects) = each<(i128, Text, List<Int>)>(
+    (5, "passed", []),
+    (6, `stage "total" failed: what left doesn't match what entered`, [0]),
+  )
+
+  var grouping = Grouping.new("total", plan())
+  grouping.enter(records_of([(1, 40), (1, 5)]))
+  grouping.leave_sorted(0, [Total { key: 1, sum: 40 }])
+  grouping.leave([Total { key: 1, sum }])
+  expect judged(:grouping, [:grouping(grouping)]) == (report, suspects)
 }
 
 test "a sorted output's totals are checked too" {

@@ -1,32 +1,20 @@
 // A merge that reads a position of a run twice.
 import batchcheck { Collector, Merge }
 import random
+import ./batches { judged_merge }
 import ./helpers { merger, plan, with_keys }
-
-// Returns a collector's report and suspects. Absorbing the watchers has to give the same report.
-fn judged(workers: [Merge]) -> (Text, List<Int>) {
-  var collector = Collector.new(:merge, "merge", plan(), workers.size)
-  var whole = Merge.new("merge", plan())
-  for worker, merge in workers {
-    collector.collect(merge.receipt(worker, workers.size))
-    whole.absorb(merge)
-  }
-
-  expect collector.report() == whole.report()
-  ("{collector.report()}", collector.suspects())
-}
 
 test "shares of a run that overlap fail the merge, and name neither worker" {
   first = merger([(0, 0, [1, 2, 3])], [(0, [1, 2, 3])])
-  expect judged([first, merger([(0, 3, [4])], [(3, [4])])]) == ("passed", [])
-  expect judged([first, merger([(0, 2, [3, 4])], [(3, [3, 4])])])
+  expect judged_merge([first, merger([(0, 3, [4])], [(3, [4])])]) == ("passed", [])
+  expect judged_merge([first, merger([(0, 2, [3, 4])], [(3, [3, 4])])])
     == (`stage "merge" failed: in run 0, position 2 entered twice`, [])
 }
 
 fn rereader(leaving: [Int]) -> Merge { merger([(0, 0, [1, 2]), (0, 0, [1, 2])], [(0, leaving)]) }
 
 test "a worker that reads a batch twice is a suspect, in whatever order it leaves" {
-  expect judged([rereader(each([1, 2, 1, 2], [1, 1, 2, 2]))])
+  expect judged_merge([rereader(each([1, 2, 1, 2], [1, 1, 2, 2]))])
     == (`stage "merge" failed: in run 0, position 0 entered twice`, [0])
 }
 
@@ -38,8 +26,9 @@ test "it's a suspect as soon as its receipt is in" {
 }
 
 test "a wrong count or wrong sums come before a repeat" {
-  expect judged([rereader([1, 2])]) == (`stage "merge" failed: 4 records entered, but 2 left`, [0])
-  expect judged([rereader([1, 2, 3, 4])])
+  expect judged_merge([rereader([1, 2])])
+    == (`stage "merge" failed: 4 records entered, but 2 left`, [0])
+  expect judged_merge([rereader([1, 2, 3, 4])])
     == (`stage "merge" failed: what left doesn't match what entered`, [0])
 }
 
@@ -50,19 +39,19 @@ test "the lowest run's repeat comes before bad input, but after a reused output 
     [(0, [9, 2, 10, 10, 11]), (last, [11])],
   )
 
-  expect judged([merge]) == ("stage \"merge\" failed: {fault}", [0])
+  expect judged_merge([merge]) == ("stage \"merge\" failed: {fault}", [0])
 }
 
 test "an unsorted run with no repeat is bad input" {
-  expect judged([merger([(3, 0, [9, 2])], [(0, [9, 2])])])
+  expect judged_merge([merger([(3, 0, [9, 2])], [(0, [9, 2])])])
     == (`stage "merge" got bad input: in run 3, the record at position 1 is out of order`, [])
 }
 
 test "nobody is a suspect for disorder in a merge that has a repeat" {
   swapper = merger([(0, 0, [1, 2])], [(0, [2, 1])])
-  expect judged([swapper, merger([(0, 1, [2])], [(2, [2])])])
+  expect judged_merge([swapper, merger([(0, 1, [2])], [(2, [2])])])
     == (`stage "merge" failed: in run 0, position 1 entered twice`, [])
-  expect judged([swapper, merger([(-1, 9, [3]), (-1, 9, [3])], [(2, [3, 3])])])
+  expect judged_merge([swapper, merger([(-1, 9, [3]), (-1, 9, [3])], [(2, [3, 3])])])
     == (`stage "merge" failed: in run -1, position 9 entered twice`, [1])
 }
 
@@ -95,7 +84,7 @@ fn lowest_repeat(reads: [(Int, Int)]) -> (Int, Int)? {
 test "a merge is failed for a repeat just if it has one, and its lowest is named" (seed: u64) {
   var rng = random.new(seed)
   (workers, reads) = any_merge(edit rng)
-  (report, suspects) = judged(workers)
+  (report, suspects) = judged_merge(workers)
   if lowest_repeat(reads.flatten()) is some((run, position)) {
     expect report == "stage \"merge\" failed: in run {run}, position {position} entered twice"
     for worker, own in reads {
@@ -104,4 +93,31 @@ test "a merge is failed for a repeat just if it has one, and its lowest is named
   } else {
     expect not report.contains("twice")
   }
+}
+
+test "an overlap excuses disorder, even if a wrong count is reported instead" {
+  (position, suspects) = each<(Size, List<Int>)>((2, [0, 1]), (1, [1]))
+  expect judged_merge([
+    merger([(0, 0, [1, 2])], [(0, [2, 1])]),
+    merger([(1, 0, [3, 4])], [(2, [3])]),
+    merger([(1, position, [5])], [(4, [5])]),
+  ]) == (`stage "merge" failed: 5 records entered, but 4 left`, suspects)
+}
+
+test "the position that's named needn't be the one that made a suspect" {
+  expect judged_merge([
+    merger([(0, 0, [1, 2])], [(0, [1, 2])]),
+    merger([(0, 1, [2, 3]), (0, 2, [3])], [(2, [2, 3, 3])]),
+  ]) == (`stage "merge" failed: in run 0, position 1 entered twice`, [1])
+}
+
+test "an empty batch uses no position, even the last of the lowest run" {
+  (run, last) = (Int.min_value(), 1 << 56)
+  expect judged_merge([merger([(run, last, [1]), (run, last, [])], [(last, [1])])])
+    == ("passed", [])
+  expect judged_merge([merger([(run, last, [1]), (run, last, [1])], [(last, [1, 1])])])
+    == (
+      `stage "merge" failed: in run -9223372036854775808, position 72057594037927936 entered twice`,
+      [0],
+    )
 }

@@ -1,5 +1,6 @@
 import batchcheck { Fault, Record, Report, Sort }
-import ./helpers { records_of, sorted_by_key, strict_plan }
+import ./batches { judged }
+import ./helpers { records_of, sorted_by_key, sorter, strict_plan }
 
 fn report_on(input: [Record], output: [Record], seed: u64 = 1) -> Report {
   var sort = Sort.new("sort", strict_plan(seed))
@@ -74,4 +75,15 @@ test "of several faults, the count is named first, then the sums, a reused posit
   sort.leave(0, records[..2])
   sort.leave(position, records[2..])
   expect sort.report() == :failed("sort", fault)
+}
+
+test "a falling order is checked by flipping each key's bits" {
+  (low, high) = (Int.min_value(), Int.max_value())
+  (leaving, report) = each(
+    ([high, 0, low], "passed"),
+    ([low, 0, high], `stage "sort" failed: the record at position 1 is out of order`),
+  )
+
+  sort = sorter([0, low, high].map(key => ~key), [(0, leaving.map(key => ~key))])
+  expect judged(:sort, [:sort(sort)]).0 == report
 }
