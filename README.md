@@ -382,7 +382,7 @@ core/shares.stet and core/seen.stet define their words, and core/proofs/ has mos
 
 A project that imports the package proves none of this again, unless a claim of its own relies on it.
 Then Stet proves the parts that are needed, in that project. That can take a minute or so the first
-time: run `stet prove --thorough`, and commit the proofs/found/ that it writes. demo/claims.stet has
+time: run `stet prove --thorough`, and commit the proofs/found/ that it writes. slow/claims.stet has
 such claims for each kind of watcher and for a collector, and slow/claims.sh proves and releases them
 in a new project.
 

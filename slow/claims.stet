@@ -1,5 +1,5 @@
-// A program with claims of its own about what it watches. slow/claims.sh releases it from another
-// project, where the package's proofs that it relies on are made again.
+// The input of claims.sh: a program with claims of its own about what it watches. That script
+// releases it from another project, where the package's proofs that it relies on are made again.
 import batchcheck { Collector, Grouping, Kind, Merge, Plan, Record, Report, Sort, Total }
 
 fn may_publish(plan: Plan, before: [Record], after: [Record]) -> Bool {
