@@ -377,8 +377,8 @@ Checked at run time: a count of records that would reach 2^127 panics. So do a f
 that only a bug in this package could make fail.
 
 To read the claims, start with proved.stet, and then each watcher's `report`. For receipts and
-suspects, start with core/laws.stet and core/collector.stet. core/cell.stet, core/sequence.stet,
-core/shares.stet and core/seen.stet define their words, and core/proofs/ has most of the lemmas.
+suspects, start with core/laws.stet and core/collector.stet. core/specs/
+defines their words, and core/proofs/ has most of the lemmas.
 
 A project that imports the package proves none of this again, unless a claim of its own relies on it.
 Then Stet proves the parts that are needed, in that project. That can take a minute or so the first

@@ -1,9 +1,9 @@
 // Laws about several calls. This file is only here for its proofs.
 import ./batchcheck { Grouping, Merge, Mismatch, Plan, Record, Report, Sort, Total }
-import ./core/layer { Layer }
 import ./core/laws
+import ./core/layer { Layer }
 import ./core/records { keys_of }
-import ./core/sequence { is_in_order, keys_rise, placed }
+import ./core/specs/sequence { is_in_order, keys_rise, placed }
 
 // The watchers' own claims cover any batches on any threads, but in the package's own words. These
 // three run a whole stage as a user would, and say what's right in plain ones. Each has two

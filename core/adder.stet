@@ -7,12 +7,12 @@ part proofs/emptying, proofs/pushing
 
 import masks
 import cpu/simd512
-import ./cell { Cell, bucket_sum, first_bit, scaled, share }
 import ./feeder { Feeder, block_size }
 import ./hashing { Hasher, RouteRow, half_of, route_row }
 import ./layer { Place, places, share_of_sums }
 import ./products { Digits, Routes, product_of, selects, term_of }
 import ./records { Record, keys_at, keys_before, values_at }
+import ./specs/cell { Cell, bucket_sum, first_bit, scaled, share }
 import ./tally { Tally }
 
 const strip_size = 32 * products.max_rows

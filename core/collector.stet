@@ -6,7 +6,7 @@ import ./receipt { Kind, Receipt, spells }
 import ./refusal { Refusal }
 import ./report { Report }
 import ./runs
-import ./seen { Seen }
+import ./specs/seen { Seen }
 import ./summary { Summary, makes_sense, max_count, seen_in }
 import ./workers { WorkerCount, WorkerError }
 

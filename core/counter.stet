@@ -5,12 +5,12 @@
 part proofs/counter
 
 import cpu/simd512
-import ./cell { Cell, bucket_sum, first_bit, share }
 import ./columns { Bit, Columns, Lane, add_rows, bit_of, digits, low_reading, reading, times_set }
 import ./feeder { Feeder, block_size }
 import ./hashing { Hasher, RouteRow, half_of, route_row }
 import ./layer { BitSums, share_of_sums }
 import ./records { Record, is_rising }
+import ./specs/cell { Cell, bucket_sum, first_bit, share }
 import ./tally { Tally }
 
 // Below this many records, adding them one by one is faster than padding them to a block.

@@ -1,7 +1,6 @@
 part proofs/grouping
 
 import ./adder { Adder }
-import ./cell { Cell, share }
 import ./envelope
 import ./feeder { block_size }
 import ./hashing { Hasher }
@@ -10,9 +9,10 @@ import ./order { Order }
 import ./plan { Plan }
 import ./records { Record, Total, keys_of }
 import ./report { Report }
-import ./seen { Seen, cells_of }
-import ./sequence { is_in_order, placed }
 import ./spans { Span }
+import ./specs/cell { Cell, share }
+import ./specs/seen { Seen, cells_of }
+import ./specs/sequence { is_in_order, placed }
 import ./summary { Summary, is_receipt_of }
 import ./tally { Tally }
 import ./workers { WorkerError }

@@ -1,9 +1,9 @@
 // Seeded hashes, whose bytes route a record through the layers.
 import random
-import ./cell { Cell, share }
 import ./configuration { Configuration }
 import ./feeder { BlockIndex, block_size }
 import ./records { Record }
+import ./specs/cell { Cell, share }
 
 // The hashes of a block of records, as rows for vector code.
 pub type Hashes = [[u64; 8]; block_size / 8]

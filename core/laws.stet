@@ -9,8 +9,8 @@ import ./receipt { Kind }
 import ./records { Record }
 import ./refusal { Refusal }
 import ./report { Report }
-import ./seen { Seen }
 import ./sort { Sort }
+import ./specs/seen { Seen }
 import ./summary { is_receipt_of }
 import ./workers { WorkerError }
 

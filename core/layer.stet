@@ -2,8 +2,8 @@
 //
 // A check has a modulus and four buckets, and adds each record's weight to one of the buckets. A
 // record's route is a byte of its hash, whose four pairs of bits pick its bucket in each check.
-import ./cell { bucket_sum, scaled }
 import ./lanes { Lane, Modulus }
+import ./specs/cell { bucket_sum, scaled }
 
 pub type Bucket = Int where 0 <= it < 4
 

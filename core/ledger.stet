@@ -1,9 +1,9 @@
 // What every kind of stage keeps: a tally of what entered, and one of what left.
 import random
-import ./cell { Cell }
 import ./hashing { Hasher }
 import ./plan { Plan }
 import ./report { Fault, Report }
+import ./specs/cell { Cell }
 import ./tally { Tally, remainder }
 
 pub type Ledger {

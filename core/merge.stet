@@ -4,11 +4,11 @@ import ./plan { Plan }
 import ./records { Record, keys_of }
 import ./report { Report }
 import ./runs { Runs }
-import ./seen { Seen }
-import ./sequence { is_in_order, placed }
-import ./shares { has_repeat, is_first_repeat, times_entered }
 import ./sort { Sort }
 import ./spans { Span }
+import ./specs/seen { Seen }
+import ./specs/sequence { is_in_order, placed }
+import ./specs/shares { has_repeat, is_first_repeat, times_entered }
 import ./summary { Summary, is_receipt_of }
 import ./workers { WorkerError }
 

@@ -4,13 +4,13 @@
 // joined, so memory grows with the gaps between them, and not with the records.
 part proofs/order, proofs/reuse
 
-import ./positions { count_alike, covering, covers, is_known, none_is_empty, times_used }
 import ./records { Keyed, Record, keys_of, keys_at, keys_before, is_rising }
 import ./report { Fault }
-import ./sequence {
+import ./spans { Span, Spans, are_by_start }
+import ./specs/positions { count_alike, covering, covers, is_known, none_is_empty, times_used }
+import ./specs/sequence {
   are_sound, is_chain, is_in_order, is_sound, keys_rise, placed, precedes, stand_for,
 }
-import ./spans { Span, Spans, are_by_start }
 
 pub type Order {
   pub readonly allows_ties: Bool,

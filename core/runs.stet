@@ -1,11 +1,11 @@
 // The order of each of the runs that enter a merge.
 import ./order { Order, Outline }
-import ./positions { count_alike }
 import ./records { Record, is_rising, keys_of }
 import ./report { Fault, Report }
-import ./sequence { is_in_order, placed }
-import ./shares { has_repeat, is_first_repeat, repeat_alike, times_entered }
 import ./spans { Span }
+import ./specs/positions { count_alike }
+import ./specs/sequence { is_in_order, placed }
+import ./specs/shares { has_repeat, is_first_repeat, repeat_alike, times_entered }
 
 pub type Runs {
   orders: Map<Int, Order>,

@@ -6,9 +6,9 @@ import ./order { Order, is_sorted }
 import ./plan { Plan }
 import ./records { Record, is_rising, keys_of }
 import ./report { Fault, Report }
-import ./seen { Seen, cells_of }
-import ./sequence { is_in_order, placed }
 import ./spans { Span }
+import ./specs/seen { Seen, cells_of }
+import ./specs/sequence { is_in_order, placed }
 import ./summary { Summary, is_receipt_of }
 import ./tally { Tally }
 import ./workers { WorkerError }

@@ -8,7 +8,7 @@ import ./plan { Plan }
 import ./receipt { Kind, Receipt, Side, spells }
 import ./report { Fault, Report }
 import ./runs { Runs }
-import ./seen { Seen, agree, cells_of }
+import ./specs/seen { Seen, agree, cells_of }
 import ./tally { Tally, remainder, sum_in }
 import ./workers { Worker, WorkerCount, WorkerError }
 

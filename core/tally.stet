@@ -3,11 +3,11 @@
 part proofs/tally
 
 import random
-import ./cell { Cell, scaled, share }
 import ./configuration { Configuration, max_layers }
 import ./lanes { Lane, Modulus }
 import ./layer { BitSum, BitSums, Bucket, Layer, Place, bucket_of, share_of_sums }
 import ./primes
+import ./specs/cell { Cell, scaled, share }
 
 pub type LayerNumber = Int where 0 <= it < max_layers
 

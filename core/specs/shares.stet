@@ -1,9 +1,9 @@
 // What it means for a position of a run to enter a merge twice. A share is some of one run's
 // positions, such as a batch's or a whole worker's. Nothing here runs.
-import ./order { Outline }
+import ../order { Outline }
+import ../runs { Run }
+import ../spans { Span }
 import ./positions { count_alike }
-import ./runs { Run }
-import ./spans { Span }
 
 pub spec fn times_entered(shares: [Run], run: Int, position: Int) -> Int {
   claim result >= 0

@@ -1,13 +1,13 @@
 // What a watcher, a receipt or a collector has seen, in words that fit them all. Nothing here runs.
-import ./ledger { modulus_of }
-import ./plan { Plan }
-import ./receipt { Kind }
-import ./report { Report }
-import ./runs { Run }
+import ../ledger { modulus_of }
+import ../plan { Plan }
+import ../receipt { Kind }
+import ../report { Report }
+import ../runs { Run }
+import ../spans { Span }
+import ../tally { remainder }
 import ./sequence { is_in_order, stand_for }
 import ./shares { has_repeat, repeat_alike }
-import ./spans { Span }
-import ./tally { remainder }
 
 // Each side has an exact sum for each cell.
 pub spec data Seen {

@@ -1,5 +1,5 @@
 // What it means for a position to be used twice, whatever the keys. Nothing here runs.
-import ./spans { Span }
+import ../spans { Span }
 
 pub spec fn covers(span: Span, position: Int) -> Bool { span.start <= position < span.end }
 

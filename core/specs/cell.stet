@@ -2,7 +2,7 @@
 //
 // A cell is one bucket of one check. They're numbered through all the layers, with 4 in a check and
 // 16 in a layer.
-import ./configuration { max_layers }
+import ../configuration { max_layers }
 
 pub type Cell = Int where 0 <= it < 16 * max_layers
 

@@ -1,6 +1,6 @@
 // What it means for a sequence to be in order, and why a few spans can stand for all its items.
 // Nothing here runs.
-import ./spans { Span, are_by_start }
+import ../spans { Span, are_by_start }
 
 // A batch's items, each as a span of one position.
 pub spec fn placed(position: Size, keys: [Int]) -> [Span] {
