@@ -4,7 +4,7 @@
 // joined, so memory grows with the gaps between them, and not with the records.
 part proofs/order, proofs/reuse
 
-import ./records { Keyed, Record, keys_of, keys_at, keys_before, is_rising }
+import ./records { Keyed, keys_of }
 import ./report { Fault }
 import ./spans { Span, Spans, are_by_start }
 import ./specs/positions { count_alike, covering, covers, is_known, none_is_empty, times_used }
@@ -354,45 +354,4 @@ inline fn may_follow(before: Int, key: Int, allows_ties: Bool) -> Bool {
 
 fn lowest(a: Int?, b: Int?) -> Int? {
   if a is some(x) and b is some(y) { min(x, y) } else { a else b }
-}
-
-// Whether no key is less than the one before it.
-pub inline fn is_sorted(records: [Record]) -> Bool {
-  claim result == is_rising(records)
-
-  if records.size <= 8 { return records.is_sorted_by(record => record.key) }
-
-  // The last row overlaps the one before it, so that no records are left over.
-  var earlier = [records[0].key; 8], falls = [0; 8], at: Size = 1
-  while at + 8 <= records.size {
-    invariant 1 <= at <= records.size and earlier[7] == records[at - 1].key
-    invariant (every k in 0..8 { falls[k] == 0 }) == rises_before(records, at)
-
-    keys = keys_at(records, at)
-    before = keys_before(keys, earlier)
-    note_falls(edit falls, keys, before)
-
-    earlier = keys
-    at += 8
-  }
-
-  if at < records.size {
-    keys = keys_at(records, records.size - 8)
-    before = keys_at(records, records.size - 9)
-    note_falls(edit falls, keys, before)
-  }
-
-  var bits = 0
-  for fall in falls { bits |= fall }
-  prove (bits == 0) == every k in 0..8 { falls[k] == 0 }
-  bits == 0
-}
-
-inline fn note_falls(edit falls: [Int; 8], keys: [Int; 8], before: [Int; 8]) {
-  claim (every k in 0..8 { falls[k] == 0 })
-    == ((every k in 0..8 { (old falls)[k] == 0 }) and every k in 0..8 { before[k] <= keys[k] })
-
-  for k in 0..8 {
-    falls[k] = if keys[k] < before[k] { 1 } else { falls[k] }
-  }
 }

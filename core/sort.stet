@@ -2,9 +2,9 @@ import ./counter { Counter }
 import ./envelope
 import ./hashing { Hasher }
 import ./ledger { Ledger, Mismatch }
-import ./order { Order, is_sorted }
+import ./order { Order }
 import ./plan { Plan }
-import ./records { Record, is_rising, keys_of }
+import ./records { Record, is_rising, keys_at, keys_before, keys_of }
 import ./report { Fault, Report }
 import ./spans { Span }
 import ./specs/seen { Seen, cells_of }
@@ -230,4 +230,51 @@ fn count_sorted(
   })
 
   is_sorted_so_far
+}
+
+// Whether no key is less than the one before it.
+inline fn is_sorted(records: [Record]) -> Bool {
+  claim result == is_rising(records)
+
+  if records.size <= 8 { return records.is_sorted_by(record => record.key) }
+
+  // The last row overlaps the one before it, so that no records are left over.
+  var earlier = [records[0].key; 8], falls = [0; 8], at: Size = 1
+  while at + 8 <= records.size {
+    invariant 1 <= at <= records.size and earlier[7] == records[at - 1].key
+    invariant (every k in 0..8 { falls[k] == 0 }) == rises_before(records, at)
+
+    keys = keys_at(records, at)
+    before = keys_before(keys, earlier)
+    note_falls(edit falls, keys, before)
+
+    earlier = keys
+    at += 8
+  }
+
+  if at < records.size {
+    keys = keys_at(records, records.size - 8)
+    before = keys_at(records, records.size - 9)
+    note_falls(edit falls, keys, before)
+  }
+
+  var bits = 0
+  for fall in falls { bits |= fall }
+  prove (bits == 0) == every k in 0..8 { falls[k] == 0 }
+  bits == 0
+}
+
+spec fn rises_before(records: [Record], end: Int) -> Bool {
+  require end <= records.size
+
+  every at in 1..end { records[at - 1].key <= records[at].key }
+}
+
+inline fn note_falls(edit falls: [Int; 8], keys: [Int; 8], before: [Int; 8]) {
+  claim (every k in 0..8 { falls[k] == 0 })
+    == ((every k in 0..8 { (old falls)[k] == 0 }) and every k in 0..8 { before[k] <= keys[k] })
+
+  for k in 0..8 {
+    falls[k] = if keys[k] < before[k] { 1 } else { falls[k] }
+  }
 }

@@ -160,9 +160,3 @@ proof fn has_joined_all(
     sequence.arrival_is_ignored(visited, order.spans.all(), ties)
   }
 }
-
-spec fn rises_before(records: [Record], end: Int) -> Bool {
-  require end <= records.size
-
-  every at in 1..end { records[at - 1].key <= records[at].key }
-}
