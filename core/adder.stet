@@ -9,10 +9,10 @@ import masks
 import cpu/simd512
 import ./feeder { Feeder, block_size }
 import ./hashing { Hasher, RouteRow, half_of, route_row }
-import ./layer { Place, places, share_of_sums }
+import ./layer { Place, places, contribution_of_sums }
 import ./products { Digits, Routes, product_of, selects, term_of }
 import ./records { Record, keys_at, keys_before, values_at }
-import ./specs/cell { Cell, bucket_sum, first_bit, scaled, share }
+import ./specs/cell { Cell, bucket_sum, contribution, first_bit, scaled }
 import ./tally { Tally }
 
 const strip_size = 32 * products.max_rows
@@ -40,7 +40,7 @@ spec fn weigh(keys: [Int], weights: [Int], size: Int, hasher: Hasher, cell: Cell
 
   if size == 0 { return 0 }
   weigh(keys, weights, size - 1, hasher, cell)
-    + share(cell, hasher.key_hash(keys[size - 1]), weights[size - 1])
+    + contribution(cell, hasher.key_hash(keys[size - 1]), weights[size - 1])
 }
 
 spec fn Strip.held(self, hasher: Hasher, cell: Cell) -> Int {
@@ -316,7 +316,7 @@ simd fn Strip.empty_into(edit self, edit tally: Tally, hasher: Hasher) {
       tally.exact(cell) + scaled(weigh(@keys, @weights, padded_size, hasher, cell), place + 1)
         == before.exact(cell) + scaled(weigh(@keys, weights, padded_size, hasher, cell), place)
     } by {
-      digits_give_share(
+      digits_give_contribution(
         @keys,
         weights,
         @weights,

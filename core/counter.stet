@@ -8,9 +8,9 @@ import cpu/simd512
 import ./columns { Bit, Columns, Lane, add_rows, bit_of, digits, low_reading, reading, times_set }
 import ./feeder { Feeder, block_size }
 import ./hashing { Hasher, RouteRow, half_of, route_row }
-import ./layer { BitSums, share_of_sums }
+import ./layer { BitSums, contribution_of_sums }
 import ./records { Record, is_rising }
-import ./specs/cell { Cell, bucket_sum, first_bit, share }
+import ./specs/cell { Cell, bucket_sum, contribution, first_bit }
 import ./tally { Tally }
 
 // Below this many records, adding them one by one is faster than padding them to a block.
@@ -137,7 +137,8 @@ simd fn Counts.add_padded(edit self, edit tally: Tally, hasher: Hasher, records:
   block = feeder.padded(records)
   @add_block(edit tally, hasher, block)
   prove every cell in 0..tally.cells() {
-    hasher.counted(block, cell) + share(cell, hasher.of_pair(0, 0), records.size - block_size)
+    hasher.counted(block, cell)
+        + contribution(cell, hasher.of_pair(0, 0), records.size - block_size)
       == hasher.counted(records, cell)
   } by {
     padding_is_counted(records, block, hasher, cell)
@@ -166,7 +167,7 @@ inline fn Counts.add_block(edit self, edit tally: Tally, hasher: Hasher, block: 
       == (old self).held(cell) + hasher.counted(block, cell)
   } by {
     if @blocks == 0 { empty_half_holds_nothing(before[cell / 64], cell) }
-    routing_adds_share(
+    routing_adds_contribution(
       before[cell / 64],
       @halves[cell / 64],
       @blocks,
@@ -184,7 +185,13 @@ inline fn Counts.add_block(edit self, edit tally: Tally, hasher: Hasher, block: 
       @halves[cell / 64].held(@blocks + 1, 0, cell)
         == routed[cell / 64].held(@blocks + 1, rows_per_strip, cell)
     } by {
-      counting_keeps_share(routed[cell / 64], @halves[cell / 64], @blocks + 1, rows_per_strip, cell)
+      counting_keeps_contribution(
+        routed[cell / 64],
+        @halves[cell / 64],
+        @blocks + 1,
+        rows_per_strip,
+        cell,
+      )
     }
   }
 
@@ -242,7 +249,7 @@ fn Counts.empty_into(edit self, edit tally: Tally) {
   prove every cell in 0..tally.cells() {
     @halves[cell / 64].held(@blocks, 0, cell) == (old self).held(cell)
   } by {
-    counting_keeps_share(
+    counting_keeps_contribution(
       (old @halves)[cell / 64],
       @halves[cell / 64],
       @blocks,
@@ -281,7 +288,7 @@ simd fn add_columns(halves: [Half], edit tally: Tally, blocks: Size) {
     }
   } by {
     sums = halves[cell / 16 / 4].bit_sums(used_digits, 8 * (cell / 16 % 4))
-    bit_sums_give_share(halves[cell / 64], blocks, used_digits, sums, cell)
+    bit_sums_give_contribution(halves[cell / 64], blocks, used_digits, sums, cell)
   }
 }
 

@@ -10,7 +10,7 @@ import ./plan { Plan }
 import ./records { Record, Total, keys_of }
 import ./report { Report }
 import ./spans { Span }
-import ./specs/cell { Cell, share }
+import ./specs/cell { Cell, contribution }
 import ./specs/seen { Seen, cells_of }
 import ./specs/sequence { is_in_order, placed }
 import ./summary { Summary, is_receipt_of }
@@ -40,7 +40,7 @@ pub type Grouping {
 
 // What some totals add to a cell.
 spec fn totaled(totals: [Total], hasher: Hasher, cell: Cell) -> Int {
-  totals.sum(total => share(cell, hasher.key_hash(total.key), total.sum))
+  totals.sum(total => contribution(cell, hasher.key_hash(total.key), total.sum))
 }
 
 // Whether each key's totals add up to its values.

@@ -3,7 +3,7 @@ import random
 import ./configuration { Configuration }
 import ./feeder { BlockIndex, block_size }
 import ./records { Record }
-import ./specs/cell { Cell, share }
+import ./specs/cell { Cell, contribution }
 
 // The hashes of a block of records, as rows for vector code.
 pub type Hashes = [[u64; 8]; block_size / 8]
@@ -46,12 +46,12 @@ pub spec fn Hasher.record_hash(self, record: Record) -> u64 {
 
 // What some records add to a cell in a sort or a merge, which counts them whole.
 pub spec fn Hasher.counted(self, records: [Record], cell: Cell) -> Int {
-  records.sum(record => share(cell, @record_hash(record), 1))
+  records.sum(record => contribution(cell, @record_hash(record), 1))
 }
 
 // What they add in a grouping, where a record's key picks the buckets for its value.
 pub spec fn Hasher.added(self, records: [Record], cell: Cell) -> Int {
-  records.sum(record => share(cell, @key_hash(record.key), record.value))
+  records.sum(record => contribution(cell, @key_hash(record.key), record.value))
 }
 
 pub proof fn order_is_ignored(hasher: Hasher, a: [Record], b: [Record], cell: Cell) {

@@ -79,7 +79,7 @@ pub fn Layer.add(edit self, route: u8, weight: i128) {
 }
 
 // What the records behind some bit sums add to a bucket.
-pub spec fn share_of_sums(all: Int, sums: BitSums, check: Lane, bucket: Bucket) -> Int {
+pub spec fn contribution_of_sums(all: Int, sums: BitSums, check: Lane, bucket: Bucket) -> Int {
   bucket_sum(bucket, all, sums[2 * check], sums[2 * check + 1], sums[8 + check])
 }
 
@@ -89,7 +89,8 @@ pub fn Layer.add_bit_sums(edit self, all: BitSum, sums: BitSums, place: Place) {
   claim @moduli == old @moduli
   claim every check in 0..4 {
     every bucket in 0..4 {
-      added = scaled(share_of_sums(all, sums, check, bucket), place).floor_mod(@modulus(check))
+      added =
+        scaled(contribution_of_sums(all, sums, check, bucket), place).floor_mod(@modulus(check))
       @sum(check, bucket) == ((old self).sum(check, bucket) + added) % @modulus(check)
     }
   }
@@ -109,7 +110,8 @@ pub fn Layer.add_bit_sums(edit self, all: BitSum, sums: BitSums, place: Place) {
 fn residues(all: BitSum, sums: BitSums, place: Place, check: Lane, modulus: Modulus) -> [u16; 4] {
   claim every bucket in 0..4 { result[bucket] < modulus }
   claim every bucket in 0..4 {
-    result[bucket] == scaled(share_of_sums(all, sums, check, bucket), place).floor_mod(modulus)
+    result[bucket]
+      == scaled(contribution_of_sums(all, sums, check, bucket), place).floor_mod(modulus)
   }
 
   var unit: u16 = 1

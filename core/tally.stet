@@ -5,9 +5,9 @@ part proofs/tally
 import random
 import ./configuration { Configuration, max_layers }
 import ./lanes { Lane, Modulus }
-import ./layer { BitSum, BitSums, Bucket, Layer, Place, bucket_of, share_of_sums }
+import ./layer { BitSum, BitSums, Bucket, Layer, Place, bucket_of, contribution_of_sums }
 import ./primes
-import ./specs/cell { Cell, scaled, share }
+import ./specs/cell { Cell, contribution, scaled }
 
 pub type LayerNumber = Int where 0 <= it < max_layers
 
@@ -74,12 +74,12 @@ pub fn Tally.new(configuration: Configuration, edit rng: random.Rng) -> Tally {
 pub fn Tally.add(edit self, hash: u64, weight: i128) {
   claim @is_like(old self)
   claim every cell in 0..@cells() {
-    @exact(cell) == (old self).exact(cell) + share(cell, hash, weight)
+    @exact(cell) == (old self).exact(cell) + contribution(cell, hash, weight)
   }
 
   spec before = @layers
   spec was = @given.sums
-  spec sums = range_list(0, was.size).map(cell => was[cell] + share(cell, hash, weight))
+  spec sums = range_list(0, was.size).map(cell => was[cell] + contribution(cell, hash, weight))
   routes = hash.le_bytes()
   for at, edit layer in @layers {
     invariant every i in at..before.size { @layers[i] == before[i] }
@@ -154,7 +154,7 @@ pub inline fn Tally.add_bit_sums(
 ) {
   claim @is_like(old self)
   claim every cell in 0..@cells() {
-    added = share_of_sums(all, sums_of(cell / 16), cell / 4 % 4, cell % 4)
+    added = contribution_of_sums(all, sums_of(cell / 16), cell / 4 % 4, cell % 4)
     @exact(cell) == (old self).exact(cell) + scaled(added, place)
   }
 
@@ -169,13 +169,14 @@ pub inline fn Tally.add_bit_sums(
     invariant every i in at..before.size { @layers[i] == before[i] }
     invariant every cell in 0..16 * at {
       sums[cell]
-        == was[cell] + scaled(share_of_sums(all, sums_of(cell / 16), cell / 4 % 4, cell % 4), place)
+        == was[cell]
+          + scaled(contribution_of_sums(all, sums_of(cell / 16), cell / 4 % 4, cell % 4), place)
     }
 
     bit_sums = sums_of(at)
     layer.add_bit_sums(all, bit_sums, place)
     spec sums = range_list(0, was.size).map(cell => if cell / 16 == at {
-      was[cell] + scaled(share_of_sums(all, bit_sums, cell / 4 % 4, cell % 4), place)
+      was[cell] + scaled(contribution_of_sums(all, bit_sums, cell / 4 % 4, cell % 4), place)
     } else {
       sums[cell]
     })
@@ -186,7 +187,7 @@ pub inline fn Tally.add_bit_sums(
           == remainder(sums[16 * at + 4 * check + bucket], layer.modulus(check))
       }
     } by {
-      added = scaled(share_of_sums(all, bit_sums, check, bucket), place)
+      added = scaled(contribution_of_sums(all, bit_sums, check, bucket), place)
       remainders_add(was[16 * at + 4 * check + bucket], added, layer.modulus(check))
     }
   }

@@ -134,10 +134,10 @@ proof fn routing_adds_to_total(
   }
 }
 
-proof fn bits_give_share(hash: u64, cell: Cell) {
+proof fn bits_give_contribution(hash: u64, cell: Cell) {
   route = half_of(hash, cell >= 64)
   bit = first_bit(cell) % 32
-  claim share(cell, hash, 1) == bucket_sum(
+  claim contribution(cell, hash, 1) == bucket_sum(
     cell % 4,
     1,
     Probe { bit, is_pair: false }.of(route),
@@ -146,7 +146,7 @@ proof fn bits_give_share(hash: u64, cell: Cell) {
   )
 }
 
-proof fn bit_counts_give_share(records: [Record], hasher: Hasher, cell: Cell) {
+proof fn bit_counts_give_contribution(records: [Record], hasher: Hasher, cell: Cell) {
   bit = first_bit(cell) % 32
   low = found_in(records, hasher, cell >= 64, Probe { bit, is_pair: false })
   high = found_in(records, hasher, cell >= 64, Probe { bit: bit + 1, is_pair: false })
@@ -154,12 +154,12 @@ proof fn bit_counts_give_share(records: [Record], hasher: Hasher, cell: Cell) {
   claim hasher.counted(records, cell) == bucket_sum(cell % 4, records.size, low, high, both)
 
   if records.last() is some(last) {
-    bit_counts_give_share(records[..records.size - 1], hasher, cell)
-    bits_give_share(hasher.record_hash(last), cell)
+    bit_counts_give_contribution(records[..records.size - 1], hasher, cell)
+    bits_give_contribution(hasher.record_hash(last), cell)
   }
 }
 
-proof fn routing_adds_share(
+proof fn routing_adds_contribution(
   before: Half,
   after: Half,
   blocks: Int,
@@ -190,10 +190,16 @@ proof fn routing_adds_share(
     is_pair: true,
   })
 
-  bit_counts_give_share(block, hasher, cell)
+  bit_counts_give_contribution(block, hasher, cell)
 }
 
-proof fn counting_keeps_share(before: Half, after: Half, blocks: Int, rows: Int, cell: Cell) {
+proof fn counting_keeps_contribution(
+  before: Half,
+  after: Half,
+  blocks: Int,
+  rows: Int,
+  cell: Cell,
+) {
   require 0 <= rows <= rows_per_strip, after.has_counted(before, rows)
 
   claim after.held(blocks, 0, cell) == before.held(blocks, rows, cell)
@@ -239,13 +245,13 @@ spec fn are_bit_sums(sums: BitSums, half: Half, used: Int, start: Int) -> Bool {
     }
 }
 
-proof fn bit_sums_give_share(half: Half, blocks: Int, used: Int, sums: BitSums, cell: Cell) {
+proof fn bit_sums_give_contribution(half: Half, blocks: Int, used: Int, sums: BitSums, cell: Cell) {
   require 0 <= used <= digits,
     half.counts_at_most(blocks * rows_per_block),
     blocks * rows_per_block < 1 << used
   require are_bit_sums(sums, half, used, 8 * (cell / 16 % 4))
 
-  claim share_of_sums(blocks * block_size, sums, cell / 4 % 4, cell % 4)
+  claim contribution_of_sums(blocks * block_size, sums, cell / 4 % 4, cell % 4)
     == half.held(blocks, 0, cell)
 
   bit = first_bit(cell) % 32
@@ -262,11 +268,11 @@ proof fn padding_is_counted(records: [Record], block: [Record], hasher: Hasher, 
   require records.size <= block.size, block[..records.size] == records
   require every at in records.size..block.size { block[at] == Record { key: 0, value: 0 } }
 
-  padding = share(cell, hasher.of_pair(0, 0), records.size - block.size)
+  padding = contribution(cell, hasher.of_pair(0, 0), records.size - block.size)
   claim hasher.counted(block, cell) + padding == hasher.counted(records, cell)
 
   prove every n in records.size..block.size + 1 {
-    hasher.counted(block[..n], cell) + share(cell, hasher.of_pair(0, 0), records.size - n)
+    hasher.counted(block[..n], cell) + contribution(cell, hasher.of_pair(0, 0), records.size - n)
       == hasher.counted(records, cell)
   }
 }

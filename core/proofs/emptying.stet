@@ -39,7 +39,7 @@ spec fn is_left_at(weight: Int, place: Int) -> Bool {
 }
 
 // What the dot products of the first `size` digits add to a cell.
-spec fn digit_share(routes: Routes, digits: Digits, size: Int, cell: Cell) -> Int {
+spec fn digit_contribution(routes: Routes, digits: Digits, size: Int, cell: Cell) -> Int {
   require 0 <= size <= strip_size
 
   (start, check) = (8 * (cell / 16 % 2), cell / 4 % 4)
@@ -74,8 +74,8 @@ proof fn zeros_weigh_nothing(
 }
 
 proof fn shifting_scales(sum: Int, hash: u64, weight: Int, place: Place, cell: Cell) {
-  claim scaled(sum + share(cell, hash, weight), place)
-    == scaled(sum, place) + share(cell, hash, weight << (16 * place))
+  claim scaled(sum + contribution(cell, hash, weight), place)
+    == scaled(sum, place) + contribution(cell, hash, weight << (16 * place))
 }
 
 proof fn route_picks_bucket(hash: u64, cell: Cell) {
@@ -86,16 +86,16 @@ proof fn route_picks_bucket(hash: u64, cell: Cell) {
   claim selects(route, start, 8 + check) == (low and high)
 }
 
-proof fn digit_adds_share(routes: Routes, digits: Digits, at: Int, hash: u64, cell: Cell) {
+proof fn digit_adds_contribution(routes: Routes, digits: Digits, at: Int, hash: u64, cell: Cell) {
   require 0 <= at < strip_size, routes[at / 32][at % 32] == quarter_of(hash, cell / 32)
 
-  claim digit_share(routes, digits, at + 1, cell)
-    == digit_share(routes, digits, at, cell) + share(cell, hash, digits[at])
+  claim digit_contribution(routes, digits, at + 1, cell)
+    == digit_contribution(routes, digits, at, cell) + contribution(cell, hash, digits[at])
 
   route_picks_bucket(hash, cell)
 }
 
-proof fn digits_give_share(
+proof fn digits_give_contribution(
   keys: [Int],
   weights: [Int],
   rest: [Int],
@@ -114,12 +114,13 @@ proof fn digits_give_share(
   decreases size
 
   claim weigh(keys, weights, size, hasher, cell)
-    == weigh(keys, rest, size, hasher, cell) * (1 << 16) + digit_share(routes, digits, size, cell)
+    == weigh(keys, rest, size, hasher, cell) * (1 << 16)
+      + digit_contribution(routes, digits, size, cell)
 
   if size > 0 {
     at = size - 1
     hash = hasher.key_hash(keys[at])
-    digits_give_share(keys, weights, rest, digits, routes, at, hasher, cell)
-    digit_adds_share(routes, digits, at, hash, cell)
+    digits_give_contribution(keys, weights, rest, digits, routes, at, hasher, cell)
+    digit_adds_contribution(routes, digits, at, hash, cell)
   }
 }

@@ -39,7 +39,8 @@ proof fn right_totals_weigh_the_same(
 proof fn takes_out_values(records: [Record], key: Int, hasher: Hasher, cell: Cell) {
   others = records.filter(record => record.key != key)
   claim hasher.added(records, cell)
-    == hasher.added(others, cell) + share(cell, hasher.key_hash(key), sum_of_values(records, key))
+    == hasher.added(others, cell)
+      + contribution(cell, hasher.key_hash(key), sum_of_values(records, key))
   claim every other: Int {
     sum_of_values(others, other) == if other == key { 0 } else { sum_of_values(records, other) }
   }
@@ -52,7 +53,8 @@ proof fn takes_out_values(records: [Record], key: Int, hasher: Hasher, cell: Cel
 proof fn takes_out_totals(totals: [Total], key: Int, hasher: Hasher, cell: Cell) {
   others = totals.filter(total => total.key != key)
   claim totaled(totals, hasher, cell)
-    == totaled(others, hasher, cell) + share(cell, hasher.key_hash(key), sum_of_totals(totals, key))
+    == totaled(others, hasher, cell)
+      + contribution(cell, hasher.key_hash(key), sum_of_totals(totals, key))
   claim every other: Int {
     sum_of_totals(others, other) == if other == key { 0 } else { sum_of_totals(totals, other) }
   }

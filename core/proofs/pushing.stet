@@ -103,7 +103,7 @@ proof fn run_adds_its_sum(
 
   sum = values_before(block, to) - values_before(block, from)
   claim hasher.added(block[..to], cell)
-    == hasher.added(block[..from], cell) + share(cell, hasher.key_hash(key), sum)
+    == hasher.added(block[..from], cell) + contribution(cell, hasher.key_hash(key), sum)
 
   if from < to { run_adds_its_sum(block, from, to - 1, key, hasher, cell) }
 }

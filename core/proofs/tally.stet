@@ -9,7 +9,7 @@ pub proof fn remainders_add(a: Int, b: Int, modulus: Int) {
 }
 
 proof fn routed_by_byte(hash: u64, at: LayerNumber, check: Lane, bucket: Bucket, weight: Int) {
-  claim share(16 * at + 4 * check + bucket, hash, weight)
+  claim contribution(16 * at + 4 * check + bucket, hash, weight)
     == if bucket == bucket_of(hash.le_bytes()[at], check) { weight } else { 0 }
 
   prove ((hash >> (8 * at + 2 * check)) & 3) == bucket_of(hash.le_bytes()[at], check)

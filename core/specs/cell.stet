@@ -10,7 +10,7 @@ pub type Cell = Int where 0 <= it < 16 * max_layers
 pub spec fn first_bit(cell: Cell) -> Int { 2 * (cell / 4) }
 
 // What a record with this hash and weight adds to a cell.
-pub spec fn share(cell: Cell, hash: u64, weight: Int) -> Int {
+pub spec fn contribution(cell: Cell, hash: u64, weight: Int) -> Int {
   opaque
 
   claim if weight == 0 { result == 0 }
