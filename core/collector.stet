@@ -117,7 +117,7 @@ pub fn Collector.collect(edit self, written: [u8]) fails Refusal {
     }
   }
 
-  if not runs.are_plainly_in_order(receipt.runs) and theirs.runs.first_repeat() is not none {
+  if not runs.are_plainly_in_order(receipt.shares) and theirs.runs.first_repeat() is not none {
     @repeating.push(receipt.worker)
   }
 

@@ -6,7 +6,7 @@ import ./merge { Merge }
 import ./order { Outline }
 import ./receipt { Side }
 import ./records { Record }
-import ./runs { Run }
+import ./runs { Share }
 import ./summary { max_count }
 
 // A receipt that has every part: gaps, runs and both faults.
@@ -70,8 +70,8 @@ test "no size that's far beyond the bytes that follow is believed" {
   }
 }
 
-test "no spans crash a collector" (output: Outline, runs: List<Run>) {
-  offer(Receipt { ..Receipt.read(sample(0, 2)), output, runs }.write())
+test "no spans crash a collector" (output: Outline, shares: List<Share>) {
+  offer(Receipt { ..Receipt.read(sample(0, 2)), output, shares }.write())
 }
 
 test "nor do the spans of many workers, which get joined" (outputs: List<Outline>) {

@@ -12,7 +12,7 @@ import ./configuration { Configuration }
 import ./envelope
 import ./order { Outline }
 import ./refusal { Refusal }
-import ./runs { Run }
+import ./runs { Share }
 import ./spans { Position, Span }
 import ./workers { Worker, WorkerCount }
 
@@ -28,7 +28,8 @@ pub data Receipt {
   entered: Side,
   left: Side,
   output: Outline,
-  runs: List<Run>,
+  // A merge's worker has a share of each run that it saw.
+  shares: List<Share>,
 }
 
 // The moduli are left out, since they follow from the plan.
@@ -47,7 +48,7 @@ pub fn Receipt.write(self) -> List<u8> {
   put_side(edit out, @entered)
   put_side(edit out, @left)
   put_outline(edit out, @output)
-  put_runs(edit out, @runs)
+  put_shares(edit out, @shares)
   envelope.wrap(out)
 }
 
@@ -69,61 +70,61 @@ pub fn Receipt.read(written: [u8]) -> Receipt fails Refusal {
   entered = read_side(edit input)
   left = read_side(edit input)
   output = read_outline(edit input)
-  runs = read_runs(edit input)
+  shares = read_shares(edit input)
   if not input.is_at_end() { fail :damaged }
-  Receipt { kind, stage, configuration, seed, worker, workers, entered, left, output, runs }
+  Receipt { kind, stage, configuration, seed, worker, workers, entered, left, output, shares }
 }
 
-fn put_runs(edit out: List<u8>, runs: [Run]) {
-  claim out == old out + runs_bytes(runs)
+fn put_shares(edit out: List<u8>, shares: [Share]) {
+  claim out == old out + shares_bytes(shares)
 
-  put_int(edit out, runs.size)
-  for at, run in runs {
-    invariant out == old out + int_bytes(runs.size) + runs[..at].flat_map(run_bytes)
+  put_int(edit out, shares.size)
+  for at, share in shares {
+    invariant out == old out + int_bytes(shares.size) + shares[..at].flat_map(share_bytes)
 
-    put_run(edit out, run)
+    put_share(edit out, share)
   }
 }
 
-fn read_runs(edit input: Cursor) -> List<Run> fails Refusal {
-  claim every runs: List<Run> {
-    if (old input.rest).starts_with(runs_bytes(runs)) {
-      succeeds and result == runs and old input.rest == runs_bytes(runs) + input.rest
+fn read_shares(edit input: Cursor) -> List<Share> fails Refusal {
+  claim every shares: List<Share> {
+    if (old input.rest).starts_with(shares_bytes(shares)) {
+      succeeds and result == shares and old input.rest == shares_bytes(shares) + input.rest
     }
   }
 
   size = read_size(edit input)
-  var found = List<Run>()
+  var found = List<Share>()
   for at in 0..size {
-    invariant every runs: List<Run> {
-      if (old input.rest).starts_with(runs_bytes(runs)) {
-        size == runs.size
-          and found == runs[..at]
-          and old input.rest == int_bytes(size) + runs[..at].flat_map(run_bytes) + input.rest
+    invariant every shares: List<Share> {
+      if (old input.rest).starts_with(shares_bytes(shares)) {
+        size == shares.size
+          and found == shares[..at]
+          and old input.rest == int_bytes(size) + shares[..at].flat_map(share_bytes) + input.rest
       }
     }
 
-    found.push(read_run(edit input))
+    found.push(read_share(edit input))
   }
 
   found
 }
 
-fn put_run(edit out: List<u8>, run: Run) {
-  claim out == old out + run_bytes(run)
+fn put_share(edit out: List<u8>, share: Share) {
+  claim out == old out + share_bytes(share)
 
-  put_int(edit out, run.number)
-  put_outline(edit out, run.outline)
+  put_int(edit out, share.run)
+  put_outline(edit out, share.outline)
 }
 
-fn read_run(edit input: Cursor) -> Run fails Refusal {
-  claim every run: Run {
-    if (old input.rest).starts_with(run_bytes(run)) {
-      succeeds and result == run and old input.rest == run_bytes(run) + input.rest
+fn read_share(edit input: Cursor) -> Share fails Refusal {
+  claim every share: Share {
+    if (old input.rest).starts_with(share_bytes(share)) {
+      succeeds and result == share and old input.rest == share_bytes(share) + input.rest
     }
   }
 
-  Run { number: read_int(edit input), outline: read_outline(edit input) }
+  Share { run: read_int(edit input), outline: read_outline(edit input) }
 }
 
 fn put_outline(edit out: List<u8>, outline: Outline) {

@@ -9,8 +9,8 @@ import ./specs/shares { has_repeat, is_first_repeat, repeat_alike, times_entered
 
 pub type Runs {
   orders: Map<Int, Order>,
-  // For proofs: each batch that it has been shown, and each run of a receipt.
-  pub readonly shares: ProofOnly<List<Run>>,
+  // For proofs: a share for each batch that it has been shown, and those of each receipt.
+  pub readonly shares: ProofOnly<List<Share>>,
 }
   claim every run: Int {
     every at: Int {
@@ -23,8 +23,9 @@ spec fn has_counted(orders: Map<Int, Order>, run: Int, position: Int, times: Int
   not order.knows(position) or count_alike(order.times_used(position), times)
 }
 
-// One of them, as plain data for a receipt.
-pub data Run { number: Int, outline: Outline }
+// Some of one run's positions, such as a batch's. A receipt has one for all that its worker saw of
+// each run.
+pub data Share { run: Int, outline: Outline }
 
 // Whether no unsorted batch was said to be in order.
 pub spec fn Runs.are_trusted(self) -> Bool {
@@ -38,9 +39,10 @@ pub spec fn Runs.places_in(self, run: Int) -> [Span] {
 
 pub spec fn Runs.is_empty(self) -> Bool { @orders.size == 0 }
 
-pub spec fn make_sense(runs: [Run]) -> Bool {
-  every at, run in runs {
-    run.outline.makes_sense() and every before in 0..at { runs[before].number != run.number }
+// Whether they could be a receipt's.
+pub spec fn make_sense(listed: [Share]) -> Bool {
+  every at, share in listed {
+    share.outline.makes_sense() and every before in 0..at { listed[before].run != share.run }
   }
 }
 
@@ -77,8 +79,8 @@ pub inline fn Runs.add(
 
   edit order = @orders.get_or_insert_by(run, () => Order.with_ties())
   order.add(position, records, is_known_in_order)
-  proof shares.add_up(@shares, [shares.batch(run, position, records.size)])
-  @shares = proof_only(@shares + [shares.batch(run, position, records.size)])
+  proof shares.add_up(@shares, [shares.of_batch(run, position, records.size)])
+  @shares = proof_only(@shares + [shares.of_batch(run, position, records.size)])
 }
 
 pub fn Runs.absorb(edit self, other: Runs) {
@@ -111,74 +113,75 @@ pub fn Runs.absorb(edit self, other: Runs) {
   @shares = proof_only(@shares + other.shares)
 }
 
-// These are the same however the runs arrived: lowest first, and none for a run of empty batches.
-pub fn Runs.list(self) -> List<Run> {
+// Returns its share of each run. They're the same however the runs arrived: lowest first, and none
+// for a run of empty batches.
+pub fn Runs.list(self) -> List<Share> {
   claim if @are_trusted() { make_sense(result) }
   claim if @is_empty() { result.size == 0 }
   claim repeat_alike(result, @shares)
 
-  var runs = List<Run>()
+  var listed = List<Share>()
   numbers = @orders.keys().sorted()
   for at, number in numbers {
-    invariant runs.size <= at and every run in runs { numbers[..at].has(run.number) }
-    invariant (has_repeat(runs) and has_repeat(@shares)) or every run: Int {
+    invariant listed.size <= at and every share in listed { numbers[..at].has(share.run) }
+    invariant (has_repeat(listed) and has_repeat(@shares)) or every run: Int {
       every position: Int {
         count_alike(
-          times_entered(runs, run, position),
+          times_entered(listed, run, position),
           if numbers[..at].has(run) { times_entered(@shares, run, position) } else { 0 },
         )
       }
     }
 
     outline = @orders[number].outline()
-    spec (before, added) = (runs, outline)
+    spec (before, added) = (listed, outline)
     if not outline.spans.is_empty() or outline.reused_at is not none {
-      runs.push(Run { number, outline })
+      listed.push(Share { run: number, outline })
     }
 
     prove not numbers[..at].has(number)
     prove every run: Int {
       every position: Int {
-        times_entered(runs, run, position)
+        times_entered(listed, run, position)
           == times_entered(before, run, position)
             + if run == number { added.times_used(position) } else { 0 }
       }
     }
 
     prove if added.reused_at is some(reused) {
-      times_entered(runs, number, reused) > 1 and times_entered(@shares, number, reused) > 1
+      times_entered(listed, number, reused) > 1 and times_entered(@shares, number, reused) > 1
     }
 
-    prove if has_repeat(before) { has_repeat(runs) }
+    prove if has_repeat(before) { has_repeat(listed) }
   }
 
-  runs
+  listed
 }
 
 // Returns none if a run is listed twice, or has no order.
-pub fn Runs.from_list(runs: [Run]) -> Runs? {
-  claim (result is not none) == make_sense(runs)
-  claim if result is some(made) { made.are_trusted() and made.shares == runs }
+pub fn Runs.from_list(listed: [Share]) -> Runs? {
+  claim (result is not none) == make_sense(listed)
+  claim if result is some(made) { made.are_trusted() and made.shares == listed }
 
   var orders = Map<Int, Order>()
-  for at, run in runs {
+  for at, share in listed {
     invariant every number: Int {
-      orders.has(number) == any before in 0..at { runs[before].number == number }
+      orders.has(number) == any before in 0..at { listed[before].run == number }
     }
 
-    if orders.has(run.number) { return none }
-    orders[run.number] = try Order.from_outline(run.outline, true)
+    if orders.has(share.run) { return none }
+    orders[share.run] = try Order.from_outline(share.outline, true)
   }
 
-  Runs { orders, shares: proof_only(runs) }
+  Runs { orders, shares: proof_only(listed) }
 }
 
-// Whether a receipt's runs are sure to have no fault, as `Outline.is_plainly_in_order` tells.
-pub fn are_plainly_in_order(runs: [Run]) -> Bool {
-  claim if result and make_sense(runs) { not has_repeat(runs) }
+// Whether a receipt's shares are sure to have no fault, as `Outline.is_plainly_in_order` tells.
+pub fn are_plainly_in_order(listed: [Share]) -> Bool {
+  claim if result and make_sense(listed) { not has_repeat(listed) }
 
-  for run in runs {
-    if not run.outline.is_plainly_in_order(true) { return false }
+  for share in listed {
+    if not share.outline.is_plainly_in_order(true) { return false }
   }
 
   true

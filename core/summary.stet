@@ -62,7 +62,7 @@ fn Summary.receipt(self, worker: Int, workers: Int) -> Receipt fails WorkerError
     entered: Side { count: @entered, buckets: @ledger.entered.buckets() },
     left: Side { count: @left, buckets: @ledger.left.buckets() },
     output: @output.outline(),
-    runs: @runs.list(),
+    shares: @runs.list(),
   }
 
   proof if @is_sound() {
@@ -82,7 +82,7 @@ pub fn Summary.from_receipt(receipt: Receipt) -> Summary? {
   }
 
   if receipt.worker >= receipt.workers { return none }
-  if receipt.kind is not :merge and not receipt.runs.is_empty() { return none }
+  if receipt.kind is not :merge and not receipt.shares.is_empty() { return none }
   limit = if receipt.kind is :grouping { 0 } else { max_count(receipt.workers) }
   if not (0 <= receipt.entered.count <= limit and 0 <= receipt.left.count <= limit) { return none }
 
@@ -95,7 +95,7 @@ pub fn Summary.from_receipt(receipt: Receipt) -> Summary? {
     entered: receipt.entered.count,
     left: receipt.left.count,
     output: try Order.from_outline(receipt.output, receipt.kind is not :grouping),
-    runs: try Runs.from_list(receipt.runs),
+    runs: try Runs.from_list(receipt.shares),
   }
 }
 

@@ -64,11 +64,11 @@ test "a receipt that makes no sense has no summary" {
       side.buckets[3][3] = u64(merge.summary().ledger.left.layers[3].modulus(3)) << 48
     :worker_too_high => receipt.worker = 2
     :runs_in_a_sort => receipt.kind = :sort
-    :count_in_a_grouping => receipt = Receipt { ..receipt, kind: :grouping, runs: [] }
+    :count_in_a_grouping => receipt = Receipt { ..receipt, kind: :grouping, shares: [] }
     :layers_of_another_plan => receipt.configuration = :bytes256
     :empty_span => receipt.output.spans[0].end = 0
-    :falling_span_in_a_run => receipt.runs[0].outline.spans[0].last_key = 8
-    :run_listed_twice => receipt.runs.push(receipt.runs[0])
+    :falling_span_in_a_run => receipt.shares[0].outline.spans[0].last_key = 8
+    :run_listed_twice => receipt.shares.push(receipt.shares[0])
   }
 
   expect Summary.from_receipt(Receipt.read(receipt.write())) is none

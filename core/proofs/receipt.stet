@@ -21,16 +21,16 @@ spec fn receipt_bytes(receipt: Receipt) -> [u8] {
     + side_bytes(receipt.entered)
     + side_bytes(receipt.left)
     + outline_bytes(receipt.output)
-    + runs_bytes(receipt.runs)
+    + shares_bytes(receipt.shares)
 }
 
-spec fn runs_bytes(runs: [Run]) -> [u8] {
+spec fn shares_bytes(shares: [Share]) -> [u8] {
   opaque
 
-  int_bytes(runs.size) + runs.flat_map(run_bytes)
+  int_bytes(shares.size) + shares.flat_map(share_bytes)
 }
 
-spec fn run_bytes(run: Run) -> [u8] { int_bytes(run.number) + outline_bytes(run.outline) }
+spec fn share_bytes(share: Share) -> [u8] { int_bytes(share.run) + outline_bytes(share.outline) }
 
 spec fn outline_bytes(outline: Outline) -> [u8] {
   opaque

@@ -26,7 +26,7 @@ pub spec fn seen_in(receipt: Receipt) -> Seen {
     sums_in: range_list(0, cells_of(plan)).map(cell => sum_in(receipt.entered.buckets, cell)),
     sums_out: range_list(0, cells_of(plan)).map(cell => sum_in(receipt.left.buckets, cell)),
     places: receipt.output.items(),
-    shares: receipt.runs,
+    shares: receipt.shares,
   }
 }
 
@@ -48,13 +48,13 @@ pub spec fn makes_sense(receipt: Receipt) -> Bool {
   empty = empty_tally(Plan.of(receipt.configuration, receipt.seed))
   limit = if receipt.kind is :grouping { 0 } else { max_count(receipt.workers) }
   receipt.worker < receipt.workers
-    and (receipt.kind is :merge or receipt.runs.size == 0)
+    and (receipt.kind is :merge or receipt.shares.size == 0)
     and 0 <= receipt.entered.count <= limit
     and 0 <= receipt.left.count <= limit
     and empty.can_hold(receipt.entered.buckets)
     and empty.can_hold(receipt.left.buckets)
     and receipt.output.makes_sense()
-    and runs.make_sense(receipt.runs)
+    and runs.make_sense(receipt.shares)
 }
 
 // Whether some bytes are a worker's receipt for all that it has seen.

@@ -3,7 +3,7 @@ import ../ledger { modulus_of }
 import ../plan { Plan }
 import ../receipt { Kind }
 import ../report { Report }
-import ../runs { Run }
+import ../runs { Share }
 import ../spans { Span }
 import ../tally { remainder }
 import ./sequence { is_in_order, stand_for }
@@ -19,7 +19,7 @@ pub spec data Seen {
   sums_in: List<Int>,
   sums_out: List<Int>,
   places: List<Span>,
-  shares: List<Run>,
+  shares: List<Share>,
 }
 
 pub spec fn cells_of(plan: Plan) -> Int { 16 * plan.configuration.layers }

@@ -1,17 +1,18 @@
-// What it means for a position of a run to enter a merge twice. A share is some of one run's
-// positions, such as a batch's or a whole worker's. Nothing here runs.
+// What it means for a position of a run to enter a merge twice. Nothing here runs.
 import ../order { Outline }
-import ../runs { Run }
+import ../runs { Share }
 import ../spans { Span }
 import ./positions { count_alike }
 
-pub spec fn times_entered(shares: [Run], run: Int, position: Int) -> Int {
+pub spec fn times_entered(shares: [Share], run: Int, position: Int) -> Int {
   claim result >= 0
 
-  shares.sum(share => if share.number == run { share.outline.times_used(position) } else { 0 })
+  shares.sum(share => if share.run == run { share.outline.times_used(position) } else { 0 })
 }
 
-pub spec fn batch(run: Int, start: Size, size: Size) -> Run {
+// A batch's share of its run. Only its positions are ever counted, so any keys will do. The order
+// of the real keys is in `Runs.places_in`.
+pub spec fn of_batch(run: Int, start: Size, size: Size) -> Share {
   require Int.min_value() <= run <= Int.max_value()
 
   claim every each: Int {
@@ -21,10 +22,10 @@ pub spec fn batch(run: Int, start: Size, size: Size) -> Run {
   }
 
   span = Span { start, end: start + size, first_key: 0, last_key: 0 }
-  Run { number: run, outline: Outline { spans: [span], reused_at: none, misplaced_at: none } }
+  Share { run, outline: Outline { spans: [span], reused_at: none, misplaced_at: none } }
 }
 
-pub spec fn has_repeat(shares: [Run]) -> Bool {
+pub spec fn has_repeat(shares: [Share]) -> Bool {
   opaque
 
   claim if shares.size == 0 { not result }
@@ -34,7 +35,7 @@ pub spec fn has_repeat(shares: [Run]) -> Bool {
   }
 }
 
-pub spec fn is_first_repeat(shares: [Run], run: Int, position: Int) -> Bool {
+pub spec fn is_first_repeat(shares: [Share], run: Int, position: Int) -> Bool {
   times_entered(shares, run, position) > 1 and every other: Int {
     every at: Int {
       times_entered(shares, other, at) <= 1 or (run, position) <= (other, at)
@@ -43,7 +44,7 @@ pub spec fn is_first_repeat(shares: [Run], run: Int, position: Int) -> Bool {
 }
 
 // Whether either would have a repeat just if the other did, whatever was added to both.
-pub spec fn repeat_alike(a: [Run], b: [Run]) -> Bool {
+pub spec fn repeat_alike(a: [Share], b: [Share]) -> Bool {
   opaque
 
   claim if result { has_repeat(a) == has_repeat(b) }
@@ -55,7 +56,7 @@ pub spec fn repeat_alike(a: [Run], b: [Run]) -> Bool {
   }
 }
 
-pub proof fn add_up(a: [Run], b: [Run]) {
+pub proof fn add_up(a: [Share], b: [Share]) {
   claim every run: Int {
     every at: Int {
       times_entered(a + b, run, at) == times_entered(a, run, at) + times_entered(b, run, at)
@@ -65,7 +66,7 @@ pub proof fn add_up(a: [Run], b: [Run]) {
   claim if has_repeat(a) or has_repeat(b) { has_repeat(a + b) }
 }
 
-pub proof fn combine(a: [Run], like_a: [Run], b: [Run], like_b: [Run]) {
+pub proof fn combine(a: [Share], like_a: [Share], b: [Share], like_b: [Share]) {
   require repeat_alike(a, like_a), repeat_alike(b, like_b)
 
   claim repeat_alike(a + b, like_a + like_b)
