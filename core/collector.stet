@@ -22,7 +22,7 @@ pub type Collector {
   // The workers whose own output is at fault, whatever the other receipts say.
   disordered: List<Int> = [],
   // A merge's workers that saw a position of a run enter twice.
-  repeating: List<Int> = [],
+  reusing: List<Int> = [],
   // A merge's workers whose own output is only out of order, which a fault in a run would excuse.
   excusable: List<Int> = [],
   // Those whose own two sides differ. That's no fault if their records just moved between workers.
@@ -36,11 +36,9 @@ pub type Collector {
   // So no receipts can overflow the counts.
   claim @summary.has_counts_within(@receipts.size * max_count(@workers))
   claim @summary.is_sound()
-  claim every worker in @disordered + @repeating + @excusable + @unbalanced {
-    @receipts.has(worker)
-  }
+  claim every worker in @disordered + @reusing + @excusable + @unbalanced { @receipts.has(worker) }
   claim if @summary.seen().is_ordered() { @disordered.is_empty() and @excusable.is_empty() }
-  claim @summary.seen().repeats() or @repeating.is_empty()
+  claim @summary.seen().has_run_reuse() or @reusing.is_empty()
   claim @summary.kind is :merge or @excusable.is_empty()
   claim if @unbalanced.is_empty() { @summary.seen().balances() }
   claim (@verdict is none) == (@lowest_missing < @workers)
@@ -117,8 +115,8 @@ pub fn Collector.collect(edit self, written: [u8]) fails Refusal {
     }
   }
 
-  if not runs.are_plainly_in_order(receipt.shares) and theirs.runs.first_repeat() is not none {
-    @repeating.push(receipt.worker)
+  if not runs.are_plainly_in_order(receipt.shares) and theirs.runs.first_reuse() is not none {
+    @reusing.push(receipt.worker)
   }
 
   proof seen.parts_decide(@summary.seen(), theirs.seen())
@@ -185,8 +183,8 @@ pub fn Collector.suspects(self) -> List<Int> {
 
   // It leaves open which of a merge's workers are excused.
   claim every worker: Int {
-    is_to_blame = @is_repeating(worker)
-      or (@is_complete() and not @seen().balances() and @is_unbalanced(worker))
+    is_to_blame =
+      @is_reusing(worker) or (@is_complete() and not @seen().balances() and @is_unbalanced(worker))
     if is_to_blame or not @is_unordered(worker) {
       result.has(worker) == is_to_blame
     } else {
@@ -200,7 +198,7 @@ pub fn Collector.suspects(self) -> List<Int> {
     report is not :failed(_, :counts_differ(_, _) | :sums_differ) or not result.is_empty()
   }
 
-  var suspects = @disordered + @repeating
+  var suspects = @disordered + @reusing
 
   // A receipt that's missing could yet clear any of the others.
   if @verdict is some(verdict) {

@@ -53,7 +53,7 @@ pub fn the_right_workers_are_suspected(
   claim if is_one_stage {
     succeeds and every worker, watcher in watchers {
       is_unordered = arrivals.has(worker) and not watcher.seen().is_ordered()
-      is_to_blame = (arrivals.has(worker) and watcher.seen().repeats())
+      is_to_blame = (arrivals.has(worker) and watcher.seen().has_run_reuse())
         or (result.0 is :failed(_, :counts_differ(_, _) | :sums_differ)
           and not watcher.seen().balances())
 
@@ -184,7 +184,7 @@ fn hand_in(
     if part.stands_for(watcher.seen()) {
       part.balances() == watcher.seen().balances()
         and part.is_ordered() == watcher.seen().is_ordered()
-        and part.repeats() == watcher.seen().repeats()
+        and part.has_run_reuse() == watcher.seen().has_run_reuse()
     }
   } by {
     if part.stands_for(watcher.seen()) { seen.stand_ins_pass_alike(part, watcher.seen()) }

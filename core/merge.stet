@@ -8,7 +8,7 @@ import ./sort { Sort }
 import ./spans { Span }
 import ./specs/seen { Seen }
 import ./specs/sequence { is_in_order, placed }
-import ./specs/shares { has_repeat, is_first_repeat, times_entered }
+import ./specs/shares { has_reuse, is_first_reuse, times_entered }
 import ./summary { Summary, is_receipt_of }
 import ./workers { WorkerError }
 
@@ -92,10 +92,10 @@ pub fn Merge.absorb(edit self, other: Merge) fails Mismatch {
 pub fn Merge.report(self) -> Report {
   spec sort = @as_sort
   spec is_ordered = is_in_order(sort.places(), true)
-  spec repeats = has_repeat(@runs.shares)
+  spec has_run_reuse = has_reuse(@runs.shares)
 
   // A correct merge is never accused.
-  claim if is_permutation(sort.records_in, sort.records_out) and is_ordered and not repeats {
+  claim if is_permutation(sort.records_in, sort.records_out) and is_ordered and not has_run_reuse {
     result is :passed
   }
 
@@ -104,7 +104,7 @@ pub fn Merge.report(self) -> Report {
     == (sort.records_in.size == sort.records_out.size
       and sort.checks_agree()
       and is_ordered
-      and not repeats)
+      and not has_run_reuse)
   claim if result is :failed(stage, _) | :bad_input(stage, _, _) { stage == sort.stage() }
   claim result is not :incomplete(_, _)
 
@@ -115,7 +115,7 @@ pub fn Merge.report(self) -> Report {
     }
   }
 
-  claim if result is :failed(_, :entered_twice(run, at)) { is_first_repeat(@runs.shares, run, at) }
+  claim if result is :failed(_, :entered_twice(run, at)) { is_first_reuse(@runs.shares, run, at) }
 
   // Disorder is put down to a run exactly if one was unsorted, and that excuses nothing else.
   claim if result is :failed(_, :out_of_order(_)) {

@@ -5,7 +5,7 @@ import ./report { Fault, Report }
 import ./spans { Span }
 import ./specs/positions { count_alike }
 import ./specs/sequence { is_in_order, placed }
-import ./specs/shares { has_repeat, is_first_repeat, repeat_alike, times_entered }
+import ./specs/shares { has_reuse, is_first_reuse, reuse_alike, times_entered }
 
 pub type Runs {
   orders: Map<Int, Order>,
@@ -118,13 +118,13 @@ pub fn Runs.absorb(edit self, other: Runs) {
 pub fn Runs.list(self) -> List<Share> {
   claim if @are_trusted() { make_sense(result) }
   claim if @is_empty() { result.size == 0 }
-  claim repeat_alike(result, @shares)
+  claim reuse_alike(result, @shares)
 
   var listed = List<Share>()
   numbers = @orders.keys().sorted()
   for at, number in numbers {
     invariant listed.size <= at and every share in listed { numbers[..at].has(share.run) }
-    invariant (has_repeat(listed) and has_repeat(@shares)) or every run: Int {
+    invariant (has_reuse(listed) and has_reuse(@shares)) or every run: Int {
       every position: Int {
         count_alike(
           times_entered(listed, run, position),
@@ -152,7 +152,7 @@ pub fn Runs.list(self) -> List<Share> {
       times_entered(listed, number, reused) > 1 and times_entered(@shares, number, reused) > 1
     }
 
-    prove if has_repeat(before) { has_repeat(listed) }
+    prove if has_reuse(before) { has_reuse(listed) }
   }
 
   listed
@@ -178,7 +178,7 @@ pub fn Runs.from_list(listed: [Share]) -> Runs? {
 
 // Whether a receipt's shares are sure to have no fault, as `Outline.is_plainly_in_order` tells.
 pub fn are_plainly_in_order(listed: [Share]) -> Bool {
-  claim if result and make_sense(listed) { not has_repeat(listed) }
+  claim if result and make_sense(listed) { not has_reuse(listed) }
 
   for share in listed {
     if not share.outline.is_plainly_in_order(true) { return false }
@@ -191,10 +191,10 @@ pub fn are_plainly_in_order(listed: [Share]) -> Bool {
 pub fn Runs.are_in_order(self) -> Bool { @orders.all((_, order) => order.fault() is none) }
 
 // The lowest position that entered twice, in the lowest run that has one.
-pub fn Runs.first_repeat(self) -> Fault? {
-  claim (result is none) == not has_repeat(@shares)
+pub fn Runs.first_reuse(self) -> Fault? {
+  claim (result is none) == not has_reuse(@shares)
   claim result is none
-    or (result is some(:entered_twice(run, position)) and is_first_repeat(@shares, run, position))
+    or (result is some(:entered_twice(run, position)) and is_first_reuse(@shares, run, position))
 
   var lowest: (Int, Int)? = none
   for run, order in @orders {
@@ -219,15 +219,14 @@ pub fn Runs.first_repeat(self) -> Fault? {
 // of its output. An unsorted run explains an unsorted output, but not a record that was lost or
 // changed.
 pub fn Runs.explain(self, stage: Str, take report: Report) -> Report {
-  spec is_repeat_due =
-    (old report) is :passed | :failed(_, :out_of_order(_)) and has_repeat(@shares)
-  claim if is_repeat_due {
+  spec is_reuse_due = (old report) is :passed | :failed(_, :out_of_order(_)) and has_reuse(@shares)
+  claim if is_reuse_due {
     result is :failed(named, :entered_twice(run, position))
       and named == stage
-      and is_first_repeat(@shares, run, position)
+      and is_first_reuse(@shares, run, position)
   }
 
-  claim is_repeat_due
+  claim is_reuse_due
     or result == report
     or (report is :failed(_, :out_of_order(_))
       and result is :bad_input(named, run, _)
@@ -237,7 +236,7 @@ pub fn Runs.explain(self, stage: Str, take report: Report) -> Report {
     every run: Int { is_in_order(@places_in(run), true) }
   }
 
-  if report is :passed | :failed(_, :out_of_order(_)) and @first_repeat() is some(fault) {
+  if report is :passed | :failed(_, :out_of_order(_)) and @first_reuse() is some(fault) {
     return :failed(stage, fault)
   }
 

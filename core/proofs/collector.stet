@@ -19,7 +19,7 @@ internal spec fn Collector.is_unordered(self, worker: Int) -> Bool {
   @disordered.has(worker) or @excusable.has(worker)
 }
 
-internal spec fn Collector.is_repeating(self, worker: Int) -> Bool { @repeating.has(worker) }
+internal spec fn Collector.is_reusing(self, worker: Int) -> Bool { @reusing.has(worker) }
 
 internal spec fn Collector.is_unbalanced(self, worker: Int) -> Bool { @unbalanced.has(worker) }
 
@@ -27,7 +27,7 @@ internal spec fn Collector.is_unbalanced(self, worker: Int) -> Bool { @unbalance
 internal spec fn Collector.has_noted(self, worker: Int, seen: Seen) -> Bool {
   @is_unordered(worker) != seen.is_ordered()
     and @is_unbalanced(worker) != seen.balances()
-    and @is_repeating(worker) == seen.repeats()
+    and @is_reusing(worker) == seen.has_run_reuse()
 }
 
 // Whether it knows just what it did before about a worker.
@@ -36,7 +36,7 @@ internal spec fn Collector.has_left_alone(self, before: Collector, worker: Int) 
     and @receipt_of(worker) == before.receipt_of(worker)
     and @is_unordered(worker) == before.is_unordered(worker)
     and @is_unbalanced(worker) == before.is_unbalanced(worker)
-    and @is_repeating(worker) == before.is_repeating(worker)
+    and @is_reusing(worker) == before.is_reusing(worker)
 }
 
 // Why it should refuse the bytes of an intact receipt of this version, if at all.

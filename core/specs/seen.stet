@@ -7,7 +7,7 @@ import ../runs { Share }
 import ../spans { Span }
 import ../tally { remainder }
 import ./sequence { is_in_order, stand_for }
-import ./shares { has_repeat, repeat_alike }
+import ./shares { has_reuse, reuse_alike }
 
 // Each side has an exact sum for each cell.
 pub spec data Seen {
@@ -50,9 +50,9 @@ pub spec fn Seen.balances(self) -> Bool { @entered == @left and agree(@plan, @su
 
 pub spec fn Seen.is_ordered(self) -> Bool { is_in_order(@places, @kind is not :grouping) }
 
-pub spec fn Seen.repeats(self) -> Bool { has_repeat(@shares) }
+pub spec fn Seen.has_run_reuse(self) -> Bool { has_reuse(@shares) }
 
-pub spec fn Seen.passes(self) -> Bool { @balances() and @is_ordered() and not @repeats() }
+pub spec fn Seen.passes(self) -> Bool { @balances() and @is_ordered() and not @has_run_reuse() }
 
 // Whether a report is right about passing, and about the counts and sums.
 pub spec fn Seen.deserves(self, report: Report) -> Bool {
@@ -99,7 +99,7 @@ pub spec fn Seen.stands_for(self, other: Seen) -> Bool {
     and agree(@plan, @sums_in, other.sums_in)
     and agree(@plan, @sums_out, other.sums_out)
     and stand_for(true, @places, other.places, @kind is not :grouping)
-    and repeat_alike(@shares, other.shares)
+    and reuse_alike(@shares, other.shares)
 }
 
 pub proof fn nothing_stands_for_itself(kind: Kind, stage: [u8], plan: Plan) {
@@ -111,7 +111,7 @@ pub proof fn stand_ins_pass_alike(stand_in: Seen, seen: Seen) {
 
   claim stand_in.passes() == seen.passes()
   claim stand_in.balances() == seen.balances() and stand_in.is_ordered() == seen.is_ordered()
-  claim stand_in.repeats() == seen.repeats()
+  claim stand_in.has_run_reuse() == seen.has_run_reuse()
 }
 
 pub proof fn stand_ins_add_up(a: Seen, a_seen: Seen, b: Seen, b_seen: Seen) {
@@ -139,7 +139,7 @@ pub proof fn parts_decide(a: Seen, b: Seen) {
 
   claim if a.balances() and b.balances() { a.plus(b).balances() }
   claim if a.plus(b).is_ordered() { a.is_ordered() and b.is_ordered() }
-  claim if a.repeats() or b.repeats() { a.plus(b).repeats() }
+  claim if a.has_run_reuse() or b.has_run_reuse() { a.plus(b).has_run_reuse() }
 
   shares.add_up(a.shares, b.shares)
   if a.balances() and b.balances() {

@@ -25,7 +25,7 @@ pub spec fn of_batch(run: Int, start: Size, size: Size) -> Share {
   Share { run, outline: Outline { spans: [span], reused_at: none, misplaced_at: none } }
 }
 
-pub spec fn has_repeat(shares: [Share]) -> Bool {
+pub spec fn has_reuse(shares: [Share]) -> Bool {
   opaque
 
   claim if shares.size == 0 { not result }
@@ -35,7 +35,7 @@ pub spec fn has_repeat(shares: [Share]) -> Bool {
   }
 }
 
-pub spec fn is_first_repeat(shares: [Share], run: Int, position: Int) -> Bool {
+pub spec fn is_first_reuse(shares: [Share], run: Int, position: Int) -> Bool {
   times_entered(shares, run, position) > 1 and every other: Int {
     every at: Int {
       times_entered(shares, other, at) <= 1 or (run, position) <= (other, at)
@@ -43,13 +43,13 @@ pub spec fn is_first_repeat(shares: [Share], run: Int, position: Int) -> Bool {
   }
 }
 
-// Whether either would have a repeat just if the other did, whatever was added to both.
-pub spec fn repeat_alike(a: [Share], b: [Share]) -> Bool {
+// Whether either would have a reuse just if the other did, whatever was added to both.
+pub spec fn reuse_alike(a: [Share], b: [Share]) -> Bool {
   opaque
 
-  claim if result { has_repeat(a) == has_repeat(b) }
+  claim if result { has_reuse(a) == has_reuse(b) }
 
-  (has_repeat(a) and has_repeat(b)) or every run: Int {
+  (has_reuse(a) and has_reuse(b)) or every run: Int {
     every at: Int {
       count_alike(times_entered(a, run, at), times_entered(b, run, at))
     }
@@ -63,13 +63,13 @@ pub proof fn add_up(a: [Share], b: [Share]) {
     }
   }
 
-  claim if has_repeat(a) or has_repeat(b) { has_repeat(a + b) }
+  claim if has_reuse(a) or has_reuse(b) { has_reuse(a + b) }
 }
 
 pub proof fn combine(a: [Share], like_a: [Share], b: [Share], like_b: [Share]) {
-  require repeat_alike(a, like_a), repeat_alike(b, like_b)
+  require reuse_alike(a, like_a), reuse_alike(b, like_b)
 
-  claim repeat_alike(a + b, like_a + like_b)
+  claim reuse_alike(a + b, like_a + like_b)
 
   add_up(a, b)
   add_up(like_a, like_b)

@@ -25,14 +25,14 @@ test "it's a suspect as soon as its receipt is in" {
   expect collector.suspects() == [0]
 }
 
-test "a wrong count or wrong sums come before a repeat" {
+test "a wrong count or wrong sums come before a reuse" {
   expect judged_merge([rereader([1, 2])])
     == (`stage "merge" failed: 4 records entered, but 2 left`, [0])
   expect judged_merge([rereader([1, 2, 3, 4])])
     == (`stage "merge" failed: what left doesn't match what entered`, [0])
 }
 
-test "the lowest run's repeat comes before bad input, but after a reused output position" {
+test "the lowest run's reuse comes before bad input, but after a reused output position" {
   (last, fault) = each((5, "in run 7, position 5 entered twice"), (4, "position 4 was used twice"))
   merge = merger(
     [(8, 0, [11]), (8, 0, [11]), (7, 5, [10]), (7, 5, [10]), (3, 0, [9, 2])],
@@ -42,12 +42,12 @@ test "the lowest run's repeat comes before bad input, but after a reused output 
   expect judged_merge([merge]) == ("stage \"merge\" failed: {fault}", [0])
 }
 
-test "an unsorted run with no repeat is bad input" {
+test "an unsorted run with no reuse is bad input" {
   expect judged_merge([merger([(3, 0, [9, 2])], [(0, [9, 2])])])
     == (`stage "merge" got bad input: in run 3, the record at position 1 is out of order`, [])
 }
 
-test "nobody is a suspect for disorder in a merge that has a repeat" {
+test "nobody is a suspect for disorder in a merge that reused a position of a run" {
   swapper = merger([(0, 0, [1, 2])], [(0, [2, 1])])
   expect judged_merge([swapper, merger([(0, 1, [2])], [(2, [2])])])
     == (`stage "merge" failed: in run 0, position 1 entered twice`, [])
@@ -77,18 +77,18 @@ fn any_merge(edit rng: random.Rng) -> (List<Merge>, List<List<(Int, Int)>>) {
   (workers, reads)
 }
 
-fn lowest_repeat(reads: [(Int, Int)]) -> (Int, Int)? {
+fn lowest_reuse(reads: [(Int, Int)]) -> (Int, Int)? {
   reads.filter(place => reads.count(other => other == place) > 1).min()
 }
 
-test "a merge is failed for a repeat just if it has one, and its lowest is named" (seed: u64) {
+test "a merge is failed for a reuse just if it has one, and its lowest is named" (seed: u64) {
   var rng = random.new(seed)
   (workers, reads) = any_merge(edit rng)
   (report, suspects) = judged_merge(workers)
-  if lowest_repeat(reads.flatten()) is some((run, position)) {
+  if lowest_reuse(reads.flatten()) is some((run, position)) {
     expect report == "stage \"merge\" failed: in run {run}, position {position} entered twice"
     for worker, own in reads {
-      expect suspects.has(worker) == (lowest_repeat(own) is not none)
+      expect suspects.has(worker) == (lowest_reuse(own) is not none)
     }
   } else {
     expect not report.contains("twice")
