@@ -2,8 +2,10 @@
 import ./batchcheck { Grouping, Merge, Mismatch, Plan, Record, Report, Sort, Total }
 import ./core/laws
 import ./core/layer { Layer }
+import ./core/merge { shares_in }
 import ./core/records { keys_of }
 import ./core/specs/sequence { is_in_order, keys_rise, placed }
+import ./core/specs/shares { has_reuse }
 
 // The watchers' own claims cover any batches on any threads, but in the package's own words. These
 // three run a whole stage as a user would, and say what's right in plain ones. Each has two
@@ -57,6 +59,7 @@ pub fn a_merge_is_judged_fairly(
   theirs.enter(2, 0, second)
   theirs.leave(0, output[..cut])
   ours.absorb(theirs)
+  prove not has_reuse(shares_in(ours))
   prove is_permutation(output[cut..] + output[..cut], output)
   prove keys_of(output[cut..]) == keys_of(output)[cut..]
     and keys_of(output[..cut]) == keys_of(output)[..cut]

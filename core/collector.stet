@@ -106,7 +106,7 @@ pub fn Collector.collect(edit self, written: [u8]) fails Refusal {
   @receipts[receipt.worker] = written
   proof pigeonhole_in_range(@receipts.keys(), worker => worker, 0, @workers)
   proof has_room(@receipts.size, @workers)
-  if theirs.imbalance() is not none { @unbalanced.push(receipt.worker) }
+  if not theirs.is_balanced() { @unbalanced.push(receipt.worker) }
   if not receipt.output.is_plainly_in_order(theirs.output.allows_ties) {
     match theirs.output.fault() {
       some(:out_of_order(_)) if theirs.kind is :merge => @excusable.push(receipt.worker)
@@ -203,7 +203,7 @@ pub fn Collector.suspects(self) -> List<Int> {
   // A receipt that's missing could yet clear any of the others.
   if @verdict is some(verdict) {
     if not verdict.excuses_disorder { suspects.extend(@excusable) }
-    if @summary.imbalance() is not none { suspects.extend(@unbalanced) }
+    if not @summary.is_balanced() { suspects.extend(@unbalanced) }
   }
 
   suspects.sort()

@@ -4,11 +4,13 @@ import ./adder { Adder }
 import ./envelope
 import ./feeder { block_size }
 import ./hashing { Hasher }
+import ./judge { judge }
 import ./ledger { Ledger, Mismatch }
 import ./order { Order }
 import ./plan { Plan }
 import ./records { Record, Total, keys_of }
 import ./report { Report }
+import ./runs { Runs }
 import ./spans { Span }
 import ./specs/cell { Cell, contribution }
 import ./specs/seen { Seen, cells_of }
@@ -179,7 +181,7 @@ pub fn Grouping.report(self) -> Report {
     )
   }
 
-  ledger.report_of(ledger.fault() else @output.fault())
+  judge(ledger.stage, 0, 0, ledger.sums_agree(), @output, Runs.new())
 }
 
 // Returns bytes that stand for all that it has seen or absorbed, for a Collector in any process.

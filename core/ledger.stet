@@ -2,7 +2,6 @@
 import random
 import ./hashing { Hasher }
 import ./plan { Plan }
-import ./report { Fault, Report }
 import ./specs/cell { Cell }
 import ./tally { Tally, remainder }
 
@@ -101,16 +100,10 @@ pub fn Ledger.absorb(edit self, other: Ledger) fails Mismatch {
   @left.absorb(other.left)
 }
 
-pub fn Ledger.fault(self) -> Fault? {
-  claim result is none | some(:sums_differ)
+pub fn Ledger.sums_agree(self) -> Bool {
   claim if @has_all_checks() {
-    (result is none)
-      == every cell in 0..@cells() { @confuses(cell, @entered.exact(cell), @left.exact(cell)) }
+    result == every cell in 0..@cells() { @confuses(cell, @entered.exact(cell), @left.exact(cell)) }
   }
 
-  if @entered.agrees_with(@left) { none } else { :sums_differ }
-}
-
-pub fn Ledger.report_of(self, fault: Fault?) -> Report {
-  if fault is some(found) { :failed(@stage, found) } else { :passed }
+  @entered.agrees_with(@left)
 }

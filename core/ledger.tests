@@ -21,7 +21,7 @@ test "any one check of any plan is enough to fail a stage" {
   configuration = each(Configuration.all)
   (spoiled_layer, check) = (each(0..configuration.layers), each(0..4))
   var ledger = ledger_for(configuration, 1)
-  expect ledger.fault() is none
+  expect ledger.sums_agree()
 
   // This moves a weight of 1 between two buckets of one check.
   ledger.left.add_bit_sums(0, 0, layer => {
@@ -30,7 +30,7 @@ test "any one check of any plan is enough to fail a stage" {
     sums
   })
 
-  expect ledger.fault() == :sums_differ
+  expect not ledger.sums_agree()
 }
 
 // Two numbers whose hashes send them the same way through all of the first four layers but one.

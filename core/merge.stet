@@ -3,7 +3,7 @@ import ./ledger { Mismatch }
 import ./plan { Plan }
 import ./records { Record, keys_of }
 import ./report { Report }
-import ./runs { Runs }
+import ./runs { Runs, Share }
 import ./sort { Sort }
 import ./spans { Span }
 import ./specs/seen { Seen }
@@ -24,6 +24,9 @@ internal spec fn Merge.places_in(self, run: Int) -> [Span] { @runs.places_in(run
 internal spec fn Merge.times_entered(self, run: Int, position: Int) -> Int {
   times_entered(@runs.shares, run, position)
 }
+
+// For proved.stet's steps. It isn't a method, since importers would see one that's `pub`.
+pub spec fn shares_in(merge: Merge) -> [Share] { merge.runs.shares }
 
 internal spec fn Merge.seen(self) -> Seen {
   Seen { ..@as_sort.seen(), kind: :merge, shares: @runs.shares }
@@ -128,7 +131,7 @@ pub fn Merge.report(self) -> Report {
       and sort.checks_agree()
   }
 
-  @runs.explain(@as_sort.ledger.stage, @as_sort.report())
+  @as_sort.report_with(@runs)
 }
 
 // Returns bytes that stand for all that it has seen or absorbed, for a Collector in any process.

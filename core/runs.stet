@@ -1,7 +1,7 @@
 // The order of each of the runs that enter a merge.
 import ./order { Order, Outline }
 import ./records { Record, is_rising, keys_of }
-import ./report { Fault, Report }
+import ./report { Fault }
 import ./spans { Span }
 import ./specs/positions { count_alike }
 import ./specs/sequence { is_in_order, placed }
@@ -190,11 +190,10 @@ pub fn are_plainly_in_order(listed: [Share]) -> Bool {
 // Whether every run is sorted, and has no position that entered twice.
 pub fn Runs.are_in_order(self) -> Bool { @orders.all((_, order) => order.fault() is none) }
 
-// The lowest position that entered twice, in the lowest run that has one.
-pub fn Runs.first_reuse(self) -> Fault? {
+// The lowest run in which a position entered twice, and its lowest such position.
+pub fn Runs.first_reuse(self) -> (Int, Int)? {
   claim (result is none) == not has_reuse(@shares)
-  claim result is none
-    or (result is some(:entered_twice(run, position)) and is_first_reuse(@shares, run, position))
+  claim if result is some((run, position)) { is_first_reuse(@shares, run, position) }
 
   var lowest: (Int, Int)? = none
   for run, order in @orders {
@@ -211,40 +210,22 @@ pub fn Runs.first_reuse(self) -> Fault? {
     if order.first_reuse() is some(position) { lowest = (run, position) }
   }
 
-  (run, position) = try lowest
-  :entered_twice(run, position)
+  lowest
 }
 
-// Turns a sort's report into a merge's. A position that entered twice fails it, whatever the order
-// of its output. An unsorted run explains an unsorted output, but not a record that was lost or
-// changed.
-pub fn Runs.explain(self, stage: Str, take report: Report) -> Report {
-  spec is_reuse_due = (old report) is :passed | :failed(_, :out_of_order(_)) and has_reuse(@shares)
-  claim if is_reuse_due {
-    result is :failed(named, :entered_twice(run, position))
-      and named == stage
-      and is_first_reuse(@shares, run, position)
-  }
-
-  claim is_reuse_due
-    or result == report
-    or (report is :failed(_, :out_of_order(_))
-      and result is :bad_input(named, run, _)
-      and named == stage
-      and (not @are_trusted() or not is_in_order(@places_in(run), true)))
-  claim if @are_trusted() and result is :failed(_, :out_of_order(_)) {
-    every run: Int { is_in_order(@places_in(run), true) }
-  }
-
-  if report is :passed | :failed(_, :out_of_order(_)) and @first_reuse() is some(fault) {
-    return :failed(stage, fault)
-  }
-
-  if report is :failed(_, :out_of_order(_)) {
-    for run in @orders.keys().sorted() {
-      if @orders[run].fault() is some(fault) { return :bad_input(stage, run, fault) }
+// The lowest run that isn't in order, and what's wrong with it.
+pub fn Runs.first_fault(self) -> (Int, Fault)? {
+  claim if @are_trusted() {
+    if result is some((run, _)) {
+      not is_in_order(@places_in(run), true)
+    } else {
+      every run: Int { is_in_order(@places_in(run), true) }
     }
   }
 
-  report
+  for run in @orders.keys().sorted() {
+    if @orders[run].fault() is some(fault) { return (run, fault) }
+  }
+
+  none
 }

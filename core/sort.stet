@@ -1,11 +1,13 @@
 import ./counter { Counter }
 import ./envelope
 import ./hashing { Hasher }
+import ./judge { judge }
 import ./ledger { Ledger, Mismatch }
 import ./order { Order }
 import ./plan { Plan }
 import ./records { Record, is_rising, keys_at, keys_before, keys_of }
-import ./report { Fault, Report }
+import ./report { Report }
+import ./runs { Runs }
 import ./spans { Span }
 import ./specs/seen { Seen, cells_of }
 import ./specs/sequence { is_in_order, placed }
@@ -163,9 +165,12 @@ pub fn Sort.report(self) -> Report {
     @records_in.size == @records_out.size and @checks_agree()
   }
 
-  // The same records add the same to each cell, in any order.
-  prove if is_permutation(@records_in, @records_out) { @checks_agree() }
-  @ledger.report_of(@fault())
+  @report_with(Runs.new())
+}
+
+// Like `report`, for a merge whose records entered in these runs.
+internal fn Sort.report_with(self, runs: Runs) -> Report {
+  judge(@ledger.stage, @entered, @left, @is_balanced(), @output, runs)
 }
 
 // Returns bytes that stand for all that it has seen or absorbed, for a Collector in any process.
@@ -186,11 +191,14 @@ internal fn Sort.summary(self) -> Summary {
   Summary { kind: :sort, ledger, entered: @entered, left: @left, output: @output }
 }
 
-fn Sort.fault(self) -> Fault? {
-  claim (result is none) == (@entered == @left and @checks_agree() and is_in_order(@places(), true))
-  claim if result is some(:out_of_order(_)) { @entered == @left and @checks_agree() }
+// Whether what left matches what entered, in its count and its sums.
+fn Sort.is_balanced(self) -> Bool {
+  claim result == (@entered == @left and @checks_agree())
+  claim if is_permutation(@records_in, @records_out) { result }
 
-  if @entered != @left { return :counts_differ(@entered, @left) }
+  // The same records add the same to each cell, in any order.
+  prove if is_permutation(@records_in, @records_out) { @checks_agree() }
+  if @entered != @left { return false }
   var ledger = copy @ledger
   @settle(edit ledger)
   prove every cell in 0..@ledger.cells() {
@@ -201,7 +209,7 @@ fn Sort.fault(self) -> Fault? {
     )
   }
 
-  ledger.fault() else @output.fault()
+  ledger.sums_agree()
 }
 
 fn Sort.settle(self, edit ledger: Ledger) {

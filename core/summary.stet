@@ -2,11 +2,12 @@
 part proofs/summary
 
 import ./envelope
+import ./judge { judge }
 import ./ledger { Ledger, Mismatch, empty_tally, modulus_of }
 import ./order { Order }
 import ./plan { Plan }
 import ./receipt { Kind, Receipt, Side, spells }
-import ./report { Fault, Report }
+import ./report { Report }
 import ./runs { Runs }
 import ./specs/seen { Seen, agree, cells_of }
 import ./tally { Tally, remainder, sum_in }
@@ -137,14 +138,12 @@ pub fn Summary.report(self) -> Report {
   claim result is :passed
     or (result is :failed(stage, _) | :bad_input(stage, _, _) and stage == @ledger.stage)
 
-  @runs.explain(@ledger.stage, @ledger.report_of(@imbalance() else @output.fault()))
+  judge(@ledger.stage, @entered, @left, @is_balanced(), @output, @runs)
 }
 
-// How what left differs from what entered, if it does.
-pub fn Summary.imbalance(self) -> Fault? {
-  claim if @is_sound() { (result is none) == @seen().balances() }
-  claim result is none | some(:counts_differ(_, _) | :sums_differ)
+// Whether what left matches what entered, in its count and its sums.
+pub fn Summary.is_balanced(self) -> Bool {
+  claim if @is_sound() { result == @seen().balances() }
 
-  if @entered != @left { return :counts_differ(@entered, @left) }
-  @ledger.fault()
+  @entered == @left and @ledger.sums_agree()
 }
