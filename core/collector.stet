@@ -5,9 +5,9 @@ import ./plan { Plan }
 import ./receipt { Kind, Receipt, spells }
 import ./refusal { Refusal }
 import ./report { Report }
-import ./runs
 import ./specs/seen { Seen }
 import ./summary { Summary, makes_sense, max_count, seen_in }
+import ./suspects { Findings, Verdict, is_suspect }
 import ./workers { WorkerCount, WorkerError }
 
 // Judges one stage from its workers' receipts.
@@ -15,37 +15,34 @@ pub type Collector {
   internal readonly workers: WorkerCount,
   // What those that have arrived add up to.
   summary: Summary,
-  // Each worker's is kept whole, so that no other receipt can be taken for a copy of it.
-  receipts: Map<Int, List<u8>> = Map(),
+  arrivals: Map<Int, Arrival> = Map(),
   // This is `workers` once none is missing. It saves a search each time that a report is asked for.
   lowest_missing: Size = 0,
-  // The workers whose own output is at fault, whatever the other receipts say.
-  disordered: List<Int> = [],
-  // A merge's workers that saw a position of a run enter twice.
-  reusing: List<Int> = [],
-  // A merge's workers whose own output is only out of order, which a fault in a run would excuse.
-  excusable: List<Int> = [],
-  // Those whose own two sides differ. That's no fault if their records just moved between workers.
-  unbalanced: List<Int> = [],
   // Judging sorts every worker's spans, so it's done once, when the last receipt comes in.
   verdict: Verdict? = none,
+  // The suspects so far, in no order. It saves looking at every worker each time they're asked for.
+  suspected: List<Int> = [],
 }
-  claim every worker, _ in @receipts { 0 <= worker < @workers }
-  claim @lowest_missing <= @workers and not @receipts.has(@lowest_missing)
-  claim every worker in 0..@lowest_missing { @receipts.has(worker) }
+  claim every worker, _ in @arrivals { 0 <= worker < @workers }
+  claim @lowest_missing <= @workers and not @arrivals.has(@lowest_missing)
+  claim every worker in 0..@lowest_missing { @arrivals.has(worker) }
   // So no receipts can overflow the counts.
-  claim @summary.has_counts_within(@receipts.size * max_count(@workers))
+  claim @summary.has_counts_within(@arrivals.size * max_count(@workers))
   claim @summary.is_sound()
-  claim every worker in @disordered + @reusing + @excusable + @unbalanced { @receipts.has(worker) }
-  claim if @summary.seen().is_ordered() { @disordered.is_empty() and @excusable.is_empty() }
-  claim @summary.seen().has_run_reuse() or @reusing.is_empty()
-  claim @summary.kind is :merge or @excusable.is_empty()
-  claim if @unbalanced.is_empty() { @summary.seen().balances() }
+  claim every _, arrival in @arrivals {
+    (arrival.findings.output is :in_order or not @summary.seen().is_ordered())
+      and (not arrival.findings.has_run_reuse or @summary.seen().has_run_reuse())
+  }
+  claim @summary.seen().balances()
+    or any _, arrival in @arrivals { not arrival.findings.is_balanced }
+  claim lists_suspects(@suspected, @arrivals, @summary.kind, @verdict)
   claim (@verdict is none) == (@lowest_missing < @workers)
-  claim if @verdict is some(verdict) { @summary.seen().deserves(verdict.report) }
+  claim if @verdict is some(verdict) {
+    @summary.seen().deserves(verdict.report) and verdict.is_balanced == @summary.seen().balances()
+  }
 
-// `excuses_disorder` says that a fault in a run clears the excusable workers.
-data Verdict { report: Report, excuses_disorder: Bool }
+// A worker's receipt is kept whole, so that no other can be taken for a copy of it.
+data Arrival { written: List<u8>, findings: Findings }
 
 pub fn Collector.new(kind: Kind, stage: Str, plan: Plan, workers: Int) -> Collector
     fails WorkerError {
@@ -94,48 +91,75 @@ pub fn Collector.collect(edit self, written: [u8]) fails Refusal {
 
   receipt = Receipt.read(written)
   theirs = Summary.from_receipt(receipt) else fail :damaged
-  if theirs.kind != @summary.kind { fail :other_kind }
-  if theirs.ledger.stage != @summary.ledger.stage { fail :other_stage }
-  if theirs.ledger.plan != @summary.ledger.plan { fail :other_plan }
-  if receipt.workers != @workers { fail :other_worker_count }
-  if @receipts.get(receipt.worker) is some(first) {
-    if first != written { fail :conflicting(receipt.worker) }
+  if @mismatch(theirs, receipt.workers) is some(reason) { fail reason }
+  if @arrivals.get(receipt.worker) is some(first) {
+    if first.written != written { fail :conflicting(receipt.worker) }
     return
   }
 
-  @receipts[receipt.worker] = written
-  proof pigeonhole_in_range(@receipts.keys(), worker => worker, 0, @workers)
-  proof has_room(@receipts.size, @workers)
-  if not theirs.is_balanced() { @unbalanced.push(receipt.worker) }
-  if not receipt.output.is_plainly_in_order(theirs.output.allows_ties) {
-    match theirs.output.fault() {
-      some(:out_of_order(_)) if theirs.kind is :merge => @excusable.push(receipt.worker)
-      some(_) => @disordered.push(receipt.worker)
-      none => {}
-    }
-  }
-
-  if not runs.are_plainly_in_order(receipt.shares) and theirs.runs.first_reuse() is not none {
-    @reusing.push(receipt.worker)
-  }
-
+  findings = Findings.of(receipt, theirs)
+  @arrivals[receipt.worker] = Arrival { written, findings }
+  proof pigeonhole_in_range(@arrivals.keys(), worker => worker, 0, @workers)
+  proof has_room(@arrivals.size, @workers)
   proof seen.parts_decide(@summary.seen(), theirs.seen())
   @summary.absorb(theirs) catch _ { panic("the stage and the plan were just compared") }
-  @lowest_missing = next_missing(@receipts, @lowest_missing, @workers)
+
+  @lowest_missing = next_missing(@arrivals, @lowest_missing, @workers)
   if @lowest_missing == @workers {
-    excuses_disorder = not @excusable.is_empty() and not @summary.runs.are_in_order()
-    @verdict = Verdict { report: @summary.report(), excuses_disorder }
+    @verdict = verdict_on(@summary, @arrivals)
+    @suspected = suspects_among(@arrivals, @summary.kind, @verdict)
+  } else if is_suspect(findings, @summary.kind, none) {
+    @suspected.push(receipt.worker)
   }
 }
 
-fn next_missing(receipts: Map<Int, List<u8>>, start: Size, workers: WorkerCount) -> Size {
+// How a receipt's stage differs from this one, if it does.
+fn Collector.mismatch(self, theirs: Summary, workers: WorkerCount) -> Refusal? {
+  if theirs.kind != @summary.kind { return :other_kind }
+  if theirs.ledger.stage != @summary.ledger.stage { return :other_stage }
+  if theirs.ledger.plan != @summary.ledger.plan { return :other_plan }
+  if workers != @workers { return :other_worker_count }
+  none
+}
+
+fn verdict_on(whole: Summary, arrivals: Map<Int, Arrival>) -> Verdict {
+  claim if whole.is_sound() {
+    whole.seen().deserves(result.report) and result.is_balanced == whole.seen().balances()
+  }
+
+  // Looking at the runs sorts each one's spans, so it's only done if there's something to excuse.
+  has_disorder = arrivals.any((_, arrival) => arrival.findings.output is :out_of_order)
+  Verdict {
+    report: whole.report(),
+    is_balanced: whole.is_balanced(),
+    excuses_disorder: has_disorder and not whole.runs.are_in_order(),
+  }
+}
+
+fn suspects_among(arrivals: Map<Int, Arrival>, kind: Kind, verdict: Verdict?) -> List<Int> {
+  claim lists_suspects(result, arrivals, kind, verdict)
+
+  var found = List<Int>()
+  for worker, arrival in arrivals {
+    invariant every each: Int {
+      found.count_of(each)
+        == Int(not _rest.has(each) and is_suspect_among(arrivals, each, kind, verdict))
+    }
+
+    if is_suspect(arrival.findings, kind, verdict) { found.push(worker) }
+  }
+
+  found
+}
+
+fn next_missing(arrivals: Map<Int, Arrival>, start: Size, workers: WorkerCount) -> Size {
   require start <= workers
 
-  claim start <= result <= workers and (result == workers or not receipts.has(result))
-  claim every worker in start..result { receipts.has(worker) }
+  claim start <= result <= workers and (result == workers or not arrivals.has(result))
+  claim every worker in start..result { arrivals.has(worker) }
 
   for worker in start..workers {
-    if not receipts.has(worker) { return worker }
+    if not arrivals.has(worker) { return worker }
   }
 
   workers
@@ -148,7 +172,7 @@ pub fn Collector.missing(self) -> List<Int> {
 
   var missing = List<Int>()
   for worker in @lowest_missing..@workers {
-    if not @receipts.has(worker) { missing.push(worker) }
+    if not @arrivals.has(worker) { missing.push(worker) }
   }
 
   missing
@@ -183,12 +207,14 @@ pub fn Collector.suspects(self) -> List<Int> {
 
   // It leaves open which of a merge's workers are excused.
   claim every worker: Int {
-    is_to_blame =
-      @is_reusing(worker) or (@is_complete() and not @seen().balances() and @is_unbalanced(worker))
-    if is_to_blame or not @is_unordered(worker) {
-      result.has(worker) == is_to_blame
-    } else {
-      result.has(worker) or @seen().kind is :merge
+    if @findings_of(worker) is some(own) {
+      is_to_blame =
+        own.has_run_reuse or (@is_complete() and not @seen().balances() and not own.is_balanced)
+      if is_to_blame or own.output is :in_order {
+        result.has(worker) == is_to_blame
+      } else {
+        result.has(worker) or @seen().kind is :merge
+      }
     }
   }
 
@@ -198,15 +224,7 @@ pub fn Collector.suspects(self) -> List<Int> {
     report is not :failed(_, :counts_differ(_, _) | :sums_differ) or not result.is_empty()
   }
 
-  var suspects = @disordered + @reusing
-
-  // A receipt that's missing could yet clear any of the others.
-  if @verdict is some(verdict) {
-    if not verdict.excuses_disorder { suspects.extend(@excusable) }
-    if not @summary.is_balanced() { suspects.extend(@unbalanced) }
-  }
-
-  suspects.sort()
-  suspects.dedup()
-  suspects
+  sorted = @suspected.sorted()
+  proof rises_without_ties(sorted)
+  sorted
 }

@@ -2,41 +2,53 @@
 part of collector
 
 // Whether this worker's receipt is in.
-internal spec fn Collector.has(self, worker: Int) -> Bool { @receipts.has(worker) }
+internal spec fn Collector.has(self, worker: Int) -> Bool { @arrivals.has(worker) }
 
 internal spec fn Collector.is_complete(self) -> Bool {
   every worker in 0..@workers { @has(worker) }
 }
 
 internal spec fn Collector.receipt_of(self, worker: Int) -> [u8] {
-  if @receipts.get(worker) is some(written) { written } else { [] }
+  if @arrivals.get(worker) is some(arrival) { arrival.written } else { [] }
 }
 
 internal spec fn Collector.seen(self) -> Seen { @summary.seen() }
 
-// What it has noted about one worker's receipt.
-internal spec fn Collector.is_unordered(self, worker: Int) -> Bool {
-  @disordered.has(worker) or @excusable.has(worker)
+internal spec fn Collector.findings_of(self, worker: Int) -> Findings? {
+  @arrivals.get(worker)?.findings
 }
 
-internal spec fn Collector.is_reusing(self, worker: Int) -> Bool { @reusing.has(worker) }
-
-internal spec fn Collector.is_unbalanced(self, worker: Int) -> Bool { @unbalanced.has(worker) }
-
-// Whether those notes are true of what the worker saw.
+// Whether its findings about a worker are true of what that worker saw.
 internal spec fn Collector.has_noted(self, worker: Int, seen: Seen) -> Bool {
-  @is_unordered(worker) != seen.is_ordered()
-    and @is_unbalanced(worker) != seen.balances()
-    and @is_reusing(worker) == seen.has_run_reuse()
+  @findings_of(worker) is some(findings) and findings.are_true_of(seen)
 }
 
 // Whether it knows just what it did before about a worker.
 internal spec fn Collector.has_left_alone(self, before: Collector, worker: Int) -> Bool {
   @has(worker) == before.has(worker)
     and @receipt_of(worker) == before.receipt_of(worker)
-    and @is_unordered(worker) == before.is_unordered(worker)
-    and @is_unbalanced(worker) == before.is_unbalanced(worker)
-    and @is_reusing(worker) == before.is_reusing(worker)
+    and @findings_of(worker) == before.findings_of(worker)
+}
+
+spec fn is_suspect_among(
+  arrivals: Map<Int, Arrival>,
+  worker: Int,
+  kind: Kind,
+  verdict: Verdict?,
+) -> Bool {
+  arrivals.get(worker) is some(arrival) and is_suspect(arrival.findings, kind, verdict)
+}
+
+// Whether a list has each suspect once, and nobody else.
+spec fn lists_suspects(
+  listed: [Int],
+  arrivals: Map<Int, Arrival>,
+  kind: Kind,
+  verdict: Verdict?,
+) -> Bool {
+  every worker: Int {
+    listed.count_of(worker) == Int(is_suspect_among(arrivals, worker, kind, verdict))
+  }
 }
 
 // Why it should refuse the bytes of an intact receipt of this version, if at all.
@@ -72,4 +84,16 @@ proof fn has_room(receipts: Int, workers: WorkerCount) {
 
   most = max_count(workers)
   claim (receipts - 1) * most + most == receipts * most and receipts * most <= i128.max_value()
+}
+
+proof fn rises_without_ties(sorted: [Int]) {
+  require every at in 1..sorted.size { sorted[at - 1] <= sorted[at] }
+  require every worker: Int { sorted.count_of(worker) <= 1 }
+
+  claim every at in 1..sorted.size { sorted[at - 1] < sorted[at] }
+
+  prove every at in 1..sorted.size { sorted[at - 1] != sorted[at] } by {
+    prove sorted == sorted[..at] + sorted[at..]
+    prove sorted[..at].count_of(sorted[at - 1]) >= 1 and sorted[at..].count_of(sorted[at]) >= 1
+  }
 }
