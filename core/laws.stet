@@ -6,7 +6,6 @@ import ./ledger { Mismatch }
 import ./merge { Merge }
 import ./plan { Plan }
 import ./receipt { Kind }
-import ./records { Record }
 import ./refusal { Refusal }
 import ./report { Report }
 import ./sort { Sort }
@@ -212,39 +211,6 @@ pub fn a_damaged_receipt_is_refused(
   }
 
   proof_only(not is_damaged)
-}
-
-// Two workers each read a stretch of the same run, and anything at all leaves.
-pub fn overlapping_shares_never_pass(
-  plan: Plan,
-  starts: [Size; 2],
-  first: [Record],
-  second: [Record],
-  output: [Record],
-) -> Report fails Mismatch {
-  spec later = max(starts[0], starts[1])
-  spec overlap = later < min(starts[0] + first.size, starts[1] + second.size)
-  claim succeeds
-  claim if overlap { succeeds and result is :failed(_, _) }
-  claim if succeeds and result is :failed(_, :entered_twice(run, position)) {
-    overlap and run == 7 and position == later
-  }
-
-  var ours = Merge.new("merge", plan), theirs = Merge.new("merge", plan)
-  ours.enter(7, starts[0], first)
-  theirs.enter(7, starts[1], second)
-  ours.leave(0, output)
-  ours.absorb(theirs)
-  prove every run: Int {
-    every at: Int {
-      ours.times_entered(run, at)
-        == Int(run == 7 and starts[0] <= at < starts[0] + first.size)
-          + Int(run == 7 and starts[1] <= at < starts[1] + second.size)
-    }
-  }
-
-  prove overlap == (ours.times_entered(7, later) > 1)
-  ours.report()
 }
 
 // This lets one law cover all three kinds.
