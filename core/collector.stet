@@ -7,7 +7,7 @@ import ./refusal { Refusal }
 import ./report { Report }
 import ./specs/seen { Seen }
 import ./summary { Summary, makes_sense, max_count, seen_in }
-import ./suspects { Findings, Verdict, is_suspect }
+import ./suspects { Findings, Verdict, is_suspect, no_findings }
 import ./workers { WorkerCount, WorkerError }
 
 // Judges one stage from its workers' receipts.
@@ -15,7 +15,10 @@ pub type Collector {
   internal readonly workers: WorkerCount,
   // What those that have arrived add up to.
   summary: Summary,
-  arrivals: Map<Int, Arrival> = Map(),
+  // Each worker's is kept whole, so that no other receipt can be taken for a copy of it.
+  receipts: Map<Int, List<u8>> = Map(),
+  // The workers whose receipts showed anything, and what. Most don't, and cost nothing here.
+  noted: List<(Int, Findings)> = [],
   // This is `workers` once none is missing. It saves a search each time that a report is asked for.
   lowest_missing: Size = 0,
   // Judging sorts every worker's spans, so it's done once, when the last receipt comes in.
@@ -23,26 +26,26 @@ pub type Collector {
   // The suspects so far, in no order. It saves looking at every worker each time they're asked for.
   suspected: List<Int> = [],
 }
-  claim every worker, _ in @arrivals { 0 <= worker < @workers }
-  claim @lowest_missing <= @workers and not @arrivals.has(@lowest_missing)
-  claim every worker in 0..@lowest_missing { @arrivals.has(worker) }
+  claim every worker, _ in @receipts { 0 <= worker < @workers }
+  claim @lowest_missing <= @workers and not @receipts.has(@lowest_missing)
+  claim every worker in 0..@lowest_missing { @receipts.has(worker) }
   // So no receipts can overflow the counts.
-  claim @summary.has_counts_within(@arrivals.size * max_count(@workers))
+  claim @summary.has_counts_within(@receipts.size * max_count(@workers))
   claim @summary.is_sound()
-  claim every _, arrival in @arrivals {
-    (arrival.findings.output is :in_order or not @summary.seen().is_ordered())
-      and (not arrival.findings.has_run_reuse or @summary.seen().has_run_reuse())
+  claim are_each_noted_once(@noted)
+  claim every worker: Int {
+    own = findings_in(@noted, worker)
+    (own == no_findings or @receipts.has(worker))
+      and (own.output is :in_order or not @summary.seen().is_ordered())
+      and (not own.has_run_reuse or @summary.seen().has_run_reuse())
   }
   claim @summary.seen().balances()
-    or any _, arrival in @arrivals { not arrival.findings.is_balanced }
-  claim lists_suspects(@suspected, @arrivals, @summary.kind, @verdict)
+    or any worker: Int { not findings_in(@noted, worker).is_balanced }
+  claim lists_suspects(@suspected, @noted, @summary.kind, @verdict)
   claim (@verdict is none) == (@lowest_missing < @workers)
   claim if @verdict is some(verdict) {
     @summary.seen().deserves(verdict.report) and verdict.is_balanced == @summary.seen().balances()
   }
-
-// A worker's receipt is kept whole, so that no other can be taken for a copy of it.
-data Arrival { written: List<u8>, findings: Findings }
 
 pub fn Collector.new(kind: Kind, stage: Str, plan: Plan, workers: Int) -> Collector
     fails WorkerError {
@@ -92,22 +95,23 @@ pub fn Collector.collect(edit self, written: [u8]) fails Refusal {
   receipt = Receipt.read(written)
   theirs = Summary.from_receipt(receipt) else fail :damaged
   if @mismatch(theirs, receipt.workers) is some(reason) { fail reason }
-  if @arrivals.get(receipt.worker) is some(first) {
-    if first.written != written { fail :conflicting(receipt.worker) }
+  if @receipts.get(receipt.worker) is some(first) {
+    if first != written { fail :conflicting(receipt.worker) }
     return
   }
 
   findings = Findings.of(receipt, theirs)
-  @arrivals[receipt.worker] = Arrival { written, findings }
-  proof pigeonhole_in_range(@arrivals.keys(), worker => worker, 0, @workers)
-  proof has_room(@arrivals.size, @workers)
+  if findings != no_findings { @noted.push((receipt.worker, findings)) }
+  @receipts[receipt.worker] = written
+  proof pigeonhole_in_range(@receipts.keys(), worker => worker, 0, @workers)
+  proof has_room(@receipts.size, @workers)
   proof seen.parts_decide(@summary.seen(), theirs.seen())
   @summary.absorb(theirs) catch _ { panic("the stage and the plan were just compared") }
 
-  @lowest_missing = next_missing(@arrivals, @lowest_missing, @workers)
+  @lowest_missing = next_missing(@receipts, @lowest_missing, @workers)
   if @lowest_missing == @workers {
-    @verdict = verdict_on(@summary, @arrivals)
-    @suspected = suspects_among(@arrivals, @summary.kind, @verdict)
+    @verdict = verdict_on(@summary, @noted)
+    @suspected = suspects_among(@noted, @summary.kind, @verdict)
   } else if is_suspect(findings, @summary.kind, none) {
     @suspected.push(receipt.worker)
   }
@@ -122,13 +126,13 @@ fn Collector.mismatch(self, theirs: Summary, workers: WorkerCount) -> Refusal? {
   none
 }
 
-fn verdict_on(whole: Summary, arrivals: Map<Int, Arrival>) -> Verdict {
+fn verdict_on(whole: Summary, noted: [(Int, Findings)]) -> Verdict {
   claim if whole.is_sound() {
     whole.seen().deserves(result.report) and result.is_balanced == whole.seen().balances()
   }
 
   // Looking at the runs sorts each one's spans, so it's only done if there's something to excuse.
-  has_disorder = arrivals.any((_, arrival) => arrival.findings.output is :out_of_order)
+  has_disorder = noted.any(((_, own)) => own.output is :out_of_order)
   Verdict {
     report: whole.report(),
     is_balanced: whole.is_balanced(),
@@ -136,30 +140,27 @@ fn verdict_on(whole: Summary, arrivals: Map<Int, Arrival>) -> Verdict {
   }
 }
 
-fn suspects_among(arrivals: Map<Int, Arrival>, kind: Kind, verdict: Verdict?) -> List<Int> {
-  claim lists_suspects(result, arrivals, kind, verdict)
+fn suspects_among(noted: [(Int, Findings)], kind: Kind, verdict: Verdict?) -> List<Int> {
+  claim if are_each_noted_once(noted) { lists_suspects(result, noted, kind, verdict) }
 
   var found = List<Int>()
-  for worker, arrival in arrivals {
-    invariant every each: Int {
-      found.count_of(each)
-        == Int(not _rest.has(each) and is_suspect_among(arrivals, each, kind, verdict))
-    }
+  for at, (worker, own) in noted {
+    invariant if are_each_noted_once(noted) { lists_suspects(found, noted[..at], kind, verdict) }
 
-    if is_suspect(arrival.findings, kind, verdict) { found.push(worker) }
+    if is_suspect(own, kind, verdict) { found.push(worker) }
   }
 
   found
 }
 
-fn next_missing(arrivals: Map<Int, Arrival>, start: Size, workers: WorkerCount) -> Size {
+fn next_missing(receipts: Map<Int, List<u8>>, start: Size, workers: WorkerCount) -> Size {
   require start <= workers
 
-  claim start <= result <= workers and (result == workers or not arrivals.has(result))
-  claim every worker in start..result { arrivals.has(worker) }
+  claim start <= result <= workers and (result == workers or not receipts.has(result))
+  claim every worker in start..result { receipts.has(worker) }
 
   for worker in start..workers {
-    if not arrivals.has(worker) { return worker }
+    if not receipts.has(worker) { return worker }
   }
 
   workers
@@ -172,7 +173,7 @@ pub fn Collector.missing(self) -> List<Int> {
 
   var missing = List<Int>()
   for worker in @lowest_missing..@workers {
-    if not @arrivals.has(worker) { missing.push(worker) }
+    if not @receipts.has(worker) { missing.push(worker) }
   }
 
   missing
@@ -207,14 +208,13 @@ pub fn Collector.suspects(self) -> List<Int> {
 
   // It leaves open which of a merge's workers are excused.
   claim every worker: Int {
-    if @findings_of(worker) is some(own) {
-      is_to_blame =
-        own.has_run_reuse or (@is_complete() and not @seen().balances() and not own.is_balanced)
-      if is_to_blame or own.output is :in_order {
-        result.has(worker) == is_to_blame
-      } else {
-        result.has(worker) or @seen().kind is :merge
-      }
+    own = @findings_of(worker)
+    is_to_blame =
+      own.has_run_reuse or (@is_complete() and not @seen().balances() and not own.is_balanced)
+    if is_to_blame or own.output is :in_order {
+      result.has(worker) == is_to_blame
+    } else {
+      result.has(worker) or @seen().kind is :merge
     }
   }
 

@@ -11,6 +11,8 @@ pub data Findings { output: Output, has_run_reuse: Bool, is_balanced: Bool }
 
 pub type Output = in_order | out_of_order | reused
 
+pub const no_findings = Findings { output: :in_order, has_run_reuse: false, is_balanced: true }
+
 // What's known of the whole stage once every receipt is in. `excuses_disorder` says that a worker's
 // output is out of order, but that a run was unsorted too, or had a position enter twice.
 pub data Verdict { report: Report, is_balanced: Bool, excuses_disorder: Bool }

@@ -2,25 +2,34 @@
 part of collector
 
 // Whether this worker's receipt is in.
-internal spec fn Collector.has(self, worker: Int) -> Bool { @arrivals.has(worker) }
+internal spec fn Collector.has(self, worker: Int) -> Bool { @receipts.has(worker) }
 
 internal spec fn Collector.is_complete(self) -> Bool {
   every worker in 0..@workers { @has(worker) }
 }
 
 internal spec fn Collector.receipt_of(self, worker: Int) -> [u8] {
-  if @arrivals.get(worker) is some(arrival) { arrival.written } else { [] }
+  if @receipts.get(worker) is some(written) { written } else { [] }
 }
 
 internal spec fn Collector.seen(self) -> Seen { @summary.seen() }
 
-internal spec fn Collector.findings_of(self, worker: Int) -> Findings? {
-  @arrivals.get(worker)?.findings
+internal spec fn Collector.findings_of(self, worker: Int) -> Findings {
+  findings_in(@noted, worker)
+}
+
+spec fn findings_in(noted: [(Int, Findings)], worker: Int) -> Findings {
+  (last, findings) = noted.last() else return no_findings
+  if last == worker { findings } else { findings_in(noted[..noted.size - 1], worker) }
+}
+
+spec fn are_each_noted_once(noted: [(Int, Findings)]) -> Bool {
+  every at in 0..noted.size { findings_in(noted[..at], noted[at].0) == no_findings }
 }
 
 // Whether its findings about a worker are true of what that worker saw.
 internal spec fn Collector.has_noted(self, worker: Int, seen: Seen) -> Bool {
-  @findings_of(worker) is some(findings) and findings.are_true_of(seen)
+  @findings_of(worker).are_true_of(seen)
 }
 
 // Whether it knows just what it did before about a worker.
@@ -30,24 +39,15 @@ internal spec fn Collector.has_left_alone(self, before: Collector, worker: Int) 
     and @findings_of(worker) == before.findings_of(worker)
 }
 
-spec fn is_suspect_among(
-  arrivals: Map<Int, Arrival>,
-  worker: Int,
-  kind: Kind,
-  verdict: Verdict?,
-) -> Bool {
-  arrivals.get(worker) is some(arrival) and is_suspect(arrival.findings, kind, verdict)
-}
-
 // Whether a list has each suspect once, and nobody else.
 spec fn lists_suspects(
   listed: [Int],
-  arrivals: Map<Int, Arrival>,
+  noted: [(Int, Findings)],
   kind: Kind,
   verdict: Verdict?,
 ) -> Bool {
   every worker: Int {
-    listed.count_of(worker) == Int(is_suspect_among(arrivals, worker, kind, verdict))
+    listed.count_of(worker) == Int(is_suspect(findings_in(noted, worker), kind, verdict))
   }
 }
 
