@@ -27,9 +27,9 @@ None.
 ### Judging a stage
 - A grouping is always a sum by key. A count is a sum of ones.
 - A stage with several faults reports one: a wrong count, or else wrong sums, or else the lowest
-  output position that was used twice, or else a run's position that entered twice, or else the
-  lowest position that's out of order.
-- A run's position counts as entering twice even if it held different records.
+  output position that was used twice, or else the lowest run's lowest position that entered twice, or
+  else the lowest position that's out of order.
+- A run's position counts as entering twice at one worker or at two, even with different records.
 - A merge whose output is right passes even if a run was unsorted.
 - Of several unsorted runs, the one with the lowest number is named.
 - A fault in a run excuses only disorder, in the report and among the suspects.
