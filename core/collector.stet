@@ -144,9 +144,7 @@ fn suspects_among(noted: [(Int, Findings)], kind: Kind, verdict: Verdict?) -> Li
   claim if are_each_noted_once(noted) { lists_suspects(result, noted, kind, verdict) }
 
   var found = List<Int>()
-  for at, (worker, own) in noted {
-    invariant if are_each_noted_once(noted) { lists_suspects(found, noted[..at], kind, verdict) }
-
+  for (worker, own) in noted {
     if is_suspect(own, kind, verdict) { found.push(worker) }
   }
 

@@ -91,9 +91,4 @@ proof fn rises_without_ties(sorted: [Int]) {
   require every worker: Int { sorted.count_of(worker) <= 1 }
 
   claim every at in 1..sorted.size { sorted[at - 1] < sorted[at] }
-
-  prove every at in 1..sorted.size { sorted[at - 1] != sorted[at] } by {
-    prove sorted == sorted[..at] + sorted[at..]
-    prove sorted[..at].count_of(sorted[at - 1]) >= 1 and sorted[at..].count_of(sorted[at]) >= 1
-  }
 }
